@@ -1,0 +1,84 @@
+// The paint on one line of a road: which millimeters have it, and how much went on top of paint.
+
+// Millimeters from the road's zero point. The range is far wider than any that a log can reach.
+pub type Position = Int where -(1 << 40) <= it <= 1 << 40
+
+// The road from `start` up to `end`. It has no direction, so it's the same from either side.
+pub data Span { start: Position, end: Position } where start < end
+
+// Returns the road between two positions in either order, or none if they're the same.
+pub fn Span.between(one: Position, other: Position) -> Span? {
+  claim (result is none) == (one == other)
+  claim if result is some(span) {
+    span.start == min(one, other) and span.end == max(one, other)
+  }
+
+  if one == other { return none }
+  Span { start: min(one, other), end: max(one, other) }
+}
+
+pub fn Span.length(self) -> Int { @end - @start }
+
+pub spec fn Span.covers(self, millimeter: Int) -> Bool { @start <= millimeter < @end }
+
+// An unbroken piece of paint. `repeated` is the length of all its coats after the first.
+pub data Mark { span: Span, repeated: Int }
+
+pub spec fn is_sprayed(sprays: [Span], millimeter: Int) -> Bool {
+  any spray in sprays { spray.covers(millimeter) }
+}
+
+pub spec fn is_marked(marks: [Mark], millimeter: Int) -> Bool {
+  any mark in marks { mark.span.covers(millimeter) }
+}
+
+// Merges the sprays on one line, given in any order, into the marks that they left on the road.
+pub fn merge(sprays: [Span]) -> List<Mark> {
+  // The marks are in order, with bare road between them, so no millimeter is in two.
+  claim every i in 0..result.size, j in 0..i { result[j].span.end < result[i].span.start }
+
+  // A millimeter is in a mark if it was sprayed, and not otherwise.
+  claim every millimeter: Int {
+    is_marked(result, millimeter) == is_sprayed(sprays, millimeter)
+  }
+
+  // Every millimeter of spray is either a first coat or a repeat.
+  claim result.sum(mark => mark.span.length() + mark.repeated)
+    == sprays.sum(spray => spray.length())
+  claim every mark in result { mark.repeated >= 0 }
+
+  ordered = sprays.sorted_by(spray => spray.start)
+  var marks = List<Mark>()
+  for at, spray in ordered {
+    invariant every i in 0..marks.size, j in 0..i { marks[j].span.end < marks[i].span.start }
+    invariant every mark in marks, later in ordered[at..] { mark.span.start <= later.start }
+    invariant every mark in marks { mark.repeated >= 0 }
+    invariant every millimeter: Int {
+      is_marked(marks, millimeter) == is_sprayed(ordered[..at], millimeter)
+    }
+
+    invariant marks.sum(mark => mark.span.length() + mark.repeated)
+      == ordered[..at].sum(done => done.length())
+
+    add_coat(edit marks, spray)
+  }
+
+  marks
+}
+
+// Adds a spray that starts no earlier than any of the marks, so it can only meet the last of them.
+fn add_coat(edit marks: List<Mark>, spray: Span) {
+  proved require every mark in marks { mark.span.start <= spray.start }
+  claim every millimeter: Int {
+    is_marked(marks, millimeter) == (is_marked(old marks, millimeter) or spray.covers(millimeter))
+  }
+
+  if marks.last() is some(last) and spray.start <= last.span.end {
+    marks[marks.size - 1] = Mark {
+      span: Span { start: last.span.start, end: max(last.span.end, spray.end) },
+      repeated: last.repeated + min(last.span.end, spray.end) - spray.start,
+    }
+  } else {
+    marks.push(Mark { span: spray, repeated: 0 })
+  }
+}
