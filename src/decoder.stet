@@ -7,8 +7,8 @@ import ./log {
   Assignment, Calibration, Color, Event, Gun, Heading, Job, Line, Log, Name, Pass, Road,
 }
 
-const magic = "STRIPES"
-const version: u8 = 1
+pub const magic = "STRIPES"
+pub const version: u8 = 1
 const checksum_size = 4
 
 pub table Fault    | message: Str {
