@@ -1,0 +1,116 @@
+// Follows a pass by its wheel alone. Positions here are millimeters ahead of where the pass began,
+// and say nothing yet about where that is on the road.
+import ./log { Assignment, Calibration, Event, Gun, Pass, gun_count }
+import ./paint { Span }
+
+const nanometers_per_mm = 1_000_000
+const longest_road_mm = 4_294_967_295
+const farthest_nanometers = longest_road_mm * nanometers_per_mm
+
+pub type Offset = Int where -longest_road_mm <= it <= longest_road_mm
+type Nanometers = Int where -farthest_nanometers <= it <= farthest_nanometers
+
+// The paint that a gun laid on a line without closing or changing direction.
+pub data Spray { line: Size, span: Span }
+
+pub data Sighting { marker: u16, offset: Offset }
+pub data Track { sprays: List<Spray> = [], sightings: List<Sighting> = [] }
+
+pub table Fault       | message: Str {
+  too_far             | "the truck goes farther than the longest road"
+  unknown_line        | "a gun is assigned to a line that the road doesn't have"
+  assigned_while_open | "a gun is assigned while it's open"
+  not_assigned        | "a gun opens before it's assigned"
+  already_open        | "a gun opens while it's open"
+  already_closed      | "a gun closes while it's closed"
+}
+
+// `event` counts from 1.
+pub data BadEvent { event: Int, fault: Fault }
+
+// The distance is kept exactly, and only rounded as it's read, so that rounding can't build up.
+type Odometer { calibration: Calibration, nanometers: Nanometers = 0 }
+
+fn Odometer.roll(edit self, pulses: i32) {
+  // The calibration only applies to the new pulses.
+  claim if succeeds {
+    @nanometers == old @nanometers + Int(pulses) * Int(@calibration)
+  }
+
+  claim fails == ((old @nanometers + Int(pulses) * Int(@calibration)).abs() > farthest_nanometers)
+
+  exact = i128(@nanometers) + i128(pulses) * i128(@calibration)
+  @nanometers = Nanometers.of(exact) else fail Fault.too_far
+}
+
+fn Odometer.offset(self) -> Offset {
+  claim (result * nanometers_per_mm - @nanometers).abs() <= nanometers_per_mm / 2
+
+  (@nanometers + nanometers_per_mm / 2).floor_div(nanometers_per_mm)
+}
+
+type GunState = unassigned | closed(Assignment) | open(Assignment, since: Offset)
+
+type Truck {
+  odometer: Odometer,
+  line_count: Size,
+  guns: [GunState; gun_count] = [:unassigned; gun_count],
+  is_backing: Bool = false,
+  track: Track = Track {},
+}
+
+// Records what an open gun has sprayed so far, and starts its next spray here.
+fn Truck.end_spray(edit self, gun: Gun) {
+  :open(assignment, since) = @guns[gun] else return
+  here = @odometer.offset()
+  @guns[gun] = :open(assignment, since: here)
+  if Span.between(since - assignment.setback, here - assignment.setback) is some(span) {
+    @track.sprays.push(Spray { line: assignment.line, span })
+  }
+}
+
+fn Truck.end_sprays(edit self) {
+  for gun in 0..gun_count { @end_spray(u8(gun)) }
+}
+
+fn Truck.apply(edit self, event: Event) {
+  match event {
+    :roll(pulses) => {
+      // An open gun that turns back paints over its own paint, which makes a second spray.
+      if pulses != 0 and (pulses < 0) != @is_backing {
+        @end_sprays()
+        @is_backing = pulses < 0
+      }
+
+      @odometer.roll(pulses)
+    }
+    :calibrate(calibration) => @odometer.calibration = calibration
+    :marker(marker) => @track.sightings.push(Sighting { marker, offset: @odometer.offset() })
+    :assign(gun, assignment) => {
+      if assignment.line >= @line_count { fail Fault.unknown_line }
+      if @guns[gun] is :open(_, _) { fail Fault.assigned_while_open }
+      @guns[gun] = :closed(assignment)
+    }
+    :open(gun) => match @guns[gun] {
+      :unassigned => fail Fault.not_assigned
+      :open(_, _) => fail Fault.already_open
+      :closed(assignment) => @guns[gun] = :open(assignment, since: @odometer.offset())
+    }
+    :close(gun) => {
+      :open(assignment, _) = @guns[gun] else fail Fault.already_closed
+      @end_spray(gun)
+      @guns[gun] = :closed(assignment)
+    }
+  }
+}
+
+// Follows a pass on a road that has `line_count` lines.
+pub fn follow(pass: Pass, line_count: Size) -> Track {
+  var truck = Truck { odometer: Odometer { calibration: pass.calibration }, line_count }
+  for at, event in pass.events {
+    truck.apply(event) catch fault { fail BadEvent { event: at + 1, fault } }
+  }
+
+  truck.end_sprays()
+  truck.track
+}
