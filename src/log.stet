@@ -21,8 +21,8 @@ pub data Pass { heading: Heading, calibration: Calibration, events: List<Event> 
 
 // `sign` is the way that positions change as the truck drives forward.
 pub table Heading | sign: Int {
-  up   | 1
-  down | -1
+  up              | 1
+  down            | -1
 }
 
 // Nanometers for each wheel pulse.
