@@ -1,8 +1,8 @@
 // These tests run the real main on a simulated machine.
 import server/scenarios {
-  CommandResult, check_all_or_nothing, read_file, read_file_bytes, run_command,
+  CommandResult, check_all_or_nothing, read_file, read_file_bytes, run_command, write_file,
 }
-import ./decoder
+import ./log { Assignment, Job, Line, Log, Pass, Road }
 
 fn with_tool(scene: fn()) {
   scenarios.run(main, autostart: false, files: [("notes", "mine")], scene)
@@ -35,5 +35,62 @@ test "a wrong command line is refused" with scenarios {
       each("", "sample shift", "sample lane -o a", "sample highway --km 4295 -o a")
     ).exit_code == 2
     expect run_command("--help").stdout.contains("usage")
+  })
+}
+
+fn log_of(passes: List<Pass>) -> List<u8> {
+  road = Road {
+    name: "A7",
+    markers: Map.of_pairs([(1, 5000)]),
+    lines: [Line { name: "edge", color: :white }],
+    jobs: [Job { name: "Monday", passes }],
+  }
+
+  encoder.encode(Log { roads: [road] })
+}
+
+// A pass that sees a marker, and then paints 2 m with a gun that's half a meter behind.
+fn short_pass(marker: u16) -> Pass {
+  gun = Assignment { line: 0, setback: 500 }
+  Pass {
+    heading: :down,
+    calibration: 10_000_000,
+    events: [:assign(0, gun), :marker(marker), :open(0), :roll(200), :close(0)],
+  }
+}
+
+test "sprays lists what was placed, and apart from it what wasn't" with scenarios {
+  with_tool(() => {
+    write_file("log", log_of([short_pass(1), short_pass(2)]))
+    expect run_command("sprays log") == CommandResult {
+      stdout: """
+        == A7 (meters) ==
+
+        Sprays
+          job     pass  heading  line  color   from     to  length
+          Monday  1     down     edge  white  3.500  5.500   2.000
+
+        Passes not placed or billed
+          job     pass  heading  reason                by wheel
+          Monday  2     down     no known road marker     2.000
+
+        """,
+    }
+  })
+}
+
+test "a log that's missing or wrong prints only the reason" with scenarios {
+  with_tool(() => {
+    expect run_command("sprays log")
+      == CommandResult { exit_code: 2, stderr: "stripes: \"log\": no such file or folder\n" }
+    expect run_command("sprays notes") == CommandResult {
+      exit_code: 1,
+      stderr: "stripes: notes: byte 0: this isn't a striping log\n",
+    }
+
+    write_file("log", log_of([Pass { heading: :up, calibration: 1, events: [:open(3)] }]))
+    reason = "A7, job Monday, pass 1, event 1: a gun opens before it's assigned"
+    expect run_command("sprays log")
+      == CommandResult { exit_code: 1, stderr: "stripes: log: {reason}\n" }
   })
 }
