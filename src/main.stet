@@ -16,6 +16,7 @@ type Command =
 type Sample =
   | shift(Output)     // a short log with reversals, repeats, gaps and a lost pass
   | highway(Highway)  // a log of a long, flawless job
+  | patterns(Output)  // line patterns that fit both logs
 
 data Output {
   out: cli.File,  // the file to create, which mustn't exist
@@ -62,6 +63,7 @@ fn save_sample(out: cli.File, contents: [u8]) {
 fn run(command: Command) {
   match command {
     :sprays(log) => print(report.sprays(read_log(log)))
+    :sample(:patterns(output)) => save_sample(output.out, samples.patterns)
     :sample(:shift(output)) => save_sample(output.out, encoder.encode(samples.shift()))
     :sample(:highway(highway)) =>
       save_sample(highway.out, encoder.encode(samples.highway(highway.km)))

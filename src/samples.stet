@@ -1,5 +1,13 @@
-// Made-up logs to try the command on. Positions in this file are in meters.
+// Made-up logs and patterns to try the command on. The logs are laid out here in meters.
 import ./log { Assignment, Calibration, Event, Gun, Heading, Job, Line, Log, Pass, Road }
+
+pub const patterns = """
+  name,kind,paint_mm,space_mm,tolerance_mm,max_gap_mm
+  solid,solid,5000,0,50,20000
+  broken,dashed,3000,9000,150,40000
+  dotted,dashed,600,1800,100,10000
+
+  """
 
 // A marker's position has to fit in a u32 of millimeters.
 pub type Kilometers = Int where 1 <= it <= 4294

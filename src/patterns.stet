@@ -1,0 +1,63 @@
+// The line types to recognize, which the user supplies as a CSV file.
+import csv
+import unicode
+import ./log { Name }
+import ./paint { Span }
+
+// The line type of paint that fits no pattern.
+pub const unrecognized = "unrecognized"
+
+pub type Kind = solid | dashed
+pub type Millimeters = Int where 0 <= it <= 4_294_967_295
+
+pub data Pattern {
+  name: Name,
+  kind: Kind,
+  paint: Millimeters,      // a dash, or the shortest mark that counts as solid
+  space: Millimeters,      // between dashes
+  tolerance: Millimeters,  // how far off a dash or a space may be, and the largest hole to ignore
+  max_gap: Millimeters,    // the longest interruption that doesn't end a stretch
+}
+  where (kind == :solid) == (space == 0),
+    "space_mm has to be 0 if the line is solid, and only then",
+    tolerance < paint, "tolerance_mm has to be less than paint_mm",
+    kind == :solid or 2 * tolerance <= space, "tolerance_mm can be at most half of space_mm",
+    max_gap >= space + tolerance, "max_gap_mm has to be at least space_mm plus tolerance_mm"
+
+Pattern is csv.Csv {
+  paint as "paint_mm"
+  space as "space_mm"
+  tolerance as "tolerance_mm"
+  max_gap as "max_gap_mm"
+}
+
+// From the start of one dash to the start of the next.
+pub fn Pattern.cycle(self) -> Int { @paint + @space }
+
+// Returns true if a mark has the length of one of this pattern's.
+pub fn Pattern.fits(self, mark: Span) -> Bool {
+  match @kind {
+    :solid => mark.length() >= @paint
+    :dashed => (mark.length() - @paint).abs() <= @tolerance
+  }
+}
+
+pub data BadPatterns { message: Text }
+
+pub fn parse(text: Str) -> List<Pattern> {
+  options = csv.RecordOptions { trim_cells: true }
+  patterns = csv.decode<Pattern>(text, ',', options) catch e { fail BadPatterns { message: "{e}" } }
+  if patterns.is_empty() { fail BadPatterns { message: "there are no patterns" } }
+  if patterns.count(pattern => pattern.kind == :solid) > 1 {
+    fail BadPatterns { message: "only one pattern can be solid, as nothing would tell two apart" }
+  }
+
+  var names = Set<Text>.of([unrecognized])
+  for pattern in patterns {
+    if not names.add(unicode.name_key(pattern.name)) {
+      fail BadPatterns { message: "the name {pattern.name} is taken" }
+    }
+  }
+
+  patterns
+}
