@@ -1,0 +1,83 @@
+import ./drawing { draw, marks_of }
+
+// The second row shows each gap in the first as `g`, and each break as `b`.
+fn finds(rows: Str) {
+  [picture, expected] = rows.lines() else panic("there are two rows")
+  found = stretches.recognize(marks_of(picture), drawing.known)
+  var spans = found.flat_map(stretch => gaps_in(stretch)).map(gap => (gap.span, u8('g')))
+  for at in 1..found.size {
+    if break_between(found[at - 1], found[at]) is some(span) { spans.push((span, 'b')) }
+  }
+
+  expect draw(picture, spans) == expected
+}
+
+test "a hole in a solid line is a gap, unless it's within the tolerance or ends the stretch" {
+  finds("""
+    ########.########..##...########..........########...........########
+    .................gg..ggg........gggggggggg........bbbbbbbbbbb........
+    """)
+}
+
+test "good dashes have no gaps, even at the edge of the tolerance" {
+  finds("""
+    ###.........###.........#####.......#####.........###
+    .....................................................
+    """)
+}
+
+test "missing dashes in a row are one gap" {
+  finds("""
+    ####........####....................####................................####
+    ........................gggg....................gggggggggggggggg............
+    """)
+}
+
+test "the bare part of a short or broken dash is a gap" {
+  finds("""
+    ####........####........##..........#..#........####........####
+    ..........................gg.........gg.........................
+    """)
+}
+
+test "a space that's too long, but has no room for a dash, isn't a gap" {
+  finds("""
+    ####........####.............####........####
+    .............................................
+    """)
+}
+
+test "a change of pattern is a break only if it's longer than the spaces beside it" {
+  finds("""
+    ########.........####........####..........########..##
+    .................................bbbbbbbbbb........bb..
+    """)
+}
+
+type Small = Int where 0 <= it <= 60
+
+test "the missing dashes are those that a walk along the pattern finds" (
+  lead: Small,
+  extra: Small,
+  trail: Small,
+) {
+  pattern = each(drawing.wide, drawing.close)
+  before = Span { start: -pattern.paint, end: 0 }
+  hole = Span { start: lead, end: lead + pattern.tolerance + 1 + extra }
+  after = Span { start: hole.end + trail, end: hole.end + trail + pattern.paint }
+
+  var bare_parts = List<Span>(), dash_start = Int(pattern.space)
+  while dash_start + pattern.paint + pattern.space / 2 <= after.start {
+    start = max(dash_start, hole.start)
+    end = min(dash_start + pattern.paint, hole.end)
+    if end - start > pattern.tolerance { bare_parts.push(Span { start, end }) }
+    dash_start += pattern.paint + pattern.space
+  }
+
+  expected = bare_parts.last().map(last => Gap {
+    span: Span { start: bare_parts[0].start, end: last.end },
+    missing: bare_parts.sum(part => part.length()),
+  })
+
+  expect missing_dashes(pattern, hole, before, after) == expected
+}
