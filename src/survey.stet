@@ -44,3 +44,15 @@ fn survey_road(road: Road) -> SurveyedRoad {
 }
 
 pub fn total_length(sprays: [Spray]) -> Int { sprays.sum(spray => spray.span.length()) }
+
+pub fn SurveyedRoad.placed_sprays(self) -> List<Spray> {
+  claim result
+    == @passes.flat_map(pass => if pass.placement is :placed(placed) { placed } else { [] })
+
+  var sprays = List<Spray>()
+  for pass in @passes {
+    if pass.placement is :placed(placed) { sprays.extend(placed) }
+  }
+
+  sprays
+}
