@@ -4,19 +4,25 @@ import io
 import system
 import ./decoder
 import ./encoder
+import ./patterns { Pattern }
 import ./report
 import ./samples
 import ./survey { SurveyedRoad }
 
 // Turns a road striping truck's log into painted lines and billable lengths.
 type Command =
-  | sprays(log: cli.File)  // list where each spray landed
-  | sample(Sample)         // write a sample file
+  | report(log: cli.File, Billing)  // print quantities, stretches and gaps
+  | sprays(log: cli.File)           // list where each spray landed
+  | sample(Sample)                  // write a sample file
 
 type Sample =
   | shift(Output)     // a short log with reversals, repeats, gaps and a lost pass
   | highway(Highway)  // a log of a long, flawless job
   | patterns(Output)  // line patterns that fit both logs
+
+data Billing {
+  patterns: cli.File,  // the line patterns to recognize, as CSV
+}
 
 data Output {
   out: cli.File,  // the file to create, which mustn't exist
@@ -28,6 +34,7 @@ data Highway {
 }
 
 Command is cli.Cli
+Billing is cli.Cli { patterns as "-p --patterns FILE" }
 Output is cli.Cli { out as "-o --out FILE" }
 Highway is cli.Cli { out as "-o --out FILE" }
 
@@ -45,8 +52,17 @@ fn file_error(error: io.Error) -> Failure {
   Failure { exit_code: exit_file_error, message: "{error}" }
 }
 
+fn read_bytes(file: cli.File) -> List<u8> {
+  io.reader(file.path()).read_all() catch e { fail file_error(e) }
+}
+
+fn read_patterns(file: cli.File) -> List<Pattern> {
+  text = read_bytes(file).into_text() else fail bad_input(file, "the patterns aren't UTF-8 text")
+  patterns.parse(text) catch bad { fail bad_input(file, bad.message) }
+}
+
 fn read_log(file: cli.File) -> List<SurveyedRoad> {
-  contents = io.reader(file.path()).read_all() catch e { fail file_error(e) }
+  contents = read_bytes(file)
   log = decoder.decode(contents) catch damage { fail bad_input(file, damage.message()) }
   survey.survey(log) catch bad_pass { fail bad_input(file, bad_pass.message()) }
 }
@@ -62,6 +78,7 @@ fn save_sample(out: cli.File, contents: [u8]) {
 
 fn run(command: Command) {
   match command {
+    :report(log, billing) => print(report.billing(read_log(log), read_patterns(billing.patterns)))
     :sprays(log) => print(report.sprays(read_log(log)))
     :sample(:patterns(output)) => save_sample(output.out, samples.patterns)
     :sample(:shift(output)) => save_sample(output.out, encoder.encode(samples.shift()))

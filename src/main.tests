@@ -94,3 +94,61 @@ test "a log that's missing or wrong prints only the reason" with scenarios {
       == CommandResult { exit_code: 1, stderr: "stripes: log: {reason}\n" }
   })
 }
+
+const shift_report: [u8] = embed "../test/shift.report"
+
+test "the report on the sample shift" with scenarios {
+  with_tool(() => {
+    expect run_command("sample shift -o log") == CommandResult {}
+    expect run_command("sample patterns -o patterns") == CommandResult {}
+    expect run_command("report log -p patterns")
+      == CommandResult { stdout: shift_report.utf8_lossy() }
+  })
+}
+
+test "the same positions on two roads aren't repeats, and the roads are added up" with scenarios {
+  with_tool(() => {
+    first = samples.highway(1).roads[0]
+    write_file("log", encoder.encode(Log { roads: [first, Road { ..first, name: "Highway 2" }] }))
+    write_file("patterns", samples.patterns)
+    expect run_command("report log -p patterns").stdout.ends_with("""
+      == All roads (meters) ==
+
+      Quantities
+        color   type      billed  repeated
+        white   solid   4000.000     0.000
+        yellow  broken   504.000   504.000
+        4504.000 billed + 504.000 repeated = 5008.000 sprayed
+
+      """)
+  })
+}
+
+test "a log with nothing placed bills nothing" with scenarios {
+  with_tool(() => {
+    write_file("patterns", samples.patterns)
+    write_file("log", encoder.encode(Log { roads: [] }))
+    expect run_command("report log -p patterns")
+      == CommandResult { stdout: "The log has no roads.\n" }
+
+    write_file("log", log_of([short_pass(2)]))
+    printed = run_command("report log -p patterns").stdout
+    expect printed.contains("Quantities: none\n  0.000 billed + 0.000 repeated = 0.000 sprayed\n")
+    expect printed.ends_with("Monday  1     down     no known road marker     2.000\n")
+  })
+}
+
+test "wrong patterns print only the reason" with scenarios {
+  with_tool(() => {
+    write_file("log", log_of([short_pass(1)]))
+    write_file("patterns", samples.patterns.replace("3000", "3 m"))
+    expect run_command("report log -p patterns") == CommandResult {
+      exit_code: 1,
+      stderr: "stripes: patterns: paint_mm: must be a whole number, on line 3\n",
+    }
+
+    expect run_command("report log -p log")
+      == CommandResult { exit_code: 1, stderr: "stripes: log: the patterns aren't UTF-8 text\n" }
+    expect run_command("report log -p missing").exit_code == 2
+  })
+}

@@ -1,6 +1,9 @@
 // The text that the commands print. Lengths and positions are meters, exact to the millimeter.
 import unicode { Align }
+import ./bill { PaintedLine }
+import ./gaps
 import ./paint { Span }
+import ./patterns { Pattern }
 import ./survey { SurveyedPass, SurveyedRoad }
 
 type Meters = Decimal(3)
@@ -26,7 +29,7 @@ fn span_cells(span: Span) -> List<Text> { [meters(span.start), meters(span.end)]
 
 fn pass_cells(pass: SurveyedPass) -> List<Text> { [pass.job, "{pass.number}", pass.heading.name] }
 
-fn road_title(road: SurveyedRoad) -> Text { "== {road.name} (meters) ==\n" }
+fn title(name: Str) -> Text { "== {name} (meters) ==\n" }
 
 fn unplaced_section(road: SurveyedRoad) -> Text {
   var rows = List<List<Text>>()
@@ -56,9 +59,107 @@ fn sprays_section(road: SurveyedRoad) -> Text {
   section("Sprays", ["job", "pass", "heading", "line", "color"], ["from", "to", "length"], rows)
 }
 
+// `sprayed` comes from the passes and not from the rows, so that a reader can check the sum.
+fn quantities_section(lines: [PaintedLine], sprayed: Int) -> Text {
+  quantities = bill.quantities(lines)
+  var rows = List<List<Text>>()
+  for row in quantities {
+    rows.push([row.color.name, row.line_type, meters(row.tally.billed), meters(row.tally.repeated)])
+  }
+
+  billed = meters(quantities.sum(row => row.tally.billed))
+  repeated = meters(quantities.sum(row => row.tally.repeated))
+  section("Quantities", ["color", "type"], ["billed", "repeated"], rows)
+    + "  {billed} billed + {repeated} repeated = {meters(sprayed)} sprayed\n"
+}
+
+fn line_cells(painted: PaintedLine) -> List<Text> { [painted.line.name, painted.line.color.name] }
+
+fn stretches_section(lines: [PaintedLine]) -> Text {
+  var rows = List<List<Text>>()
+  for painted in lines {
+    for stretch in painted.stretches {
+      tally = bill.tally(stretch.marks)
+      lengths = [meters(tally.billed), meters(tally.repeated)]
+      rows.push(line_cells(painted) + [stretch.line_type()] + span_cells(stretch.span()) + lengths)
+    }
+  }
+
+  section("Stretches", ["line", "color", "type"], ["from", "to", "billed", "repeated"], rows)
+}
+
+fn gaps_section(lines: [PaintedLine]) -> Text {
+  var rows = List<List<Text>>()
+  for painted in lines {
+    for stretch in painted.stretches {
+      words = line_cells(painted) + [stretch.line_type()]
+      for gap in gaps.gaps_in(stretch) {
+        rows.push(words + span_cells(gap.span) + [meters(gap.missing)])
+      }
+    }
+  }
+
+  section(
+    "Gaps that need another pass",
+    ["line", "color", "type"],
+    ["from", "to", "to paint"],
+    rows,
+  )
+}
+
+fn breaks_section(lines: [PaintedLine]) -> Text {
+  var rows = List<List<Text>>()
+  for painted in lines {
+    for at in 1..painted.stretches.size {
+      span = gaps.break_between(painted.stretches[at - 1], painted.stretches[at]) else continue
+      rows.push(line_cells(painted) + span_cells(span) + [meters(span.length())])
+    }
+  }
+
+  section("Breaks to check against the plan", ["line", "color"], ["from", "to", "length"], rows)
+}
+
+fn placed_section(road: SurveyedRoad) -> Text {
+  var rows = List<List<Text>>()
+  for pass in road.passes {
+    :placed(placed) = pass.placement else continue
+    rows.push(pass_cells(pass) + [meters(pass.by_wheel), meters(survey.total_length(placed))])
+  }
+
+  section("Passes placed", ["job", "pass", "heading"], ["by wheel", "sprayed"], rows)
+}
+
+fn document(sections: [Text]) -> Text {
+  if sections.is_empty() { "The log has no roads.\n" } else { sections.join("\n") }
+}
+
 // Lists where each spray landed.
 pub fn sprays(roads: [SurveyedRoad]) -> Text {
-  roads
-    .flat_map(road => [road_title(road), sprays_section(road), unplaced_section(road)])
-    .join("\n")
+  document(roads.flat_map(road => [title(road.name), sprays_section(road), unplaced_section(road)]))
+}
+
+// Gives each road's bill and what's left to do on it, and then the quantities of all the roads.
+pub fn billing(roads: [SurveyedRoad], known: [Pattern]) -> Text {
+  var sections = List<Text>(), all_lines = List<PaintedLine>(), all_sprayed = 0
+  for road in roads {
+    lines = bill.painted_lines(road, known)
+    sprayed = survey.total_length(road.placed_sprays())
+    sections.append([
+      title(road.name),
+      quantities_section(lines, sprayed),
+      stretches_section(lines),
+      gaps_section(lines),
+      breaks_section(lines),
+      placed_section(road),
+      unplaced_section(road),
+    ])
+    all_lines.append(lines)
+    all_sprayed += sprayed
+  }
+
+  if roads.size > 1 {
+    sections.append([title("All roads"), quantities_section(all_lines, all_sprayed)])
+  }
+
+  document(sections)
 }

@@ -23,5 +23,23 @@ expect_exit 0 "$PROGRAM" sample shift -o shift.stripes
 expect_text shift.stripes STRIPES
 expect_exit 2 "$PROGRAM" sample shift -o shift.stripes
 
+expect_exit 0 "$PROGRAM" sample patterns -o patterns.csv
+expect_exit 0 "$PROGRAM" report shift.stripes -p patterns.csv
+expect_text out '1440.000 billed + 129.000 repeated = 1569.000 sprayed'
+
+# A log that's cut short gives no bill.
+head -c 500 shift.stripes > cut.stripes
+expect_exit 1 "$PROGRAM" report cut.stripes -p patterns.csv
+expect_text err 'the checksum is wrong'
+[ ! -s out ]
+
+# The longest road that the format allows has 357,834 dashes, and each is painted twice.
+expect_exit 0 "$PROGRAM" sample highway --km 4294 -o highway.stripes
+expect_exit 0 "$PROGRAM" report highway.stripes -p patterns.csv
+expect_text out '9661502.000 billed + 1073502.000 repeated = 10735004.000 sprayed'
+expect_text out 'Gaps that need another pass: none'
+expect_exit 0 "$PROGRAM" sprays highway.stripes
+[ "$(grep -c ' center ' out)" = 715668 ]
+
 expect_exit 0 "$PROGRAM" --help
 expect_text out usage
