@@ -1,0 +1,216 @@
+// Compares the printed report with a model: a truck that moves one pulse at a time along a road
+// which counts the coats on each millimeter. The model is written from FORMAT.md.
+import ./decoder
+import ./drawing
+import ./encoder
+import ./log { Assignment, Event, Heading, Job, Line, Log, Pass, Road }
+
+type Pulses = i32 where -12 <= it <= 12
+type PulseMillimeters = Int where 1 <= it <= 3
+type Setback = i16 where -3 <= it <= 3
+type ZeroOrOne = u8 where it <= 1
+type Start = Int where 10_000 <= it <= 10_030
+
+type Step =
+  | roll(Pulses)
+  | stripe(gun: ZeroOrOne, pulses: Pulses)
+  | toggle(gun: ZeroOrOne)
+  | calibrate(PulseMillimeters)
+  | move_gun(gun: ZeroOrOne, line: ZeroOrOne, setback: Setback)
+  | known_marker
+  | unknown_marker
+
+data Trip { start: Start, heading: Heading, steps: List<Step> }
+
+// What's really on the road. `coats` is by line and millimeter.
+data World {
+  coats: Map<(u8, Int), Int> = Map(),
+  markers: Map<u16, u32> = Map(),
+  lost_lengths: List<Int> = [],
+}
+
+data ModelTruck {
+  position: Int,
+  facing: Int,
+  pulse: Int = 1,
+  guns: [Assignment; 2] = [Assignment { line: 0 }, Assignment { line: 1 }],
+  is_open: [Bool; 2] = [false, false],
+  painted: List<(u8, Int)> = [],
+  events: List<Event> = [:assign(0, Assignment { line: 0 }), :assign(1, Assignment { line: 1 })],
+}
+
+fn ModelTruck.roll(edit self, pulses: Pulses) {
+  @events.push(:roll(pulses))
+  for _ in 0..Int(pulses).abs() * @pulse {
+    next = @position + @facing * Int(pulses).sign()
+    for number, gun in @guns {
+      if @is_open[number] {
+        @painted.push((gun.line, min(@position, next) - @facing * gun.setback))
+      }
+    }
+
+    @position = next
+  }
+}
+
+fn ModelTruck.set_gun(edit self, gun: ZeroOrOne, is_open: Bool) {
+  if @is_open[gun] != is_open {
+    @events.push(if is_open { :open(gun) } else { :close(gun) })
+  }
+
+  @is_open[gun] = is_open
+}
+
+// Makes a trip, and returns what the truck logged.
+fn World.drive(edit self, trip: Trip) -> Pass {
+  var truck = ModelTruck { position: trip.start, facing: if trip.heading == :up { 1 } else { -1 } }
+  for step in trip.steps {
+    match step {
+      :roll(pulses) => truck.roll(pulses)
+      :stripe(gun, pulses) => {
+        truck.set_gun(gun, true)
+        truck.roll(pulses)
+        truck.set_gun(gun, false)
+      }
+      :toggle(gun) => truck.set_gun(gun, not truck.is_open[gun])
+      :calibrate(pulse) => {
+        truck.pulse = pulse
+        truck.events.push(:calibrate(u32(pulse * 1_000_000)))
+      }
+      :move_gun(gun, line, setback) => {
+        truck.set_gun(gun, false)
+        truck.guns[gun] = Assignment { line, setback }
+        truck.events.push(:assign(gun, truck.guns[gun]))
+      }
+      :known_marker => {
+        @markers[u16(truck.position)] = u32(truck.position)
+        truck.events.push(:marker(u16(truck.position)))
+      }
+      :unknown_marker => truck.events.push(:marker(0))
+    }
+  }
+
+  if trip.steps.has(:known_marker) {
+    for spot in truck.painted { @coats.increment(spot) }
+  } else {
+    @lost_lengths.push(truck.painted.size)
+  }
+
+  Pass { heading: trip.heading, calibration: 1_000_000, events: truck.events }
+}
+
+const lines: List<Line> = [
+  Line { name: "edge", color: :white },
+  Line { name: "center", color: :yellow },
+]
+
+fn report_on(markers: Map<u16, u32>, passes: [Pass]) -> Text {
+  jobs = passes.map(pass => Job { name: "job", passes: [pass] })
+  file = encoder.encode(Log { roads: [Road { name: "A7", markers, lines, jobs }] })
+  billing(survey.survey(decoder.decode(file)), drawing.known)
+}
+
+// Returns the words of each row of the section whose title begins with `title`.
+fn rows_under(printed: Str, title: Str) -> List<List<Text>> {
+  section =
+    printed.split_text("\n\n").first_where(part => part.starts_with(title)) else panic("no {title}")
+  section.lines()
+    .map(row => row.words().map(word => Text(word)))
+    .split_off(min(2, section.lines().size))
+}
+
+fn millimeters(cell: Str) -> Int {
+  cell.replace(".", "").to_int() else panic("{cell} isn't a length")
+}
+
+test "the report agrees with a count of each millimeter's coats" (trips: List<Trip>) {
+  var world = World {}, passes = List<Pass>()
+  for trip in trips { passes.push(world.drive(trip)) }
+  printed = report_on(world.markers, passes)
+
+  billed = world.coats.size
+  sprayed = world.coats.values().sum()
+  expect printed.contains(
+    " {meters(billed)} billed + {meters(sprayed - billed)} repeated = {meters(sprayed)} sprayed\n"
+  )
+
+  for number, line in lines {
+    coats = world.coats.filter_map(((on, _), count) => if on == number { count } else { none })
+    rows = rows_under(printed, "Quantities").filter(row => row[0] == line.color.name)
+    expect rows.sum(row => millimeters(row[2])) == coats.size
+    expect rows.sum(row => millimeters(row[3])) == coats.sum() - coats.size
+
+    for row in rows_under(printed, "Stretches").filter(row => row[0] == line.name) {
+      inside = range_of(row[3], row[4]).filter_map(at => world.coats.get((u8(number), at)))
+      expect millimeters(row[5]) == inside.size
+        and millimeters(row[6]) == inside.sum() - inside.size
+    }
+
+    for row in rows_under(printed, "Gaps").filter(row => row[0] == line.name) {
+      expect not range_of(row[3], row[4]).any(at => world.coats.has((u8(number), at)))
+    }
+  }
+
+  expect rows_under(printed, "Passes not placed").map(row => millimeters(row[row.size - 1]))
+    == world.lost_lengths
+}
+
+fn range_of(from: Str, to: Str) -> List<Int> {
+  List.filled_by(millimeters(to) - millimeters(from), at => millimeters(from) + at)
+}
+
+// A length of line that's painted, and the bare road after it. These are near the patterns' sizes.
+table Piece      | paint: Int | bare: Int {
+  wide_dash      | 4          | 8
+  close_dash     | 4          | 2
+  before_a_miss  | 4          | 20
+  short_dash     | 2          | 10
+  solid          | 9          | 3
+  speck          | 1          | 1
+  before_a_break | 4          | 40
+}
+
+test "a line has the same stretches and gaps from either direction" (pieces: List<Piece>) {
+  var out: List<Event> = [:assign(0, Assignment { line: 0 }), :marker(1)]
+  var back: List<Event> = [:assign(0, Assignment { line: 0 })]
+  for piece in pieces {
+    out.extend([:open(0), :roll(i32(piece.paint)), :close(0), :roll(i32(piece.bare))])
+  }
+
+  for piece in pieces.reversed() {
+    back.extend([:roll(i32(piece.bare)), :open(0), :roll(i32(piece.paint)), :close(0)])
+  }
+
+  back.push(:marker(1))
+
+  markers = Map<u16, u32>.of_pairs([(1, 0)])
+  up = report_on(markers, [Pass { heading: :up, calibration: 1_000_000, events: out }])
+  down = report_on(markers, [Pass { heading: :down, calibration: 1_000_000, events: back }])
+  section = each("Quantities", "Stretches", "Gaps", "Breaks")
+  expect rows_under(up, section) == rows_under(down, section)
+}
+
+// The numbers here come from the whole range of each field.
+test "any drive at all is reported, or refused for going too far" (
+  heading: Heading,
+  markers: [u32; 2],
+  legs: List<(log.Calibration, i32, i16, ZeroOrOne?)>,
+) {
+  var events = List<Event>()
+  for (calibration, pulses, setback, marker) in legs {
+    events.extend([
+      :calibrate(calibration),
+      :assign(0, Assignment { line: 0, setback }),
+      :open(0),
+      :roll(pulses),
+      :close(0),
+    ])
+    if marker is some(number) { events.push(:marker(number)) }
+  }
+
+  known = Map<u16, u32>.of_pairs([(0, markers[0]), (1, markers[1])])
+  _ = report_on(known, [Pass { heading, calibration: 1, events }]) catch survey.BadPass(bad) {
+    expect bad.cause.fault == :too_far
+    return
+  }
+}
