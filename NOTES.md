@@ -20,3 +20,25 @@
 5. A new calibration changes only the distance after it, and rounding never builds up along a pass.
 6. Nobody is sent back to paint what's already painted, or the space between two good dashes.
 7. A damaged log is refused, and never turned into a bill.
+
+## Other rules
+- A dashed line is billed for its paint, not its spaces. So a second coat of dashes that's out of
+  step with the first is billed where it lands on bare road, and usually shows as unrecognized.
+- A third coat counts as repeated again. So does paint laid while backing over the same line.
+- Between two known markers, the wheel's distances are scaled to meet both, which changes the
+  sprayed length. The report shows each pass's length both ways. Elsewhere the wheel alone measures.
+- A pass is set aside if its wheel and two neighboring markers differ by more than 1 m plus 2% of the
+  distance by wheel. A marker that the road doesn't list is ignored.
+- Paint before a road's zero point has a negative position.
+- It takes two dashes in a row to recognize a pattern. Where patterns compete for a dash, the longer
+  run wins, then the shorter cycle, then the earlier row. A run of dashes wins over the solid pattern.
+- A lone dash joins the stretch beside it if only whole dashes are missing between them.
+- Any paint inside an interruption of up to `max_gap_mm` is billed as the pattern on both sides.
+- A gap in a dashed line runs from the first missing paint to the last, in step with the good dash
+  below it. A missing dash has to leave half a space before the next good one.
+- Bare road between two stretches is a break if it's longer than the space plus the tolerance of both.
+- Unrecognized marks are one stretch until a hole is longer than every pattern's `max_gap_mm`. No
+  gaps are listed inside it. Nor is anything listed before a line's first paint or after its last.
+- One impossible event refuses the whole log. Gaps and passes that are set aside don't change the
+  exit code from 0.
+- `sample` never replaces a file.
