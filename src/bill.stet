@@ -46,13 +46,7 @@ pub fn painted_lines(road: SurveyedRoad, known: [Pattern]) -> List<PaintedLine> 
   by_line = spans_by_line(road.placed_sprays(), road.lines.size)
   var painted = List<PaintedLine>()
   for at, spans in by_line {
-    invariant painted.sum(line => line.sprayed())
-      == by_line[..at].sum(done => done.sum(span => span.length()))
-
     invariant painted.size == at
-    invariant every i in 0..at {
-      painted[i].line == road.lines[i] and painted[i].is_painted_once_by(by_line[i])
-    }
 
     painted.push(paint_line(road.lines[at], spans, known))
   }

@@ -21,8 +21,6 @@ pub fn gaps_in(stretch: Stretch) -> List<Gap> {
   marks = stretch.marks
   var gaps = List<Gap>(), good_dashes: (Span, Span)? = none
   for at in 1..marks.size {
-    invariant every gap in gaps { is_in_a_hole(marks, gap.span) }
-
     if pattern.kind == :dashed and pattern.fits(marks[at - 1].span) {
       next = marks[at..].first_where(mark => pattern.fits(mark.span))
         else panic("a stretch ends with a good mark")

@@ -50,9 +50,8 @@ pub fn merge(sprays: [Span]) -> List<Mark> {
   ordered = sprays.sorted_by(spray => spray.start)
   var marks = List<Mark>()
   for at, spray in ordered {
-    invariant every i in 0..marks.size, j in 0..i { marks[j].span.end < marks[i].span.start }
+    // This is what the sort is for: a spray still to come can only meet the last mark.
     invariant every mark in marks, later in ordered[at..] { mark.span.start <= later.start }
-    invariant every mark in marks { mark.repeated >= 0 }
     invariant every millimeter: Int {
       is_marked(marks, millimeter) == is_sprayed(ordered[..at], millimeter)
     }

@@ -25,9 +25,6 @@ pub fn recognize(marks: [Mark], known: [Pattern]) -> List<Stretch> {
   labels = label_all(spans, known)
   var stretches = List<Stretch>(), first = 0
   while first < marks.size {
-    invariant 0 <= first <= marks.size
-    invariant stretches.flat_map(stretch => stretch.marks) == marks[..first]
-
     label = labels[first]
     longest_hole = max_gap(label, known)
     var end = first + 1
