@@ -34,10 +34,11 @@ type Odometer { calibration: Calibration, nanometers: Nanometers = 0 }
 fn Odometer.roll(edit self, pulses: i32) {
   // The calibration only applies to the new pulses.
   claim if succeeds {
-    @nanometers == old @nanometers + Int(pulses) * Int(@calibration)
+    @nanometers == old @nanometers + Int(pulses) * Int(old @calibration)
   }
 
-  claim fails == ((old @nanometers + Int(pulses) * Int(@calibration)).abs() > farthest_nanometers)
+  claim fails
+    == ((old @nanometers + Int(pulses) * Int(old @calibration)).abs() > farthest_nanometers)
 
   exact = i128(@nanometers) + i128(pulses) * i128(@calibration)
   @nanometers = Nanometers.of(exact) else fail Fault.too_far
