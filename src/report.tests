@@ -4,6 +4,8 @@ import ./decoder
 import ./drawing
 import ./encoder
 import ./log { Assignment, Event, Heading, Job, Line, Log, Pass, Road }
+import ./patterns
+import ./samples
 
 type Pulses = i32 where -12 <= it <= 12
 type PulseMillimeters = Int where 1 <= it <= 3
@@ -104,10 +106,10 @@ const lines: List<Line> = [
   Line { name: "center", color: :yellow },
 ]
 
-fn report_on(markers: Map<u16, u32>, passes: [Pass]) -> Text {
+fn report_on(markers: Map<u16, u32>, passes: [Pass], known: [Pattern] = drawing.known) -> Text {
   jobs = passes.map(pass => Job { name: "job", passes: [pass] })
   file = encoder.encode(Log { roads: [Road { name: "A7", markers, lines, jobs }] })
-  billing(survey.survey(decoder.decode(file)), drawing.known)
+  billing(survey.survey(decoder.decode(file)), known)
 }
 
 // Returns the words of each row of the section whose title begins with `title`.
@@ -213,4 +215,77 @@ test "any drive at all is reported, or refused for going too far" (
     expect bad.cause.fault == :too_far
     return
   }
+}
+
+// A pass that starts at the zero marker, and paints `spans` on the center line.
+fn pass_over(heading: Heading, spans: [Span]) -> Pass {
+  var events: List<Event> = [:assign(0, Assignment { line: 1 }), :marker(1)], here = 0
+  for span in spans.sorted_by(next => heading.sign * next.start) {
+    (from, to) = if heading == :up { (span.start, span.end) } else { (span.end, span.start) }
+    events.extend([
+      :roll(i32(heading.sign * (from - here))),
+      :open(0),
+      :roll(i32(span.length())),
+      :close(0),
+    ])
+    here = to
+  }
+
+  Pass { heading, calibration: 1_000_000, events }
+}
+
+const zero_marker = Map<u16, u32>.of_pairs([(1, 0)])
+
+// Five dashes of the sample's broken pattern, counted from 0, apart from any that's `missed`.
+fn broken_from(start: Int, missed: Int? = none) -> List<Span> {
+  [0, 1, 2, 3, 4]
+    .filter(dash => dash != missed)
+    .map(dash => Span { start: start + dash * 12_000, end: start + dash * 12_000 + 3000 })
+}
+
+// Returns the rows of the stretches, gaps and breaks that the sample patterns give.
+fn findings(passes: [Pass]) -> List<Text> {
+  printed = report_on(zero_marker, passes, patterns.parse(samples.patterns))
+  ["Stretches", "Gaps", "Breaks"].flat_map(
+    section => rows_under(printed, section).map(row => "{section}: {row[2..].join(" ")}")
+  )
+}
+
+test "a second coat of dashes is still dashes, however far out of step" {
+  first = pass_over(:up, broken_from(0))
+  expect findings([first, pass_over(:down, broken_from(2100))])
+    == ["Stretches: broken 0.000 53.100 25.500 4.500"]
+  expect findings([first, pass_over(:up, broken_from(200))])
+    == ["Stretches: broken 0.000 51.200 16.000 14.000"]
+  expect findings([first, pass_over(:down, broken_from(6000))])
+    == ["Stretches: broken 0.000 57.000 30.000 0.000"]
+}
+
+test "a dash is a gap only if both coats missed it" {
+  flawed = pass_over(:up, broken_from(0, missed: 2))
+  expect findings([flawed, pass_over(:down, broken_from(200, missed: 2))])
+    == ["Stretches: broken 0.000 51.200 12.800 11.200", "Gaps: broken 24.200 27.200 3.000"]
+  expect findings([pass_over(:down, broken_from(2100)), flawed])
+    == ["Stretches: broken 0.000 53.100 23.400 3.600"]
+}
+
+test "a dash that's touched up out of step is still a dash" {
+  touch_up = pass_over(:down, [Span { start: 26_100, end: 29_100 }])
+  expect findings([pass_over(:up, broken_from(0)), touch_up])
+    == ["Stretches: broken 0.000 51.000 17.100 0.900"]
+}
+
+test "a solid line painted over dashes is solid" {
+  solid = pass_over(:down, [Span { start: 24_000, end: 60_000 }])
+  expect findings([pass_over(:up, broken_from(0)), solid])
+    == ["Stretches: broken 0.000 15.000 6.000 0.000", "Stretches: solid 24.000 60.000 36.000 9.000"]
+}
+
+test "long marks that no pass shows to be dashes are solid" {
+  marks = [0, 12_000, 24_000].map(start => Span { start, end: start + 5100 })
+  expect findings([pass_over(:up, marks)]) == [
+    "Stretches: solid 0.000 29.100 15.300 0.000",
+    "Gaps: solid 5.100 12.000 6.900",
+    "Gaps: solid 17.100 24.000 6.900",
+  ]
 }
