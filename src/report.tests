@@ -289,3 +289,63 @@ test "long marks that no pass shows to be dashes are solid" {
     "Gaps: solid 17.100 24.000 6.900",
   ]
 }
+
+type Shift = Int where 0 <= it <= 40
+
+// How far off a dash and the space after it are, in tolerances.
+type Slip = Int where -1 <= it <= 1
+data Dash { paint: Slip, space: Slip }
+
+// A flawless run of dashes, which follows `lead` of bare road.
+data Run { lead: Shift, first_two: [Dash; 2], others: List<Dash> }
+data Coat { heading: Heading, runs: List<Run> }
+
+// Returns the dashes of each run.
+fn Coat.lay_out(self, pattern: Pattern) -> List<List<Span>> {
+  var runs = List<List<Span>>(), start = 0
+  for run in @runs {
+    var dashes = List<Span>()
+    start += run.lead
+    for dash in run.first_two[..] + run.others {
+      end = start + pattern.paint + dash.paint * pattern.tolerance
+      dashes.push(Span { start, end })
+      start = end + pattern.space + dash.space * pattern.tolerance
+    }
+
+    runs.push(dashes)
+  }
+
+  runs
+}
+
+fn Coat.pass(self, pattern: Pattern) -> Pass {
+  pass_over(@heading, @lay_out(pattern).flat_map(run => run))
+}
+
+test "flawless coats of one pattern are billed wholly as that pattern" (coats: List<Coat>) {
+  pattern = each(drawing.wide, drawing.close)
+  printed = report_on(zero_marker, coats.map(coat => coat.pass(pattern)))
+  expect rows_under(printed, "Quantities").filter(row => row[0] == "yellow").map(row => row[1])
+    == if coats.all(coat => coat.runs.is_empty()) { [] } else { [pattern.name] }
+}
+
+test "nobody is sent to paint the spaces of a flawless coat" (coats: List<Coat>) {
+  pattern = each(drawing.wide, drawing.close)
+  printed = report_on(zero_marker, coats.map(coat => coat.pass(pattern)))
+  listed = rows_under(printed, "Gaps").map(row => (millimeters(row[3]), millimeters(row[4])))
+  for run in coats.flat_map(coat => coat.lay_out(pattern)) {
+    expect listed.all(((from, to)) => to <= run[0].start or run[run.size - 1].end <= from)
+  }
+}
+
+test "a solid line is solid, whatever dashes are under it" (
+  coats: List<Coat>,
+  start: Shift,
+  extra: Shift,
+) {
+  pattern = each(drawing.wide, drawing.close)
+  end = start + drawing.solid.paint + extra
+  passes = coats.map(coat => coat.pass(pattern)) + [pass_over(:up, [Span { start, end }])]
+  expect rows_under(report_on(zero_marker, passes), "Stretches")
+    .any(row => row[2] == "solid" and millimeters(row[3]) <= start and end <= millimeters(row[4]))
+}
