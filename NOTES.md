@@ -11,6 +11,10 @@
 - **Which bare road needs another pass?** The log has no plan of the work, so a junction looks just
   like a miss. A hole inside a recognized stretch is a gap. Other bare road between two stretches
   is listed as a break, for a person to judge.
+- **Is a dash that every coat missed a gap if the coats leave no room for it?** A missing dash has
+  to leave half a space before the next good mark, however many coats there are. So no gap is listed
+  for one dash that was missed by coats more than half a space out of step either way: for the
+  sample's `broken`, between 4.5 m and 7.5 m.
 
 ## Rules that must always hold
 1. A stretch of the same line painted twice is billed once, whichever way the truck was traveling.
@@ -20,10 +24,12 @@
 5. A new calibration changes only the distance after it, and rounding never builds up along a pass.
 6. Nobody is sent back to paint what's already painted, or the space between two good dashes.
 7. A damaged log is refused, and never turned into a bill.
+8. A line that every pass painted with flawless runs of one dashed pattern is billed wholly as that
+   pattern, however the coats are offset, headed or ordered.
+9. Nobody is sent to paint the spaces of a flawless coat of such a line.
 
 ## Other rules
-- A dashed line is billed for its paint, not its spaces. So a second coat of dashes that's out of
-  step with the first is billed where it lands on bare road, and usually shows as unrecognized.
+- A dashed line is billed for its paint, not its spaces.
 - A third coat counts as repeated again. So does paint laid while backing over the same line.
 - Between two known markers, the wheel's distances are scaled to meet both, which changes the
   sprayed length. The report shows each pass's length both ways. Elsewhere the wheel alone measures.
@@ -32,10 +38,13 @@
 - Paint before a road's zero point has a negative position.
 - It takes two dashes in a row to recognize a pattern. Where patterns compete for a dash, the longer
   run wins, then the shorter cycle, then the earlier row. A run of dashes wins over the solid pattern.
-- A lone dash joins the stretch beside it if only whole dashes are missing between them.
+- A lone dash joins the stretch beside it if only whole dashes are missing between them, and the
+  mark at that end of the stretch has a dash's length too.
+- A known dash that shows through a hole in a solid line keeps its pattern. It divides the solid
+  stretch in two, so that hole isn't listed as a gap.
 - Any paint inside an interruption of up to `max_gap_mm` is billed as the pattern on both sides.
-- A gap in a dashed line runs from the first missing paint to the last, in step with the good dash
-  below it. A missing dash has to leave half a space before the next good one.
+- A gap in a dashed line runs from the first missing paint to the last, in step with the upper end
+  of the good mark below it. A missing dash has to leave half a space before the next good one.
 - Bare road between two stretches is a break if it's longer than the space plus the tolerance of both.
 - Unrecognized marks are one stretch until a hole is longer than every pattern's `max_gap_mm`. No
   gaps are listed inside it. Nor is anything listed before a line's first paint or after its last.

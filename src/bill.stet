@@ -1,6 +1,6 @@
 // Gathers a road's placed sprays into painted lines, and adds them up by color and line type.
 import ./log { Color, Line }
-import ./paint { Mark, Span }
+import ./paint { Coat, Mark, Span }
 import ./patterns { Pattern }
 import ./stretches { Stretch }
 import ./survey { SurveyedRoad }
@@ -43,34 +43,71 @@ pub fn painted_lines(road: SurveyedRoad, known: [Pattern]) -> List<PaintedLine> 
       and result[at].is_painted_once_by(spans_on(road.placed_sprays(), at))
   }
 
-  by_line = spans_by_line(road.placed_sprays(), road.lines.size)
+  by_line = coats_by_line(road)
   var painted = List<PaintedLine>()
-  for at, spans in by_line {
+  for at, coats in by_line {
     invariant painted.size == at
 
-    painted.push(paint_line(road.lines[at], spans, known))
+    painted.push(paint_line(road.lines[at], coats, known))
   }
 
   painted
 }
 
-fn spans_by_line(sprays: [Spray], line_count: Size) -> List<List<Span>> {
-  claim result.sum(spans => spans.sum(span => span.length()))
-    == sprays.sum(spray => spray.span.length())
-  claim result.size == line_count
-  claim every line in 0..line_count { result[line] == spans_on(sprays, line) }
+spec fn spans_in(coats: [Coat]) -> [Span] { coats.flat_map(coat => coat) }
+spec fn length_of(coats: [Coat]) -> Int { spans_in(coats).sum(span => span.length()) }
 
-  var by_line = List.filled(line_count, List<Span>())
-  for spray in sprays { by_line[spray.line].push(spray.span) }
+fn coats_by_line(road: SurveyedRoad) -> List<List<Coat>> {
+  claim result.sum(coats => length_of(coats))
+    == road.placed_sprays().sum(spray => spray.span.length())
+  claim result.size == road.lines.size
+  claim every line in 0..result.size {
+    spans_in(result[line]) == spans_on(road.placed_sprays(), line)
+  }
+
+  var by_line = List.filled(road.lines.size, List<Coat>())
+  for at, pass in road.passes {
+    invariant by_line.sum(coats => length_of(coats))
+      == survey.placed_by(road.passes[..at]).sum(spray => spray.span.length())
+    invariant every line in 0..by_line.size {
+      spans_in(by_line[line]) == spans_on(survey.placed_by(road.passes[..at]), line)
+    }
+
+    if pass.placement is :placed(placed) { add_pass(edit by_line, placed) }
+  }
 
   by_line
 }
 
-fn paint_line(line: Line, sprays: [Span], known: [Pattern]) -> PaintedLine {
-  claim result.sprayed() == sprays.sum(span => span.length())
-  claim result.line == line and result.is_painted_once_by(sprays)
+// Adds a coat to each line that a pass painted.
+fn add_pass(edit by_line: [List<Coat>], sprays: [Spray]) {
+  claim by_line.sum(coats => length_of(coats))
+    == (old by_line).sum(coats => length_of(coats)) + sprays.sum(spray => spray.span.length())
+  claim every line in 0..by_line.size {
+    spans_in(by_line[line]) == spans_in((old by_line)[line]) + spans_on(sprays, line)
+  }
 
-  found = stretches.recognize(paint.merge(sprays), known)
+  groups = sprays.group_by(spray => spray.line)
+  proof sum_by_groups(sprays, spray => spray.line, groups, spray => spray.span.length())
+  for line, on_line in groups {
+    invariant by_line.sum(coats => length_of(coats))
+        + _rest.entry_list().sum(entry => entry.value.sum(spray => spray.span.length()))
+      == (old by_line).sum(coats => length_of(coats)) + sprays.sum(spray => spray.span.length())
+    invariant every other in 0..by_line.size {
+      spans_in(by_line[other])
+        == spans_in((old by_line)[other])
+          + if _rest.has(other) { [] } else { spans_on(sprays, other) }
+    }
+
+    by_line[line].push(on_line.map(spray => spray.span))
+  }
+}
+
+fn paint_line(line: Line, coats: [Coat], known: [Pattern]) -> PaintedLine {
+  claim result.sprayed() == length_of(coats)
+  claim result.line == line and result.is_painted_once_by(spans_in(coats))
+
+  found = stretches.recognize(coats, known)
   proof sum_by_stretch(found)
   PaintedLine { line, stretches: found }
 }

@@ -1,5 +1,5 @@
 // Lets a test draw a line, with one character for each millimeter and `#` for paint.
-import ./paint { Mark, Span }
+import ./paint { Coat, Span }
 import ./patterns { Pattern }
 
 pub const solid = Pattern {
@@ -31,13 +31,13 @@ pub const close = Pattern {
 
 pub const known: List<Pattern> = [solid, wide, close]
 
-pub fn marks_of(picture: Str) -> List<Mark> {
+pub fn coat_of(picture: Str) -> Coat {
   var sprays = List<Span>()
   for at, byte in picture.bytes {
     if byte == '#' { sprays.push(Span { start: at, end: at + 1 }) }
   }
 
-  paint.merge(sprays)
+  sprays
 }
 
 // Draws each span with its letter, on a row as long as the picture.

@@ -21,10 +21,9 @@ pub fn gaps_in(stretch: Stretch) -> List<Gap> {
   marks = stretch.marks
   var gaps = List<Gap>(), good_dashes: (Span, Span)? = none
   for at in 1..marks.size {
-    if pattern.kind == :dashed and pattern.fits(marks[at - 1].span) {
-      next = marks[at..].first_where(mark => pattern.fits(mark.span))
-        else panic("a stretch ends with a good mark")
-      good_dashes = (marks[at - 1].span, next.span)
+    if pattern.kind == :dashed and stretch.is_good[at - 1] {
+      flawed_count = stretch.is_good[at..].find(true) else panic("a stretch ends with a good mark")
+      good_dashes = (marks[at - 1].span, marks[at + flawed_count].span)
     }
 
     hole = Span { start: marks[at - 1].span.end, end: marks[at].span.start }

@@ -1,15 +1,16 @@
-import ./drawing { draw, marks_of }
+import ./drawing { coat_of, draw }
 
-// The second row shows each gap in the first as `g`, and each break as `b`.
+// Each row is a coat, but for the last, which shows each gap as `g`, and each break as `b`.
 fn finds(rows: Str) {
-  [picture, expected] = rows.lines() else panic("there are two rows")
-  found = stretches.recognize(marks_of(picture), drawing.known)
+  var pictures = rows.lines()
+  expected = pictures.pop() else panic("there are rows")
+  found = stretches.recognize(pictures.map(coat_of), drawing.known)
   var spans = found.flat_map(stretch => gaps_in(stretch)).map(gap => (gap.span, u8('g')))
   for at in 1..found.size {
     if break_between(found[at - 1], found[at]) is some(span) { spans.push((span, 'b')) }
   }
 
-  expect draw(picture, spans) == expected
+  expect draw(pictures[0], spans) == expected
 }
 
 test "a hole in a solid line is a gap, unless it's within the tolerance or ends the stretch" {
@@ -51,6 +52,22 @@ test "a change of pattern is a break only if it's longer than the spaces beside 
   finds("""
     ########.........####........####..........########..##
     .................................bbbbbbbbbb........bb..
+    """)
+}
+
+test "a dash that every coat missed is in step with the upper end of the mark below" {
+  finds("""
+    ####........####....................####........####...
+    ...####........####....................####........####
+    ...........................gggg........................
+    """)
+}
+
+test "a dash that every coat missed still has to leave half a space" {
+  finds("""
+    ####........####....................####........####.....
+    .....####........####....................####........####
+    .........................................................
     """)
 }
 

@@ -24,6 +24,9 @@ pub spec fn Span.covers(self, millimeter: Int) -> Bool { @start <= millimeter < 
 // An unbroken piece of paint. `repeated` is the length of all its coats after the first.
 pub data Mark { span: Span, repeated: Int }
 
+// The sprays that one pass laid on one line.
+pub type Coat = List<Span>
+
 pub spec fn is_sprayed(sprays: [Span], millimeter: Int) -> Bool {
   any spray in sprays { spray.covers(millimeter) }
 }

@@ -1,9 +1,11 @@
 // Divides the marks of one line into stretches, each of which has one pattern or none.
-import ./paint { Mark, Span }
+import ./paint { Coat, Mark, Span }
 import ./patterns { Pattern }
 
-// Neighboring marks, in order. If there's a pattern, the first and the last of them fit it.
-pub data Stretch { pattern: Pattern?, marks: List<Mark> } where marks.size > 0
+// Neighboring marks, in order. A mark is good if it fits the pattern, or took it from a known dash.
+// If there's a pattern, the first and the last marks are good.
+pub data Stretch { pattern: Pattern?, marks: List<Mark>, is_good: List<Bool> }
+  where marks.size > 0, is_good.size == marks.size
 
 pub fn Stretch.line_type(self) -> Str {
   if @pattern is some(pattern) { pattern.name } else { patterns.unrecognized }
@@ -16,13 +18,17 @@ pub fn Stretch.span(self) -> Span {
 // The index of a mark's pattern, or none until one is found.
 type Label = Size?
 
-// Takes marks in order along the road, as `paint.merge` gives them.
-pub fn recognize(marks: [Mark], known: [Pattern]) -> List<Stretch> {
-  // Each mark is in exactly one stretch.
-  claim result.flat_map(stretch => stretch.marks) == marks
+fn unlabeled(marks: [Span]) -> List<Label> { List<Label>.filled(marks.size, none) }
 
+// Takes all of a line's coats, in any order.
+pub fn recognize(coats: [Coat], known: [Pattern]) -> List<Stretch> {
+  // Each mark is in exactly one stretch.
+  claim result.flat_map(stretch => stretch.marks) == paint.merge(coats.flat_map(coat => coat))
+
+  marks = paint.merge(coats.flat_map(coat => coat))
   spans = marks.map(mark => mark.span)
-  labels = label_all(spans, known)
+  dash_labels = label_known_dashes(spans, coats, known)
+  labels = label_rest(dash_labels, spans, known)
   var stretches = List<Stretch>(), first = 0
   while first < marks.size {
     label = labels[first]
@@ -34,7 +40,16 @@ pub fn recognize(marks: [Mark], known: [Pattern]) -> List<Stretch> {
       end += 1
     }
 
-    stretches.push(Stretch { pattern: label.map(index => known[index]), marks: marks[first..end] })
+    stretches.push(Stretch {
+      pattern: label.map(index => known[index]),
+      marks: marks[first..end],
+      is_good: List.filled_by(
+        end - first,
+        at => label is some(index)
+          and (dash_labels[first + at] == index or known[index].fits(spans[first + at])),
+      ),
+    })
+
     first = end
   }
 
@@ -47,9 +62,45 @@ fn max_gap(label: Label, known: [Pattern]) -> Int {
   known.map(pattern => pattern.max_gap).max() else 0
 }
 
-// The strongest evidence comes first, and no later step changes a label.
-fn label_all(marks: [Span], known: [Pattern]) -> List<Label> {
-  var labels = List<Label>.filled(marks.size, none)
+// What the coats, each taken alone, laid inside one mark.
+data Pieces { longest: Int = 0, known_dashes: KnownDashes = :absent }
+type KnownDashes = absent | all_of(pattern: Size) | mixed
+
+// Takes an unbroken piece of one coat, and the label that it has in that coat alone.
+fn Pieces.add(edit self, piece: Span, label: Label, known: [Pattern]) {
+  @longest = max(@longest, piece.length())
+  if label is some(index) and known[index].kind == :dashed and known[index].fits(piece) {
+    agrees = @known_dashes == :absent or @known_dashes == :all_of(index)
+    @known_dashes = if agrees { :all_of(index) } else { :mixed }
+  }
+}
+
+fn Pieces.label(self, known: [Pattern]) -> Label {
+  :all_of(index) = @known_dashes else return none
+  if @longest <= known[index].paint + known[index].tolerance { index } else { none }
+}
+
+// Coats that are out of step leave marks and spaces of any length, so a dash is known by the coat
+// that laid it. `marks` are those that all the coats leave together.
+fn label_known_dashes(marks: [Span], coats: [Coat], known: [Pattern]) -> List<Label> {
+  // The marks of a single coat are its pieces, so they needn't be read twice.
+  if coats.size == 1 { return unlabeled(marks) }
+
+  var inside = List.filled(marks.size, Pieces {})
+  for coat in coats {
+    pieces = paint.merge(coat).map(piece => piece.span)
+    labels = label_rest(unlabeled(pieces), pieces, known)
+    for at, piece in pieces {
+      inside[marks.partition_point(mark => mark.end < piece.end)].add(piece, labels[at], known)
+    }
+  }
+
+  inside.map(pieces => pieces.label(known))
+}
+
+// Labels marks by their lengths and spaces. The strongest evidence comes first, and no step changes
+// a label that's already there.
+fn label_rest(take labels: List<Label>, marks: [Span], known: [Pattern]) -> List<Label> {
   label_runs(edit labels, marks, known)
   label_dashes_in_step(edit labels, marks, known)
   label_solids(edit labels, marks, known)

@@ -1,10 +1,12 @@
-import ./drawing { draw, marks_of }
+import ./drawing { coat_of, draw }
 
-// The second row shows each stretch of the first, by the first letter of its line type.
+// Each row is a coat, but for the last, which shows each stretch by its line type's first letter.
 fn recognizes(rows: Str) {
-  [picture, expected] = rows.lines() else panic("there are two rows")
-  found = recognize(marks_of(picture), drawing.known)
-  expect draw(picture, found.map(stretch => (stretch.span(), stretch.line_type()[0]))) == expected
+  var pictures = rows.lines()
+  expected = pictures.pop() else panic("there are rows")
+  found = recognize(pictures.map(coat_of), drawing.known)
+  expect draw(pictures[0], found.map(stretch => (stretch.span(), stretch.line_type()[0])))
+    == expected
 }
 
 test "solid and dashed stretches are told apart" {
@@ -59,6 +61,109 @@ test "a close pattern with dashes missing isn't taken for a wide one" {
 
 test "dashes that are long enough to be solid are still dashes" {
   long = Pattern { name: "long", kind: :dashed, paint: 8, space: 2, tolerance: 0, max_gap: 9 }
-  found = recognize(marks_of("########..########"), [drawing.solid, long])
+  found = recognize([coat_of("########..########")], [drawing.solid, long])
   expect found.map(stretch => stretch.line_type()) == ["long"]
+}
+
+test "coats of dashes are dashes even where they leave no space" {
+  recognizes("""
+    ####........####........
+    ....####........####....
+    ........####........####
+    wwwwwwwwwwwwwwwwwwwwwwww
+    """)
+}
+
+test "a known dash decides a mark until one coat's piece of it is too long for a dash" {
+  recognizes("""
+    ####........####........####.....
+    ............................#####
+    wwwwwwwwwwwwwwwwwwwwwwwwwwwwwwwww
+    """)
+  recognizes("""
+    ####........####........####.....
+    ...........................######
+    wwwwwwwwwwwwwwww........sssssssss
+    """)
+}
+
+test "known dashes of two patterns don't decide a mark" {
+  recognizes("""
+    ####........####........####................
+    ............................####..####..####
+    ####........####........####................
+    wwwwwwwwwwwwwwww........ssssssss..cccccccccc
+    """)
+}
+
+test "a coat's lone dash isn't a known dash" {
+  recognizes("""
+    ####....
+    ....####
+    ssssssss
+    """)
+}
+
+test "a coat's short dash isn't a known dash" {
+  recognizes("""
+    ####........####........##..........####........####
+    ..........................###.......................
+    .............................###....................
+    wwwwwwwwwwwwwwww........ssssssss....wwwwwwwwwwwwwwww
+    """)
+}
+
+test "marks that no coat shows to be dashes can still make a run together" {
+  recognizes("""
+    ####........##..
+    ..............##
+    wwwwwwwwwwwwwwww
+    """)
+}
+
+test "a lone dash beside a widened mark joins it only if its own coat shows it to be a dash" {
+  recognizes("""
+    ####........####....................####
+    ..####........####......................
+    wwwwwwwwwwwwwwwwwwwwwwwwwwwwwwwwwwwwwwww
+    """)
+  recognizes("""
+    ####........####..........................
+    ..####........####........................
+    ......................................####
+    wwwwwwwwwwwwwwwwww....................uuuu
+    """)
+}
+
+test "a known dash in a hole of a solid line keeps its pattern" {
+  recognizes("""
+    ####........####........####
+    ##########........##########
+    ssssssssss..wwww..ssssssssss
+    """)
+}
+
+// Lengths of paint and of bare road that are at or near the patterns' own.
+const paint_lengths = [4, 4, 4, 3, 5, 1, 6, 9]
+const bare_lengths = [8, 2, 8, 2, 20, 14, 5, 40]
+type Choice = Int where 0 <= it < 8
+
+test "a line with one coat is judged by its lengths and spaces alone" (
+  choices: List<(Choice, Choice)>,
+) {
+  var coat = List<Span>(), start = 0
+  for (paint_choice, bare_choice) in choices {
+    end = start + paint_lengths[paint_choice]
+    coat.push(Span { start, end })
+    start = end + bare_lengths[bare_choice]
+  }
+
+  found = recognize([coat], drawing.known)
+  labels = label_rest(unlabeled(coat), coat, drawing.known)
+  expect found.flat_map(stretch => stretch.marks.map(_ => stretch.pattern))
+    == labels.map(label => label.map(index => drawing.known[index]))
+  for stretch in found {
+    expect stretch.is_good
+      == stretch.marks.map(mark => stretch.pattern is some(pattern) and pattern.fits(mark.span))
+  }
 }

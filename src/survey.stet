@@ -45,9 +45,12 @@ fn survey_road(road: Road) -> SurveyedRoad {
 
 pub fn total_length(sprays: [Spray]) -> Int { sprays.sum(spray => spray.span.length()) }
 
+pub spec fn placed_by(passes: [SurveyedPass]) -> [Spray] {
+  passes.flat_map(pass => if pass.placement is :placed(placed) { placed } else { [] })
+}
+
 pub fn SurveyedRoad.placed_sprays(self) -> List<Spray> {
-  claim result
-    == @passes.flat_map(pass => if pass.placement is :placed(placed) { placed } else { [] })
+  claim result == placed_by(@passes)
 
   var sprays = List<Spray>()
   for pass in @passes {
