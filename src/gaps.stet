@@ -1,21 +1,34 @@
 // Finds the bare road that should have been painted.
-import ./paint { Mark, Span }
+import ./paint { Span }
 import ./patterns { Pattern }
 import ./stretches { Stretch }
 
 // Bare road that needs another pass. `missing` leaves out any spaces between the dashes to paint.
 pub data Gap { span: Span, missing: Int }
 
-spec fn is_in_a_hole(marks: [Mark], span: Span) -> Bool {
+spec fn is_in_a_bad_hole(stretch: Stretch, span: Span) -> Bool {
+  marks = stretch.marks
   any at in 1..marks.size {
-    marks[at - 1].span.end <= span.start and span.end <= marks[at].span.start
+    marks[at - 1].span.end <= span.start
+      and span.end <= marks[at].span.start
+      and not is_good_space(stretch, at)
   }
+}
+
+// The hole below a mark is between two good marks, and no longer than the pattern's space may be.
+spec fn is_good_space(stretch: Stretch, at: Int) -> Bool {
+  1 <= at < stretch.marks.size
+    and stretch.is_good[at - 1]
+    and stretch.is_good[at]
+    and stretch.pattern is some(pattern)
+    and stretch.marks[at].span.start - stretch.marks[at - 1].span.end
+      <= pattern.space + pattern.tolerance
 }
 
 // Returns the gaps inside a stretch, with at most one for each hole between its marks.
 pub fn gaps_in(stretch: Stretch) -> List<Gap> {
-  // A gap lies wholly between two neighboring marks.
-  claim every gap in result { is_in_a_hole(stretch.marks, gap.span) }
+  // A gap lies wholly between two neighboring marks, and never in a good space.
+  claim every gap in result { is_in_a_bad_hole(stretch, gap.span) }
 
   pattern = stretch.pattern else return []
   marks = stretch.marks
