@@ -298,10 +298,10 @@ data Dash { paint: Slip, space: Slip }
 
 // A flawless run of dashes, which follows `lead` of bare road.
 data Run { lead: Shift, first_two: [Dash; 2], others: List<Dash> }
-data Coat { heading: Heading, runs: List<Run> }
+data FlawlessCoat { heading: Heading, runs: List<Run> }
 
 // Returns the dashes of each run.
-fn Coat.lay_out(self, pattern: Pattern) -> List<List<Span>> {
+fn FlawlessCoat.lay_out(self, pattern: Pattern) -> List<List<Span>> {
   var runs = List<List<Span>>(), start = 0
   for run in @runs {
     var dashes = List<Span>()
@@ -318,18 +318,18 @@ fn Coat.lay_out(self, pattern: Pattern) -> List<List<Span>> {
   runs
 }
 
-fn Coat.pass(self, pattern: Pattern) -> Pass {
+fn FlawlessCoat.pass(self, pattern: Pattern) -> Pass {
   pass_over(@heading, @lay_out(pattern).flat_map(run => run))
 }
 
-test "flawless coats of one pattern are billed wholly as that pattern" (coats: List<Coat>) {
+test "flawless coats of one pattern are billed wholly as that pattern" (coats: List<FlawlessCoat>) {
   pattern = each(drawing.wide, drawing.close)
   printed = report_on(zero_marker, coats.map(coat => coat.pass(pattern)))
   expect rows_under(printed, "Quantities").filter(row => row[0] == "yellow").map(row => row[1])
     == if coats.all(coat => coat.runs.is_empty()) { [] } else { [pattern.name] }
 }
 
-test "nobody is sent to paint the spaces of a flawless coat" (coats: List<Coat>) {
+test "nobody is sent to paint the spaces of a flawless coat" (coats: List<FlawlessCoat>) {
   pattern = each(drawing.wide, drawing.close)
   printed = report_on(zero_marker, coats.map(coat => coat.pass(pattern)))
   listed = rows_under(printed, "Gaps").map(row => (millimeters(row[3]), millimeters(row[4])))
@@ -339,7 +339,7 @@ test "nobody is sent to paint the spaces of a flawless coat" (coats: List<Coat>)
 }
 
 test "a solid line is solid, whatever dashes are under it" (
-  coats: List<Coat>,
+  coats: List<FlawlessCoat>,
   start: Shift,
   extra: Shift,
 ) {
