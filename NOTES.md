@@ -15,6 +15,10 @@
   to leave half a space before the next good mark, however many coats there are. So no gap is listed
   for one dash that was missed by coats more than half a space out of step either way: for the
   sample's `broken`, between 4.5 m and 7.5 m.
+- **Which passes are flawless, for rules 8 and 9?** Each pass is judged by the lengths and spaces
+  that it leaves, so two kinds don't count. One backs up and repaints its own dashes out of step,
+  which can read as solid. The other leaves another pattern's space between two runs. If both
+  patterns have the same dash, it can read as the other one with dashes missing.
 
 ## Rules that must always hold
 1. A stretch of the same line painted twice is billed once, whichever way the truck was traveling.

@@ -290,6 +290,11 @@ test "long marks that no pass shows to be dashes are solid" {
   ]
 }
 
+test "a pass that backs up over its own dashes is one coat" {
+  expect findings([pass_over(:up, broken_from(0)[..2] + broken_from(2100)[..2])])
+    == ["Stretches: solid 0.000 17.100 10.200 1.800", "Gaps: solid 5.100 12.000 6.900"]
+}
+
 type Shift = Int where 0 <= it <= 40
 
 // How far off a dash and the space after it are, in tolerances.

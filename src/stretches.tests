@@ -96,6 +96,18 @@ test "known dashes of two patterns don't decide a mark" {
     """)
 }
 
+test "two runs of a coat that are another pattern's space apart can read as that pattern" {
+  recognizes("""
+    ####........####..####........####
+    cccccccccccccccccccccccccccccccccc
+    """)
+  recognizes("""
+    ####........####..####........####
+    ####........####..................
+    wwwwwwwwwwwwwwww..cccccccccccccccc
+    """)
+}
+
 test "a coat's lone dash isn't a known dash" {
   recognizes("""
     ####....
