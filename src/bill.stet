@@ -127,6 +127,53 @@ pub fn tally(marks: [Mark]) -> Tally {
   }
 }
 
+// What a length's price depends on.
+spec data Price { color: Color, line_type: Text }
+
+spec fn Quantity.has(self, price: Price) -> Bool {
+  @color == price.color and @line_type == price.line_type
+}
+
+// The line type is named here from the pattern, and not by the code's own `Stretch.line_type`.
+spec fn Price.applies_to(self, line: Line, stretch: Stretch) -> Bool {
+  @color == line.color
+    and if stretch.pattern is some(pattern) {
+      @line_type == pattern.name
+    } else {
+      @line_type == "unrecognized"
+    }
+}
+
+spec fn Price.billed_on(self, painted: PaintedLine) -> Int {
+  painted.stretches.sum(stretch => if @applies_to(painted.line, stretch) {
+    stretch.marks.sum(mark => mark.span.length())
+  } else {
+    0
+  })
+}
+
+spec fn Price.repeated_on(self, painted: PaintedLine) -> Int {
+  painted.stretches.sum(stretch => if @applies_to(painted.line, stretch) {
+    stretch.marks.sum(mark => mark.repeated)
+  } else {
+    0
+  })
+}
+
+spec fn Price.billed_in(self, rows: [Quantity]) -> Int {
+  rows.sum(row => if row.has(self) { row.tally.billed } else { 0 })
+}
+
+spec fn Price.repeated_in(self, rows: [Quantity]) -> Int {
+  rows.sum(row => if row.has(self) { row.tally.repeated } else { 0 })
+}
+
+spec fn has_no_price_twice(rows: [Quantity]) -> Bool {
+  every i in 0..rows.size, j in 0..i {
+    rows[i].color != rows[j].color or rows[i].line_type != rows[j].line_type
+  }
+}
+
 // Returns a row for each color and line type that was painted.
 pub fn quantities(lines: [PaintedLine]) -> List<Quantity> {
   // The marks are what's billed, and the rest of the spray is repeated.
@@ -136,18 +183,61 @@ pub fn quantities(lines: [PaintedLine]) -> List<Quantity> {
   claim result.sum(row => row.tally.billed + row.tally.repeated)
     == lines.sum(line => line.sprayed())
 
+  // Each length is in the one row for its line's color and its stretch's line type.
+  claim has_no_price_twice(result)
+  claim every price: Price {
+    price.billed_in(result) == lines.sum(line => price.billed_on(line))
+  }
+
+  claim every price: Price {
+    price.repeated_in(result) == lines.sum(line => price.repeated_on(line))
+  }
+
   var rows = List<Quantity>()
-  for painted in lines {
-    for stretch in painted.stretches {
-      add_to_row(edit rows, Quantity {
-        color: painted.line.color,
-        line_type: stretch.line_type(),
-        tally: tally(stretch.marks),
-      })
+  for at, painted in lines {
+    invariant has_no_price_twice(rows)
+    invariant rows.sum(row => row.tally.billed) == lines[..at].sum(
+      line => line.stretches.sum(stretch => stretch.marks.sum(mark => mark.span.length()))
+    )
+    invariant rows.sum(row => row.tally.billed + row.tally.repeated)
+      == lines[..at].sum(line => line.sprayed())
+    invariant every price: Price {
+      price.billed_in(rows) == lines[..at].sum(line => price.billed_on(line))
     }
+
+    invariant every price: Price {
+      price.repeated_in(rows) == lines[..at].sum(line => price.repeated_on(line))
+    }
+
+    add_line(edit rows, painted)
   }
 
   rows.sorted_by(row => (Int(row.color), row.line_type == patterns.unrecognized, row.line_type[..]))
+}
+
+fn add_line(edit rows: List<Quantity>, painted: PaintedLine) {
+  proved require has_no_price_twice(rows)
+  claim has_no_price_twice(rows)
+  claim rows.sum(row => row.tally.billed)
+    == (old rows).sum(row => row.tally.billed)
+      + painted.stretches.sum(stretch => stretch.marks.sum(mark => mark.span.length()))
+  claim rows.sum(row => row.tally.billed + row.tally.repeated)
+    == (old rows).sum(row => row.tally.billed + row.tally.repeated) + painted.sprayed()
+  claim every price: Price {
+    price.billed_in(rows) == price.billed_in(old rows) + price.billed_on(painted)
+  }
+
+  claim every price: Price {
+    price.repeated_in(rows) == price.repeated_in(old rows) + price.repeated_on(painted)
+  }
+
+  for stretch in painted.stretches {
+    add_to_row(edit rows, Quantity {
+      color: painted.line.color,
+      line_type: stretch.line_type(),
+      tally: tally(stretch.marks),
+    })
+  }
 }
 
 fn add_to_row(edit rows: List<Quantity>, take added: Quantity) {
