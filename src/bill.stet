@@ -19,12 +19,15 @@ pub spec fn PaintedLine.sprayed(self) -> Int {
   @stretches.sum(stretch => sprayed_on(stretch.marks))
 }
 
-// The line's marks don't overlap, and cover just what the sprays do.
+// The line's marks don't overlap, cover just what the sprays do, and each has its own repeats.
 pub spec fn PaintedLine.is_painted_once_by(self, sprays: [Span]) -> Bool {
   marks = @stretches.flat_map(stretch => stretch.marks)
   (every i in 0..marks.size, j in 0..i { marks[j].span.end < marks[i].span.start })
     and every millimeter: Int {
       paint.is_marked(marks, millimeter) == paint.is_sprayed(sprays, millimeter)
+    }
+    and every mark in marks {
+      mark.span.length() + mark.repeated == paint.sprayed_in(mark.span, sprays)
     }
 }
 

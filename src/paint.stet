@@ -35,6 +35,15 @@ pub spec fn is_marked(marks: [Mark], millimeter: Int) -> Bool {
   any mark in marks { mark.span.covers(millimeter) }
 }
 
+// The length of the sprays that lie inside a span, with all their coats.
+pub spec fn sprayed_in(span: Span, sprays: [Span]) -> Int {
+  sprays.sum(spray => if span.start <= spray.start and spray.end <= span.end {
+    spray.length()
+  } else {
+    0
+  })
+}
+
 // Merges the sprays on one line, given in any order, into the marks that they left on the road.
 pub fn merge(sprays: [Span]) -> List<Mark> {
   // The marks are in order, with bare road between them, so no millimeter is in two.
@@ -50,6 +59,11 @@ pub fn merge(sprays: [Span]) -> List<Mark> {
     == sprays.sum(spray => spray.length())
   claim every mark in result { mark.repeated >= 0 }
 
+  // A repeat is counted on the mark where it landed.
+  claim every mark in result {
+    mark.span.length() + mark.repeated == sprayed_in(mark.span, sprays)
+  }
+
   ordered = sprays.sorted_by(spray => spray.start)
   var marks = List<Mark>()
   for at, spray in ordered {
@@ -61,8 +75,29 @@ pub fn merge(sprays: [Span]) -> List<Mark> {
 
     invariant marks.sum(mark => mark.span.length() + mark.repeated)
       == ordered[..at].sum(done => done.length())
+    invariant every done in ordered[..at] {
+      marks.last() is some(last) and done.end <= last.span.end
+    }
 
+    invariant every mark in marks {
+      mark.span.length() + mark.repeated == sprayed_in(mark.span, ordered[..at])
+    }
+
+    spec before = marks
     add_coat(edit marks, spray)
+    spec newest = marks[marks.size - 1].span
+    prove if marks.size > before.size {
+      every done in ordered[..at] { done.end < newest.start }
+    }
+
+    prove if marks.size > before.size { sprayed_in(newest, ordered[..at]) == 0 }
+    prove if marks.size == before.size {
+      every done in ordered[..at] { done.end <= before[before.size - 1].span.end }
+    }
+
+    prove if marks.size == before.size {
+      sprayed_in(newest, ordered[..at]) == sprayed_in(before[before.size - 1].span, ordered[..at])
+    }
   }
 
   marks
