@@ -1,7 +1,10 @@
 // Follows a pass by its wheel alone. Positions here are millimeters ahead of where the pass began,
 // and say nothing yet about where that is on the road.
+part proofs/wheel
+
 import ./log { Assignment, Calibration, Event, Gun, Pass, gun_count }
 import ./paint { Span }
+import ./travel { Nozzle, State }
 
 const nanometers_per_mm = 1_000_000
 const longest_road_mm = 4_294_967_295
@@ -15,6 +18,23 @@ pub data Spray { line: Size, span: Span }
 
 pub data Sighting { marker: u16, offset: Offset }
 pub data Track { sprays: List<Spray> = [], sightings: List<Sighting> = [] }
+
+// How many of the sprays cover a millimeter of a line.
+pub spec fn coats_in(sprays: [Spray], line: Int, millimeter: Int) -> Int {
+  sprays.count(spray => spray.line == line and spray.span.covers(millimeter))
+}
+
+spec fn Track.seen(self) -> [(u16, Int)] {
+  @sightings.map(sighting => (sighting.marker, Int(sighting.offset)))
+}
+
+// Each marker is where the truck was, and each millimeter has a spray for every time that an open
+// gun went over it.
+pub spec fn Track.follows(self, pass: Pass) -> Bool {
+  @seen() == travel.sightings(pass, pass.events.size) and every line: Int, millimeter: Int {
+    coats_in(@sprays, line, millimeter) == travel.coats(pass, pass.events.size, line, millimeter)
+  }
+}
 
 pub table Fault       | message: Str {
   too_far             | "the truck goes farther than the longest road"
@@ -62,6 +82,10 @@ type Truck {
 
 // Records what an open gun has sprayed so far, and starts its next spray here.
 fn Truck.end_spray(edit self, gun: Gun) {
+  claim every line: Int, millimeter: Int {
+    @coats(line, millimeter) == (old self).coats(line, millimeter)
+  }
+
   :open(assignment, since) = @guns[gun] else return
   here = @odometer.offset()
   @guns[gun] = :open(assignment, since: here)
@@ -71,20 +95,62 @@ fn Truck.end_spray(edit self, gun: Gun) {
 }
 
 fn Truck.end_sprays(edit self) {
-  for gun in 0..gun_count { @end_spray(u8(gun)) }
+  claim every line: Int, millimeter: Int {
+    @coats(line, millimeter) == (old self).coats(line, millimeter)
+  }
+
+  claim every gun in 0..gun_count { @guns[gun] == (old @guns)[gun].restarted(@odometer.offset()) }
+  claim @state() == (old self).state()
+  claim @track.sightings == old @track.sightings
+
+  for gun in 0..gun_count {
+    invariant every line: Int, millimeter: Int {
+      @coats(line, millimeter) == (old self).coats(line, millimeter)
+    }
+
+    invariant every other in 0..gun_count {
+      @guns[other]
+        == if other < gun {
+          (old @guns)[other].restarted(@odometer.offset())
+        } else {
+          (old @guns)[other]
+        }
+    }
+
+    @end_spray(u8(gun))
+  }
+}
+
+fn Truck.roll(edit self, pulses: i32) {
+  proved require @has_not_turned()
+  claim succeeds == (old self).state().allows(:roll(pulses), @line_count)
+  claim if succeeds { @comes_after(old self, :roll(pulses)) }
+
+  // An open gun that turns back paints over its own paint, which makes a second spray.
+  if pulses != 0 and (pulses < 0) != @is_backing {
+    @end_sprays()
+    @is_backing = pulses < 0
+  }
+
+  spec from = @here()
+  @odometer.roll(pulses)
+  prove if @is_backing { @here() <= from } else { from <= @here() }
+  prove every line: Int, millimeter: Int {
+    unfinished(@guns[..], @here(), line, millimeter)
+      == unfinished(@guns[..], from, line, millimeter)
+        + @state().guns.count(gun => gun.sweeps(from, @here(), line, millimeter))
+  } by {
+    sprays_grow(@guns[..], from, @here(), line, millimeter)
+  }
 }
 
 fn Truck.apply(edit self, event: Event) {
-  match event {
-    :roll(pulses) => {
-      // An open gun that turns back paints over its own paint, which makes a second spray.
-      if pulses != 0 and (pulses < 0) != @is_backing {
-        @end_sprays()
-        @is_backing = pulses < 0
-      }
+  proved require @has_not_turned()
+  claim succeeds == (old self).state().allows(event, @line_count)
+  claim if succeeds { @comes_after(old self, event) }
 
-      @odometer.roll(pulses)
-    }
+  match event {
+    :roll(pulses) => @roll(pulses)
     :calibrate(calibration) => @odometer.calibration = calibration
     :marker(marker) => @track.sightings.push(Sighting { marker, offset: @odometer.offset() })
     :assign(gun, assignment) => {
@@ -107,11 +173,36 @@ fn Truck.apply(edit self, event: Event) {
 
 // Follows a pass on a road that has `line_count` lines.
 pub fn follow(pass: Pass, line_count: Size) -> Track {
+  // A pass is refused exactly when it has an event that no truck could log.
+  claim succeeds == travel.is_possible(pass, line_count)
+  claim if succeeds { result.follows(pass) }
+
   var truck = Truck { odometer: Odometer { calibration: pass.calibration }, line_count }
   for at, event in pass.events {
+    invariant truck.state() == travel.state(pass, at)
+      and truck.has_not_turned()
+      and truck.line_count == line_count
+    invariant every done in 0..at {
+      travel.state(pass, done).allows(pass.events[done], line_count)
+    }
+
+    invariant truck.track.seen() == travel.sightings(pass, at)
+    invariant every line: Int, millimeter: Int {
+      truck.coats(line, millimeter) == travel.coats(pass, at, line, millimeter)
+    }
+
+    spec before = truck
     truck.apply(event) catch fault { fail BadEvent { event: at + 1, fault } }
+    prove truck.state() == travel.state(pass, at + 1)
+    prove before.here() == travel.state(pass, at).offset()
+    prove truck.here() == travel.state(pass, at + 1).offset()
+    prove identical(before.state().guns, travel.state(pass, at).guns)
   }
 
   truck.end_sprays()
+  prove every line: Int, millimeter: Int {
+    unfinished(truck.guns[..], truck.here(), line, millimeter) == 0
+  }
+
   truck.track
 }
