@@ -3,6 +3,8 @@
 // The wheel measures from the nearest known marker. Between two of them, its distances are scaled
 // to meet both. Otherwise a slightly wrong wheel would put a second coat beside the first, and both
 // would be billed.
+part placing_rules, proofs/placing
+
 import ./log { Heading }
 import ./paint { Position, Span }
 import ./wheel { Offset, Sighting, Spray, Track }
@@ -29,6 +31,16 @@ pub fn place(track: Track, heading: Heading, markers: Map<u16, u32>) -> Placemen
   claim (result is :unplaced(:no_known_marker))
     == every sighting in track.sightings { not markers.has(sighting.marker) }
 
+  // If the wheel is right, the pass is placed, and each spray is just where it was painted.
+  claim every start: Position {
+    if begins_at(start, track, heading, markers) {
+      result is :placed(placed) and are_moved(start, heading, track.sprays, placed)
+    }
+  }
+
+  // Whatever the wheel, it's scaled to markers that agree, or set aside for two that don't.
+  claim result.is_right_for(track, heading, markers)
+
   known = track.sightings.filter(sighting => markers.has(sighting.marker))
   if known.is_empty() { return :unplaced(:no_known_marker) }
 
@@ -37,12 +49,17 @@ pub fn place(track: Track, heading: Heading, markers: Map<u16, u32>) -> Placemen
     along: heading.sign * markers[sighting.marker],
   })
 
+  prove seen == fixes_seen(track, heading, markers)
+  prove every start: Position {
+    if begins_at(start, track, heading, markers) { are_exact(seen, start, heading) }
+  }
+
   fixes = consistent_fixes(seen) else return :unplaced(:markers_disagree)
-  :placed(track.sprays.filter_map(spray => {
-    start = heading.sign * distance_along(fixes, spray.span.start)
-    end = heading.sign * distance_along(fixes, spray.span.end)
-    Spray { line: spray.line, span: try Span.between(start, end) }
-  }))
+  prove every start: Position {
+    if begins_at(start, track, heading, markers) { are_exact(fixes, start, heading) }
+  }
+
+  :placed(place_sprays(fixes, heading, track.sprays))
 }
 
 fn agrees(earlier: Fix, later: Fix) -> Bool {
@@ -54,9 +71,15 @@ fn agrees(earlier: Fix, later: Fix) -> Bool {
 // Returns fixes that each lie beyond the one before, or none if any two neighbors disagree. A
 // marker that's seen again, as when the truck backs over it, is checked and then left out.
 fn consistent_fixes(seen: [Fix]) -> List<Fix>? {
+  claim if result is some(fixes) { stand_for(fixes, seen) } else { has_disagreement(seen) }
+
+  ordered = seen.sorted_by(fix => fix.offset)
   var fixes = List<Fix>()
-  for fix in seen.sorted_by(each_fix => each_fix.offset) {
+  for at, fix in ordered {
+    invariant stand_for(fixes, ordered[..at])
+
     if fixes.last() is some(last) {
+      prove last.offset <= fix.offset and seen.has(last) and seen.has(fix)
       if not agrees(last, fix) { return none }
       if fix.offset == last.offset or fix.along <= last.along { continue }
     }
@@ -67,7 +90,48 @@ fn consistent_fixes(seen: [Fix]) -> List<Fix>? {
   fixes
 }
 
+fn place_sprays(fixes: [Fix], heading: Heading, sprays: [Spray]) -> List<Spray> {
+  proved require fixes.size > 0 and is_rising(fixes)
+  claim are_scaled(fixes, heading, sprays, result)
+  claim every start: Position {
+    if are_exact(fixes, start, heading) { are_moved(start, heading, sprays, result) }
+  }
+
+  var placed = List<Spray>()
+  for at, spray in sprays {
+    invariant are_scaled(fixes, heading, sprays[..at], placed)
+    invariant every start: Position {
+      if are_exact(fixes, start, heading) { are_moved(start, heading, sprays[..at], placed) }
+    }
+
+    if place_spray(fixes, heading, spray) is some(landed) { placed.push(landed) }
+  }
+
+  placed
+}
+
+fn place_spray(fixes: [Fix], heading: Heading, spray: Spray) -> Spray? {
+  proved require fixes.size > 0 and is_rising(fixes)
+  claim is_scaled(fixes, heading, spray, result)
+  claim every start: Position {
+    if are_exact(fixes, start, heading) {
+      result is some(placed) and is_moved(start, heading, spray, placed)
+    }
+  }
+
+  from = distance_along(fixes, spray.span.start)
+  to = distance_along(fixes, spray.span.end)
+  proof scaling_keeps_order(fixes, spray.span.start, from, spray.span.end, to)
+  Spray { line: spray.line, span: try Span.between(heading.sign * from, heading.sign * to) }
+}
+
 fn distance_along(fixes: [Fix], offset: Position) -> Int {
+  proved require fixes.size > 0 and is_rising(fixes)
+  claim lands_at(fixes, offset, result)
+  claim every lead: Int {
+    if every fix in fixes { fix.along == fix.offset + lead } { result == offset + lead }
+  }
+
   passed = fixes.partition_point(fix => fix.offset <= offset)
   from = fixes[max(passed - 1, 0)]
   if passed == 0 or passed == fixes.size { return from.along + offset - from.offset }
