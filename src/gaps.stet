@@ -1,4 +1,6 @@
 // Finds the bare road that should have been painted.
+part gaps_rules
+
 import ./paint { Span }
 import ./patterns { Pattern }
 import ./stretches { Stretch }
@@ -6,40 +8,41 @@ import ./stretches { Stretch }
 // Bare road that needs another pass. `missing` leaves out any spaces between the dashes to paint.
 pub data Gap { span: Span, missing: Int }
 
-spec fn is_in_a_bad_hole(stretch: Stretch, span: Span) -> Bool {
-  marks = stretch.marks
-  any at in 1..marks.size {
-    marks[at - 1].span.end <= span.start
-      and span.end <= marks[at].span.start
-      and not is_good_space(stretch, at)
-  }
-}
-
-// The hole below a mark is between two good marks, and no longer than the pattern's space may be.
-spec fn is_good_space(stretch: Stretch, at: Int) -> Bool {
-  1 <= at < stretch.marks.size
-    and stretch.is_good[at - 1]
-    and stretch.is_good[at]
-    and stretch.pattern is some(pattern)
-    and stretch.marks[at].span.start - stretch.marks[at - 1].span.end
-      <= pattern.space + pattern.tolerance
-}
-
 // Returns the gaps inside a stretch, with at most one for each hole between its marks.
 pub fn gaps_in(stretch: Stretch) -> List<Gap> {
   // A gap lies wholly between two neighboring marks, and never in a good space.
   claim every gap in result { is_in_a_bad_hole(stretch, gap.span) }
 
+  // All the paint that's owed is listed, and nothing else is.
+  claim are_due(result, stretch, stretch.marks.size)
+
   pattern = stretch.pattern else return []
   marks = stretch.marks
   var gaps = List<Gap>(), good_dashes: (Span, Span)? = none
+  spec var below = 0
+  spec var above = 0
   for at in 1..marks.size {
+    invariant are_due(gaps, stretch, at)
+    invariant every gap in gaps { is_in_a_bad_hole(stretch, gap.span) }
+    invariant if good_dashes is some((before, after)) {
+      pattern.kind == :dashed
+        and are_around(stretch, below, at - 1, above)
+        and before == marks[below].span
+        and after == marks[above].span
+    }
+
     if pattern.kind == :dashed and stretch.is_good[at - 1] {
       flawed_count = stretch.is_good[at..].find(true) else panic("a stretch ends with a good mark")
       good_dashes = (marks[at - 1].span, marks[at + flawed_count].span)
+      spec below = at - 1
+      spec above = at + flawed_count
     }
 
     hole = Span { start: marks[at - 1].span.end, end: marks[at].span.start }
+    prove if pattern.kind == :dashed and good_dashes is not none {
+      are_around(stretch, below, at, above)
+    }
+
     if hole.length() <= pattern.tolerance { continue }
     match pattern.kind {
       :solid => gaps.push(Gap { span: hole, missing: hole.length() })
@@ -63,11 +66,27 @@ fn missing_dashes(pattern: Pattern, hole: Span, before: Span, after: Span) -> Ga
   // The space between two good dashes is never a gap.
   claim if after.start - before.end <= pattern.space + pattern.tolerance { result is none }
 
+  // Every dash that's owed is in the gap.
+  claim if hole.length() > pattern.tolerance {
+    is_dashed_gap(result, pattern, Extent { start: hole.start, end: hole.end }, before, after)
+  }
+
   cycle = pattern.cycle()
   owed = (after.start - before.end - pattern.space / 2).floor_div(cycle)
   first = max((hole.start + pattern.tolerance - before.end).floor_div(cycle) + 1, 1)
   last = min((hole.end - pattern.tolerance + pattern.paint - before.end).ceil_div(cycle) - 1, owed)
+  spec extent = Extent { start: hole.start, end: hole.end }
+  prove every number: Int {
+    if hole.length() > pattern.tolerance {
+      is_owed(pattern, extent, before, after, number) == (first <= number <= last)
+    }
+  }
+
   if first > last { return none }
+
+  prove if hole.length() > pattern.tolerance {
+    is_owed(pattern, extent, before, after, first) and is_owed(pattern, extent, before, after, last)
+  }
 
   span = Span {
     start: max(hole.start, before.end + first * cycle - pattern.paint),

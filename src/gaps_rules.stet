@@ -1,0 +1,101 @@
+// Which bare road is a gap, written from NOTES.md for claims to use. None of it runs.
+part of gaps
+
+spec fn is_in_a_bad_hole(stretch: Stretch, span: Span) -> Bool {
+  marks = stretch.marks
+  any at in 1..marks.size {
+    marks[at - 1].span.end <= span.start
+      and span.end <= marks[at].span.start
+      and not is_good_space(stretch, at)
+  }
+}
+
+// The hole below a mark is between two good marks, and no longer than the pattern's space may be.
+spec fn is_good_space(stretch: Stretch, at: Int) -> Bool {
+  1 <= at < stretch.marks.size
+    and stretch.is_good[at - 1]
+    and stretch.is_good[at]
+    and stretch.pattern is some(pattern)
+    and stretch.marks[at].span.start - stretch.marks[at - 1].span.end
+      <= pattern.space + pattern.tolerance
+}
+
+// The road from `start` up to `end`, which is nothing if they're in the wrong order.
+spec data Extent { start: Int, end: Int }
+
+spec fn hole_below(stretch: Stretch, at: Int) -> Extent {
+  (some(lower), some(upper)) = (stretch.marks.get(at - 1), stretch.marks.get(at))
+    else return Extent { start: 0, end: 0 }
+  Extent { start: lower.span.end, end: upper.span.start }
+}
+
+// `below` and `above` are the nearest good marks on either side of the hole below mark `at`.
+spec fn are_around(stretch: Stretch, below: Int, at: Int, above: Int) -> Bool {
+  0 <= below < at <= above < stretch.marks.size
+    and stretch.is_good[below]
+    and stretch.is_good[above]
+    and every between in below + 1..above { not stretch.is_good[between] }
+}
+
+// The part of a hole where dash `number` belongs, counting from the good mark `before`.
+spec fn bare_part(pattern: Pattern, hole: Extent, before: Span, number: Int) -> Extent {
+  end = before.end + number * (pattern.paint + pattern.space)
+  Extent { start: max(end - pattern.paint, hole.start), end: min(end, hole.end) }
+}
+
+// The dash leaves half a space ahead of `after`, and more than the tolerance of it is in the hole.
+spec fn is_owed(pattern: Pattern, hole: Extent, before: Span, after: Span, number: Int) -> Bool {
+  bare = bare_part(pattern, hole, before, number)
+  number >= 1
+    and before.end + number * (pattern.paint + pattern.space) + pattern.space / 2 <= after.start
+    and bare.end - bare.start > pattern.tolerance
+}
+
+// The gap runs from the first paint that's owed in the hole to the last, and counts no spaces.
+spec fn is_dashed_gap(
+  gap: Gap?,
+  pattern: Pattern,
+  hole: Extent,
+  before: Span,
+  after: Span,
+) -> Bool {
+  found = gap else return every number: Int { not is_owed(pattern, hole, before, after, number) }
+  any first: Int, last: Int {
+    is_owed(pattern, hole, before, after, first)
+      and is_owed(pattern, hole, before, after, last)
+      and (every number: Int {
+        if is_owed(pattern, hole, before, after, number) { first <= number <= last }
+      })
+      and found.span.start == bare_part(pattern, hole, before, first).start
+      and found.span.end == bare_part(pattern, hole, before, last).end
+      and found.missing == found.span.end - found.span.start - (last - first) * pattern.space
+  }
+}
+
+// This is what has to be listed for the hole below mark `at`.
+spec fn is_due(gap: Gap?, stretch: Stretch, at: Int) -> Bool {
+  pattern = stretch.pattern else return gap is none
+  hole = hole_below(stretch, at)
+  if hole.end - hole.start <= pattern.tolerance { return gap is none }
+  if pattern.kind == :dashed {
+    return any below: Int, above: Int {
+      are_around(stretch, below, at, above)
+        and is_dashed_gap(gap, pattern, hole, stretch.marks[below].span, stretch.marks[above].span)
+    }
+  }
+
+  gap is some(found)
+    and found.span.start == hole.start
+    and found.span.end == hole.end
+    and found.missing == hole.end - hole.start
+}
+
+// The gaps are what's due for each hole among the first `count` marks, in order, and no more.
+spec fn are_due(gaps: [Gap], stretch: Stretch, count: Int) -> Bool {
+  if count <= 1 { return gaps.is_empty() }
+
+  (is_due(none, stretch, count - 1) and are_due(gaps, stretch, count - 1))
+    or (gaps.last() is some(gap)
+      and is_due(gap, stretch, count - 1)
+      and are_due(gaps[..gaps.size - 1], stretch, count - 1))
+}
