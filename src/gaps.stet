@@ -1,7 +1,8 @@
 // Finds the bare road that should have been painted.
-part gaps_rules
+part gaps_rules, proofs/gaps
 
-import ./paint { Span }
+import ./bill { PaintedLine }
+import ./paint { Mark, Span }
 import ./patterns { Pattern }
 import ./stretches { Stretch }
 
@@ -98,10 +99,32 @@ fn missing_dashes(pattern: Pattern, hole: Span, before: Span, after: Span) -> Ga
 
 // Returns the bare road between two neighboring stretches, if it's more than either pattern leaves.
 pub fn break_between(before: Stretch, after: Stretch) -> Span? {
+  // A break is the whole hole, and is left out only if one of the patterns allows that hole.
+  spec start = before.marks[before.marks.size - 1].span.end
+  spec end = after.marks[0].span.start
+  claim (result is none) == (allows_hole(before, end - start) or allows_hole(after, end - start))
+  claim if result is some(span) { span.start == start and span.end == end }
+
   hole = Span { start: before.span().end, end: after.span().start }
   if hole.length() > max(usual_hole(before), usual_hole(after)) { hole } else { none }
 }
 
 fn usual_hole(stretch: Stretch) -> Int {
   if stretch.pattern is some(pattern) { pattern.space + pattern.tolerance } else { 0 }
+}
+
+// Nobody is sent back to paint what's already painted: no gap in a stretch, and no break after it,
+// has a millimeter that any of the line's sprays covered. `bill.painted_lines` makes such lines.
+pub proof fn only_bare_road_is_listed(painted: PaintedLine, sprays: [Span], at: Size) {
+  require painted.is_painted_once_by(sprays), at < painted.stretches.size
+  claim if gaps_in(painted.stretches[at]) returns listed {
+    every gap in listed { is_bare(gap.span, sprays) }
+  }
+
+  claim if painted.stretches.get(at + 1) is some(next)
+      and break_between(painted.stretches[at], next) returns some(span) {
+    is_bare(span, sprays)
+  }
+
+  holes_are_bare(painted, sprays, at)
 }

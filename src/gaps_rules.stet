@@ -99,3 +99,13 @@ spec fn are_due(gaps: [Gap], stretch: Stretch, count: Int) -> Bool {
       and is_due(gap, stretch, count - 1)
       and are_due(gaps[..gaps.size - 1], stretch, count - 1))
 }
+
+spec fn allows_hole(stretch: Stretch, length: Int) -> Bool {
+  stretch.pattern is some(pattern) and length <= pattern.space + pattern.tolerance
+}
+
+spec fn is_bare(span: Span, sprays: [Span]) -> Bool {
+  every millimeter: Int {
+    if span.covers(millimeter) { not paint.is_sprayed(sprays, millimeter) }
+  }
+}

@@ -1,0 +1,72 @@
+// Why a hole in a stretch is a hole in its whole line.
+part of gaps
+
+proof fn marks_of_a_stretch(line: [Stretch], at: Int) {
+  require 0 <= at < line.size
+
+  spec marks = line.flat_map(found => found.marks)
+  spec first = line[..at].flat_map(found => found.marks).size
+  claim line[..at + 1].flat_map(found => found.marks).size == first + line[at].marks.size
+  claim first + line[at].marks.size <= marks.size
+  claim every index, mark in line[at].marks { marks.get(first + index) == mark }
+
+  prove line == line[..at] + [line[at]] + line[at + 1..]
+  prove marks
+    == line[..at].flat_map(found => found.marks)
+      + line[at].marks
+      + line[at + 1..].flat_map(found => found.marks)
+}
+
+proof fn hole_is_unmarked(marks: [Mark], above: Int) {
+  require every i in 0..marks.size, j in 0..i { marks[j].span.end < marks[i].span.start }
+  require 1 <= above < marks.size
+  claim every millimeter: Int {
+    if is_between(marks[above - 1], millimeter, marks[above]) {
+      not paint.is_marked(marks, millimeter)
+    }
+  }
+}
+
+spec fn is_between(lower: Mark, millimeter: Int, upper: Mark) -> Bool {
+  lower.span.end <= millimeter < upper.span.start
+}
+
+// Nothing was sprayed between two marks of a stretch, or between it and the next stretch.
+proof fn holes_are_bare(painted: PaintedLine, sprays: [Span], at: Size) {
+  require painted.is_painted_once_by(sprays), at < painted.stretches.size
+
+  spec own = painted.stretches[at].marks
+  claim every above in 1..own.size {
+    every millimeter: Int {
+      if is_between(own[above - 1], millimeter, own[above]) {
+        not paint.is_sprayed(sprays, millimeter)
+      }
+    }
+  }
+
+  claim if painted.stretches.get(at + 1) is some(next) {
+    every millimeter: Int {
+      if is_between(own[own.size - 1], millimeter, next.marks[0]) {
+        not paint.is_sprayed(sprays, millimeter)
+      }
+    }
+  }
+
+  marks = painted.stretches.flat_map(found => found.marks)
+  first = painted.stretches[..at].flat_map(found => found.marks).size
+  marks_of_a_stretch(painted.stretches, at)
+  prove every above in 1..own.size {
+    every millimeter: Int {
+      if is_between(own[above - 1], millimeter, own[above]) {
+        not paint.is_marked(marks, millimeter)
+      }
+    }
+  } by {
+    hole_is_unmarked(marks, first + above)
+  }
+
+  if at + 1 < painted.stretches.size {
+    marks_of_a_stretch(painted.stretches, at + 1)
+    hole_is_unmarked(marks, first + own.size)
+  }
+}
