@@ -44,7 +44,13 @@ pub fn Pattern.fits(self, mark: Span) -> Bool {
 
 pub data BadPatterns { message: Text }
 
+pub spec fn are_distinct(known: [Pattern]) -> Bool {
+  every i in 0..known.size, j in 0..i { known[i] != known[j] }
+}
+
 pub fn parse(text: Str) -> List<Pattern> {
+  claim if succeeds { are_distinct(result) }
+
   options = csv.RecordOptions { trim_cells: true }
   patterns = csv.decode<Pattern>(text, ',', options) catch e { fail BadPatterns { message: "{e}" } }
   if patterns.is_empty() { fail BadPatterns { message: "there are no patterns" } }
@@ -53,7 +59,10 @@ pub fn parse(text: Str) -> List<Pattern> {
   }
 
   var names = Set<Text>.of([unrecognized])
-  for pattern in patterns {
+  for at, pattern in patterns {
+    invariant are_distinct(patterns[..at])
+    invariant every earlier in patterns[..at] { names.has(unicode.name_key(earlier.name)) }
+
     if not names.add(unicode.name_key(pattern.name)) {
       fail BadPatterns { message: "the name {pattern.name} is taken" }
     }

@@ -20,10 +20,34 @@ type Label = Size?
 
 fn unlabeled(marks: [Span]) -> List<Label> { List<Label>.filled(marks.size, none) }
 
+// Both have the same pattern, which bridges the hole between them.
+spec fn should_be_joined(before: Stretch, after: Stretch) -> Bool {
+  before.pattern is some(pattern)
+    and after.pattern == pattern
+    and after.marks[0].span.start - before.marks[before.marks.size - 1].span.end <= pattern.max_gap
+}
+
+spec fn Stretch.knows_its_whole_dashes(self) -> Bool {
+  pattern = @pattern else return true
+  every at, mark in @marks {
+    if pattern.kind == :dashed and (mark.span.length() - pattern.paint).abs() <= pattern.tolerance {
+      @is_good[at]
+    }
+  }
+}
+
 // Takes all of a line's coats, in any order.
 pub fn recognize(coats: [Coat], known: [Pattern]) -> List<Stretch> {
   // Each mark is in exactly one stretch.
   claim result.flat_map(stretch => stretch.marks) == paint.merge(coats.flat_map(coat => coat))
+
+  // A hole that a pattern bridges stays inside its stretch, where gaps are looked for.
+  claim if patterns.are_distinct(known) {
+    every at in 1..result.size { not should_be_joined(result[at - 1], result[at]) }
+  }
+
+  // A dash of the right length is good, so a good space beside another is never a gap.
+  claim every stretch in result { stretch.knows_its_whole_dashes() }
 
   marks = paint.merge(coats.flat_map(coat => coat))
   spans = marks.map(mark => mark.span)
@@ -31,6 +55,25 @@ pub fn recognize(coats: [Coat], known: [Pattern]) -> List<Stretch> {
   labels = label_rest(dash_labels, spans, known)
   var stretches = List<Stretch>(), first = 0
   while first < marks.size {
+    invariant stretches.flat_map(stretch => stretch.marks) == marks[..first]
+    invariant every stretch in stretches { stretch.knows_its_whole_dashes() }
+    invariant if patterns.are_distinct(known) {
+      every at in 1..stretches.size { not should_be_joined(stretches[at - 1], stretches[at]) }
+    }
+
+    invariant if stretches.last() is some(last) {
+      first > 0 and last.marks[last.marks.size - 1] == marks[first - 1]
+    }
+
+    invariant if patterns.are_distinct(known)
+        and first < marks.size
+        and stretches.last() is some(last)
+        and labels.get(first) is some(some(index))
+        and known.get(index) is some(pattern)
+        and last.pattern == pattern {
+      marks[first].span.start - last.marks[last.marks.size - 1].span.end > pattern.max_gap
+    }
+
     label = labels[first]
     longest_hole = max_gap(label, known)
     var end = first + 1
