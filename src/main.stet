@@ -9,6 +9,16 @@ import ./report
 import ./samples
 import ./survey { SurveyedRoad }
 
+// A damaged log is never turned into a bill: nothing is printed until the decoder has accepted a
+// log, and the survey has accepted all of that log's events.
+claim before io.with_stdout(_) {
+  any decoder.decode(_) returned log {
+    any survey.survey(surveyed) returned _ { identical(surveyed, log) }
+  }
+}
+
+claim never uses Stdout except [io.with_stdout, cli.read, cli.report]
+
 // Turns a road striping truck's log into painted lines and billable lengths.
 type Command =
   | report(log: cli.File, Billing)  // print quantities, stretches and gaps
