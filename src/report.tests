@@ -1,10 +1,9 @@
 // Compares the printed report with a model: a truck that moves one pulse at a time along a road
 // which counts the coats on each millimeter. The model is written from FORMAT.md.
-import ./decoder
 import ./drawing
-import ./encoder
-import ./log { Assignment, Event, Heading, Job, Line, Log, Pass, Road }
+import ./log { Assignment, Event, Heading, Job, Line, Pass, Road }
 import ./patterns
+import ./printout { millimeters, rows_under }
 import ./samples
 
 type Pulses = i32 where -12 <= it <= 12
@@ -108,21 +107,7 @@ const lines: List<Line> = [
 
 fn report_on(markers: Map<u16, u32>, passes: [Pass], known: [Pattern] = drawing.known) -> Text {
   jobs = passes.map(pass => Job { name: "job", passes: [pass] })
-  file = encoder.encode(Log { roads: [Road { name: "A7", markers, lines, jobs }] })
-  billing(survey.survey(decoder.decode(file)), known)
-}
-
-// Returns the words of each row of the section whose title begins with `title`.
-fn rows_under(printed: Str, title: Str) -> List<List<Text>> {
-  section =
-    printed.split_text("\n\n").first_where(part => part.starts_with(title)) else panic("no {title}")
-  section.lines()
-    .map(row => row.words().map(word => Text(word)))
-    .split_off(min(2, section.lines().size))
-}
-
-fn millimeters(cell: Str) -> Int {
-  cell.replace(".", "").to_int() else panic("{cell} isn't a length")
+  printout.report_of([Road { name: "A7", markers, lines, jobs }], known)
 }
 
 test "the report agrees with a count of each millimeter's coats" (trips: List<Trip>) {

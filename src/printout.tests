@@ -1,0 +1,24 @@
+// Lets a test print a report from a log's bytes, and read its tables back.
+import ./decoder
+import ./encoder
+import ./log { Log, Road }
+import ./patterns { Pattern }
+import ./report
+import ./survey
+
+pub fn report_of(roads: [Road], known: [Pattern]) -> Text {
+  report.billing(survey.survey(decoder.decode(encoder.encode(Log { roads }))), known)
+}
+
+// Returns the words of each row of the section whose title begins with `title`.
+pub fn rows_under(printed: Str, title: Str) -> List<List<Text>> {
+  section =
+    printed.split_text("\n\n").first_where(part => part.starts_with(title)) else panic("no {title}")
+  section.lines()
+    .map(row => row.words().map(word => Text(word)))
+    .split_off(min(2, section.lines().size))
+}
+
+pub fn millimeters(cell: Str) -> Int {
+  cell.replace(".", "").to_int() else panic("{cell} isn't a length")
+}
