@@ -37,6 +37,7 @@
 - A third coat counts as repeated again. So does paint laid while backing over the same line.
 - Between two known markers, the wheel's distances are scaled to meet both, which changes the
   sprayed length. The report shows each pass's length both ways. Elsewhere the wheel alone measures.
+  That places the truck. A gun is its whole setback behind it, which is never scaled.
 - A pass is set aside if its wheel and two neighboring markers differ by more than 1 m plus 2% of the
   distance by wheel. A marker that the road doesn't list is ignored.
 - Paint before a road's zero point has a negative position.

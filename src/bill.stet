@@ -2,9 +2,9 @@
 import ./log { Color, Line }
 import ./paint { Coat, Mark, Span }
 import ./patterns { Pattern }
+import ./placing { Spray }
 import ./stretches { Stretch }
 import ./survey { SurveyedRoad }
-import ./wheel { Spray }
 
 pub data PaintedLine { line: Line, stretches: List<Stretch> }
 

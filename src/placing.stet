@@ -2,12 +2,12 @@
 //
 // The wheel measures from the nearest known marker. Between two of them, its distances are scaled
 // to meet both. Otherwise a slightly wrong wheel would put a second coat beside the first, and both
-// would be billed.
+// would be billed. A gun's setback is a true length whatever the wheel says, so it's never scaled.
 part placing_rules, proofs/placing
 
 import ./log { Heading }
 import ./paint { Position, Span }
-import ./wheel { Offset, Sighting, Spray, Track }
+import ./wheel { Offset, Sighting, Stroke, Track }
 
 // How far the wheel may be from the distance between two markers. More than that isn't wear or a
 // late button, but a wrong marker, heading or calibration, and nothing says which.
@@ -19,7 +19,9 @@ pub table Reason   | message: Str {
   markers_disagree | "its markers disagree with its wheel or heading"
 }
 
-// A placed spray's span is in road positions.
+// The paint that a stroke left, in road positions.
+pub data Spray { line: Size, span: Span }
+
 pub type Placement = placed(List<Spray>) | unplaced(Reason)
 
 // A known marker that the truck went past. `along` is its position on the road, negated for a truck
@@ -34,7 +36,7 @@ pub fn place(track: Track, heading: Heading, markers: Map<u16, u32>) -> Placemen
   // If the wheel is right, the pass is placed, and each spray is just where it was painted.
   claim every start: Position {
     if begins_at(start, track, heading, markers) {
-      result is :placed(placed) and are_moved(start, heading, track.sprays, placed)
+      result is :placed(placed) and are_moved(start, heading, track.strokes, placed)
     }
   }
 
@@ -59,7 +61,7 @@ pub fn place(track: Track, heading: Heading, markers: Map<u16, u32>) -> Placemen
     if begins_at(start, track, heading, markers) { are_exact(fixes, start, heading) }
   }
 
-  :placed(place_sprays(fixes, heading, track.sprays))
+  :placed(place_strokes(fixes, heading, track.strokes))
 }
 
 fn agrees(earlier: Fix, later: Fix) -> Bool {
@@ -90,39 +92,41 @@ fn consistent_fixes(seen: [Fix]) -> List<Fix>? {
   fixes
 }
 
-fn place_sprays(fixes: [Fix], heading: Heading, sprays: [Spray]) -> List<Spray> {
+fn place_strokes(fixes: [Fix], heading: Heading, strokes: [Stroke]) -> List<Spray> {
   proved require fixes.size > 0 and is_rising(fixes)
-  claim are_scaled(fixes, heading, sprays, result)
+  claim are_scaled(fixes, heading, strokes, result)
   claim every start: Position {
-    if are_exact(fixes, start, heading) { are_moved(start, heading, sprays, result) }
+    if are_exact(fixes, start, heading) { are_moved(start, heading, strokes, result) }
   }
 
   var placed = List<Spray>()
-  for at, spray in sprays {
-    invariant are_scaled(fixes, heading, sprays[..at], placed)
+  for at, stroke in strokes {
+    invariant are_scaled(fixes, heading, strokes[..at], placed)
     invariant every start: Position {
-      if are_exact(fixes, start, heading) { are_moved(start, heading, sprays[..at], placed) }
+      if are_exact(fixes, start, heading) { are_moved(start, heading, strokes[..at], placed) }
     }
 
-    if place_spray(fixes, heading, spray) is some(landed) { placed.push(landed) }
+    if place_stroke(fixes, heading, stroke) is some(landed) { placed.push(landed) }
   }
 
   placed
 }
 
-fn place_spray(fixes: [Fix], heading: Heading, spray: Spray) -> Spray? {
+fn place_stroke(fixes: [Fix], heading: Heading, stroke: Stroke) -> Spray? {
   proved require fixes.size > 0 and is_rising(fixes)
-  claim is_scaled(fixes, heading, spray, result)
+  claim is_scaled(fixes, heading, stroke, result)
   claim every start: Position {
     if are_exact(fixes, start, heading) {
-      result is some(placed) and is_moved(start, heading, spray, placed)
+      result is some(placed) and is_moved(start, heading, stroke, placed)
     }
   }
 
-  from = distance_along(fixes, spray.span.start)
-  to = distance_along(fixes, spray.span.end)
-  proof scaling_keeps_order(fixes, spray.span.start, from, spray.span.end, to)
-  Spray { line: spray.line, span: try Span.between(heading.sign * from, heading.sign * to) }
+  from = distance_along(fixes, stroke.span.start)
+  to = distance_along(fixes, stroke.span.end)
+  proof scaling_keeps_order(fixes, stroke.span.start, from, stroke.span.end, to)
+  start = heading.sign * (from - stroke.setback)
+  end = heading.sign * (to - stroke.setback)
+  Spray { line: stroke.line, span: try Span.between(start, end) }
 }
 
 fn distance_along(fixes: [Fix], offset: Position) -> Int {

@@ -4,10 +4,16 @@ fn sprays(ends: [(Position, Position)]) -> List<Spray> {
   ends.map(((start, end)) => Spray { line: 0, span: Span { start, end } })
 }
 
-// Places sprays from a pass that saw each of these markers at the offset beside it.
-fn placed(heading: Heading, seen: [(u16, Offset)], ends: [(Position, Position)]) -> Placement {
+// Places strokes from a pass that saw each of these markers at the offset beside it.
+fn placed(
+  heading: Heading,
+  seen: [(u16, Offset)],
+  ends: [(Position, Position)],
+  setback: i16 = 0,
+) -> Placement {
   sightings = seen.map(((marker, offset)) => Sighting { marker, offset })
-  place(Track { sprays: sprays(ends), sightings }, heading, markers)
+  strokes = ends.map(((start, end)) => Stroke { line: 0, setback, span: Span { start, end } })
+  place(Track { strokes, sightings }, heading, markers)
 }
 
 test "one marker places the paint before it and after it, in either direction" {
@@ -48,6 +54,13 @@ test "two wrong wheels going opposite ways agree on where a dash is" {
   dash = sprays([(120_000, 123_000)])
   expect placed(:up, [(1, 0), (2, 101_000)], [(20_200, 23_230)]) == :placed(dash)
   expect placed(:down, [(2, 0), (1, 99_000)], [(76_230, 79_200)]) == :placed(dash)
+}
+
+test "a gun is exactly its setback behind a marker that the truck is level with" {
+  expect placed(:up, [(1, 0), (2, 101_000)], [(0, 101_000)], setback: 5000)
+    == :placed(sprays([(95_000, 195_000)]))
+  expect placed(:down, [(2, 0), (1, 99_000)], [(0, 99_000)], setback: -700)
+    == :placed(sprays([(99_300, 199_300)]))
 }
 
 test "markers may be passed while backing up, and passed again" {

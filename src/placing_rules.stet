@@ -17,15 +17,15 @@ pub spec fn begins_at(start: Int, track: Track, heading: Heading, markers: Map<u
     }
 }
 
-pub spec fn are_moved(start: Int, heading: Heading, sprays: [Spray], placed: [Spray]) -> Bool {
-  placed.size == sprays.size
-    and every at, spray in sprays { is_moved(start, heading, spray, placed[at]) }
+pub spec fn are_moved(start: Int, heading: Heading, strokes: [Stroke], placed: [Spray]) -> Bool {
+  placed.size == strokes.size
+    and every at, stroke in strokes { is_moved(start, heading, stroke, placed[at]) }
 }
 
-spec fn is_moved(start: Int, heading: Heading, spray: Spray, placed: Spray) -> Bool {
-  one = ahead_of(start, heading, spray.span.start)
-  other = ahead_of(start, heading, spray.span.end)
-  placed.line == spray.line
+spec fn is_moved(start: Int, heading: Heading, stroke: Stroke, placed: Spray) -> Bool {
+  one = ahead_of(start, heading, stroke.span.start - stroke.setback)
+  other = ahead_of(start, heading, stroke.span.end - stroke.setback)
+  placed.line == stroke.line
     and placed.span.start == min(one, other)
     and placed.span.end == max(one, other)
 }
@@ -41,7 +41,7 @@ pub spec fn Placement.is_right_for(
     :unplaced(:no_known_marker) => seen.is_empty()
     :unplaced(:markers_disagree) => has_disagreement(seen)
     :placed(placed) => not seen.is_empty() and any fixes: List<Fix> {
-      stand_for(fixes, seen) and are_scaled(fixes, heading, track.sprays, placed)
+      stand_for(fixes, seen) and are_scaled(fixes, heading, track.strokes, placed)
     }
   }
 }
@@ -108,27 +108,31 @@ spec fn lands_at(fixes: [Fix], offset: Int, along: Int) -> Bool {
     }
 }
 
-// A spray keeps its line, and runs between where its ends land. It's only dropped if they meet.
-spec fn is_scaled(fixes: [Fix], heading: Heading, spray: Spray, placed: Spray?) -> Bool {
-  Span { start, end } = spray.span
+// A stroke's spray is on its line, and exactly its setback behind where its ends land. There's no
+// spray only if they land together.
+spec fn is_scaled(fixes: [Fix], heading: Heading, stroke: Stroke, placed: Spray?) -> Bool {
+  Span { start, end } = stroke.span
   landed = placed else return any along: Int {
     lands_at(fixes, start, along) and lands_at(fixes, end, along)
   }
 
-  landed.line == spray.line
-    and if heading == :up {
-      lands_at(fixes, start, landed.span.start) and lands_at(fixes, end, landed.span.end)
-    } else {
-      lands_at(fixes, start, -landed.span.end) and lands_at(fixes, end, -landed.span.start)
-    }
+  (from, to) = if heading == :up {
+    (landed.span.start, landed.span.end)
+  } else {
+    (-landed.span.end, -landed.span.start)
+  }
+
+  landed.line == stroke.line
+    and lands_at(fixes, start, from + stroke.setback)
+    and lands_at(fixes, end, to + stroke.setback)
 }
 
-// Each spray is scaled in its turn, and there are no others.
-spec fn are_scaled(fixes: [Fix], heading: Heading, sprays: [Spray], placed: [Spray]) -> Bool {
-  spray = sprays.last() else return placed.is_empty()
-  earlier = sprays[..sprays.size - 1]
-  (is_scaled(fixes, heading, spray, none) and are_scaled(fixes, heading, earlier, placed))
+// Each stroke is scaled in its turn, and there are no other sprays.
+spec fn are_scaled(fixes: [Fix], heading: Heading, strokes: [Stroke], placed: [Spray]) -> Bool {
+  stroke = strokes.last() else return placed.is_empty()
+  earlier = strokes[..strokes.size - 1]
+  (is_scaled(fixes, heading, stroke, none) and are_scaled(fixes, heading, earlier, placed))
     or (placed.last() is some(landed)
-      and is_scaled(fixes, heading, spray, landed)
+      and is_scaled(fixes, heading, stroke, landed)
       and are_scaled(fixes, heading, earlier, placed[..placed.size - 1]))
 }

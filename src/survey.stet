@@ -3,9 +3,9 @@ part proofs/survey
 
 import ./log { Heading, Line, Log, Name, Pass, Road }
 import ./paint { Position }
-import ./placing { Placement }
+import ./placing { Placement, Spray }
 import ./travel
-import ./wheel { Spray, Track }
+import ./wheel { Stroke, Track }
 
 pub data SurveyedRoad { name: Name, lines: List<Line>, passes: List<SurveyedPass> }
 
@@ -33,10 +33,14 @@ spec fn begins_at(start: Int, pass: Pass, road: Road) -> Bool {
   }
 }
 
+spec fn coats_in(sprays: [Spray], line: Int, millimeter: Int) -> Int {
+  sprays.count(spray => spray.line == line and spray.span.covers(millimeter))
+}
+
 // Each millimeter of each line has a spray for every time that an open gun went over it.
 spec fn are_where_the_guns_went(placed: [Spray], start: Int, pass: Pass) -> Bool {
   every line: Int, millimeter: Position {
-    wheel.coats_in(placed, line, millimeter)
+    coats_in(placed, line, millimeter)
       == travel.coats(pass, pass.events.size, line, ahead(start, pass.heading, millimeter))
   }
 }
@@ -54,7 +58,7 @@ spec fn SurveyedPass.is_true_to(self, pass: Pass, road: Road) -> Bool {
   travel.is_possible(pass, road.lines.size)
     and (any track: Track {
       track.follows(pass)
-        and @by_wheel == track.sprays.sum(spray => spray.span.length())
+        and @by_wheel == track.strokes.sum(stroke => stroke.span.length())
         and @placement.is_right_for(track, pass.heading, road.markers)
     })
     and every start: Position {
@@ -139,7 +143,7 @@ fn survey_pass(road: Road, job: Name, number: Int, pass: Pass) -> SurveyedPass {
     job,
     number,
     heading: pass.heading,
-    by_wheel: total_length(track.sprays),
+    by_wheel: track.strokes.sum(stroke => stroke.span.length()),
     placement,
   }
 }

@@ -13,26 +13,27 @@ const farthest_nanometers = longest_road_mm * nanometers_per_mm
 pub type Offset = Int where -longest_road_mm <= it <= longest_road_mm
 type Nanometers = Int where -farthest_nanometers <= it <= farthest_nanometers
 
-// The paint that a gun laid on a line without closing or changing direction.
-pub data Spray { line: Size, span: Span }
+// Where the truck went while a gun painted a line, without closing or changing direction. The paint
+// is `setback` behind that. The two are kept apart because only the span is measured by the wheel.
+pub data Stroke { line: Size, setback: i16, span: Span }
 
 pub data Sighting { marker: u16, offset: Offset }
-pub data Track { sprays: List<Spray> = [], sightings: List<Sighting> = [] }
+pub data Track { strokes: List<Stroke> = [], sightings: List<Sighting> = [] }
 
-// How many of the sprays cover a millimeter of a line.
-pub spec fn coats_in(sprays: [Spray], line: Int, millimeter: Int) -> Int {
-  sprays.count(spray => spray.line == line and spray.span.covers(millimeter))
+// How many of the strokes painted a millimeter of a line.
+pub spec fn coats_in(strokes: [Stroke], line: Int, millimeter: Int) -> Int {
+  strokes.count(stroke => stroke.line == line and stroke.span.covers(millimeter + stroke.setback))
 }
 
 spec fn Track.seen(self) -> [(u16, Int)] {
   @sightings.map(sighting => (sighting.marker, Int(sighting.offset)))
 }
 
-// Each marker is where the truck was, and each millimeter has a spray for every time that an open
+// Each marker is where the truck was, and each millimeter has a stroke for every time that an open
 // gun went over it.
 pub spec fn Track.follows(self, pass: Pass) -> Bool {
   @seen() == travel.sightings(pass, pass.events.size) and every line: Int, millimeter: Int {
-    coats_in(@sprays, line, millimeter) == travel.coats(pass, pass.events.size, line, millimeter)
+    coats_in(@strokes, line, millimeter) == travel.coats(pass, pass.events.size, line, millimeter)
   }
 }
 
@@ -80,8 +81,8 @@ type Truck {
   track: Track = Track {},
 }
 
-// Records what an open gun has sprayed so far, and starts its next spray here.
-fn Truck.end_spray(edit self, gun: Gun) {
+// Records what an open gun has sprayed so far, and starts its next stroke here.
+fn Truck.end_stroke(edit self, gun: Gun) {
   claim every line: Int, millimeter: Int {
     @coats(line, millimeter) == (old self).coats(line, millimeter)
   }
@@ -89,12 +90,12 @@ fn Truck.end_spray(edit self, gun: Gun) {
   :open(assignment, since) = @guns[gun] else return
   here = @odometer.offset()
   @guns[gun] = :open(assignment, since: here)
-  if Span.between(since - assignment.setback, here - assignment.setback) is some(span) {
-    @track.sprays.push(Spray { line: assignment.line, span })
+  if Span.between(since, here) is some(span) {
+    @track.strokes.push(Stroke { line: assignment.line, setback: assignment.setback, span })
   }
 }
 
-fn Truck.end_sprays(edit self) {
+fn Truck.end_strokes(edit self) {
   claim every line: Int, millimeter: Int {
     @coats(line, millimeter) == (old self).coats(line, millimeter)
   }
@@ -117,7 +118,7 @@ fn Truck.end_sprays(edit self) {
         }
     }
 
-    @end_spray(u8(gun))
+    @end_stroke(u8(gun))
   }
 }
 
@@ -126,9 +127,9 @@ fn Truck.roll(edit self, pulses: i32) {
   claim succeeds == (old self).state().allows(:roll(pulses), @line_count)
   claim if succeeds { @comes_after(old self, :roll(pulses)) }
 
-  // An open gun that turns back paints over its own paint, which makes a second spray.
+  // An open gun that turns back paints over its own paint, which makes a second stroke.
   if pulses != 0 and (pulses < 0) != @is_backing {
-    @end_sprays()
+    @end_strokes()
     @is_backing = pulses < 0
   }
 
@@ -140,7 +141,7 @@ fn Truck.roll(edit self, pulses: i32) {
       == unfinished(@guns[..], from, line, millimeter)
         + @state().guns.count(gun => gun.sweeps(from, @here(), line, millimeter))
   } by {
-    sprays_grow(@guns[..], from, @here(), line, millimeter)
+    strokes_grow(@guns[..], from, @here(), line, millimeter)
   }
 }
 
@@ -165,7 +166,7 @@ fn Truck.apply(edit self, event: Event) {
     }
     :close(gun) => {
       :open(assignment, _) = @guns[gun] else fail Fault.already_closed
-      @end_spray(gun)
+      @end_stroke(gun)
       @guns[gun] = :closed(assignment)
     }
   }
@@ -199,7 +200,7 @@ pub fn follow(pass: Pass, line_count: Size) -> Track {
     prove identical(before.state().guns, travel.state(pass, at).guns)
   }
 
-  truck.end_sprays()
+  truck.end_strokes()
   prove every line: Int, millimeter: Int {
     unfinished(truck.guns[..], truck.here(), line, millimeter) == 0
   }

@@ -9,29 +9,29 @@ proof fn same_start(start: Int, track: Track, pass: Pass, road: Road) {
 proof fn moving_keeps_coats(
   start: Int,
   heading: Heading,
-  sprays: [Spray],
+  strokes: [Stroke],
   placed: [Spray],
   line: Int,
   millimeter: Int,
 ) {
-  require placing.are_moved(start, heading, sprays, placed)
-  claim wheel.coats_in(placed, line, millimeter)
-    == wheel.coats_in(sprays, line, ahead(start, heading, millimeter))
+  require placing.are_moved(start, heading, strokes, placed)
+  claim coats_in(placed, line, millimeter)
+    == wheel.coats_in(strokes, line, ahead(start, heading, millimeter))
 
-  last = sprays.size - 1
+  last = strokes.size - 1
   if last >= 0 {
-    moving_keeps_coats(start, heading, sprays[..last], placed[..last], line, millimeter)
+    moving_keeps_coats(start, heading, strokes[..last], placed[..last], line, millimeter)
   }
 }
 
 proof fn moved_where_the_guns_went(start: Position, track: Track, pass: Pass, placed: [Spray]) {
-  require track.follows(pass), placing.are_moved(start, pass.heading, track.sprays, placed)
+  require track.follows(pass), placing.are_moved(start, pass.heading, track.strokes, placed)
   claim are_where_the_guns_went(placed, start, pass)
 
   prove every line: Int, millimeter: Position {
-    wheel.coats_in(placed, line, millimeter)
-      == wheel.coats_in(track.sprays, line, ahead(start, pass.heading, millimeter))
+    coats_in(placed, line, millimeter)
+      == wheel.coats_in(track.strokes, line, ahead(start, pass.heading, millimeter))
   } by {
-    moving_keeps_coats(start, pass.heading, track.sprays, placed, line, millimeter)
+    moving_keeps_coats(start, pass.heading, track.strokes, placed, line, millimeter)
   }
 }

@@ -19,16 +19,16 @@ spec fn Truck.state(self) -> State {
 
 spec fn Truck.here(self) -> Int { @odometer.offset() }
 
-// Counts the sprays that are recorded, and those that open guns have yet to end.
+// Counts the strokes that are recorded, and those that open guns have yet to end.
 spec fn Truck.coats(self, line: Int, millimeter: Int) -> Int {
-  coats_in(@track.sprays, line, millimeter) + unfinished(@guns[..], @here(), line, millimeter)
+  coats_in(@track.strokes, line, millimeter) + unfinished(@guns[..], @here(), line, millimeter)
 }
 
 spec fn unfinished(guns: [GunState], here: Int, line: Int, millimeter: Int) -> Int {
   guns.count(gun => gun is :open(_, since) and gun.nozzle().sweeps(since, here, line, millimeter))
 }
 
-// The truck has gone just one way since each unfinished spray began.
+// The truck has gone just one way since each unfinished stroke began.
 spec fn Truck.has_not_turned(self) -> Bool {
   every gun in @guns {
     if gun is :open(_, since) {
@@ -54,8 +54,8 @@ spec fn Truck.comes_after(self, before: Truck, event: Event) -> Bool {
     }
 }
 
-// Going on in the same direction adds to each unfinished spray just what its gun goes over.
-proof fn sprays_grow(guns: [GunState], from: Int, to: Int, line: Int, millimeter: Int) {
+// Going on in the same direction adds to each unfinished stroke just what its gun goes over.
+proof fn strokes_grow(guns: [GunState], from: Int, to: Int, line: Int, millimeter: Int) {
   require every gun in guns {
     if gun is :open(_, since) { since <= from <= to or to <= from <= since }
   }
@@ -65,6 +65,6 @@ proof fn sprays_grow(guns: [GunState], from: Int, to: Int, line: Int, millimeter
       + guns.map(gun => gun.nozzle()).count(gun => gun.sweeps(from, to, line, millimeter))
 
   if guns.size > 0 {
-    sprays_grow(guns[..guns.size - 1], from, to, line, millimeter)
+    strokes_grow(guns[..guns.size - 1], from, to, line, millimeter)
   }
 }
