@@ -35,6 +35,7 @@
 ## Other rules
 - A dashed line is billed for its paint, not its spaces.
 - A third coat counts as repeated again. So does paint laid while backing over the same line.
+- The wheel is read to the nearest millimeter. An exact half goes the way that the truck faces.
 - Between two known markers, the wheel's distances are scaled to meet both, which changes the
   sprayed length. The report shows each pass's length both ways. Elsewhere the wheel alone measures.
   That places the truck. A gun is its whole setback behind it, which is never scaled.

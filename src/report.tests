@@ -8,6 +8,8 @@ import ./samples
 
 type Pulses = i32 where -12 <= it <= 12
 type PulseMillimeters = Int where 1 <= it <= 3
+type PulseQuarters = Int where 1 <= it <= 11  // These often leave the wheel on a half millimeter.
+type PulseNanometers = Int where 300_001 <= it <= 2_718_281
 type Setback = i16 where -3 <= it <= 3
 type ZeroOrOne = u8 where it <= 1
 type Start = Int where 10_000 <= it <= 10_030
@@ -17,6 +19,8 @@ type Step =
   | stripe(gun: ZeroOrOne, pulses: Pulses)
   | toggle(gun: ZeroOrOne)
   | calibrate(PulseMillimeters)
+  | calibrate_in_quarters(PulseQuarters)
+  | calibrate_finely(PulseNanometers)
   | move_gun(gun: ZeroOrOne, line: ZeroOrOne, setback: Setback)
   | known_marker
   | unknown_marker
@@ -30,10 +34,12 @@ data World {
   lost_lengths: List<Int> = [],
 }
 
+// `position` is the nearest millimeter, and the truck is `leftover` nanometers ahead of it.
 data ModelTruck {
   position: Int,
   facing: Int,
-  pulse: Int = 1,
+  leftover: Int = 0,
+  pulse: Int = 1_000_000,
   guns: [Assignment; 2] = [Assignment { line: 0 }, Assignment { line: 1 }],
   is_open: [Bool; 2] = [false, false],
   painted: List<(u8, Int)> = [],
@@ -42,16 +48,29 @@ data ModelTruck {
 
 fn ModelTruck.roll(edit self, pulses: Pulses) {
   @events.push(:roll(pulses))
-  for _ in 0..Int(pulses).abs() * @pulse {
-    next = @position + @facing * Int(pulses).sign()
-    for number, gun in @guns {
-      if @is_open[number] {
-        @painted.push((gun.line, min(@position, next) - @facing * gun.setback))
-      }
+  way = Int(pulses).sign()
+  for _ in 0..Int(pulses).abs() {
+    @leftover += way * @pulse
+    while not (-500_000 <= @leftover < 500_000) {
+      @leftover -= way * 1_000_000
+      @go_to(@position + @facing * way)
     }
-
-    @position = next
   }
+}
+
+fn ModelTruck.go_to(edit self, next: Int) {
+  for number, gun in @guns {
+    if @is_open[number] {
+      @painted.push((gun.line, min(@position, next) - @facing * gun.setback))
+    }
+  }
+
+  @position = next
+}
+
+fn ModelTruck.calibrate(edit self, nanometers: Int) {
+  @pulse = nanometers
+  @events.push(:calibrate(u32(nanometers)))
 }
 
 fn ModelTruck.set_gun(edit self, gun: ZeroOrOne, is_open: Bool) {
@@ -74,10 +93,9 @@ fn World.drive(edit self, trip: Trip) -> Pass {
         truck.set_gun(gun, false)
       }
       :toggle(gun) => truck.set_gun(gun, not truck.is_open[gun])
-      :calibrate(pulse) => {
-        truck.pulse = pulse
-        truck.events.push(:calibrate(u32(pulse * 1_000_000)))
-      }
+      :calibrate(pulse) => truck.calibrate(pulse * 1_000_000)
+      :calibrate_in_quarters(pulse) => truck.calibrate(pulse * 250_000)
+      :calibrate_finely(pulse) => truck.calibrate(pulse)
       :move_gun(gun, line, setback) => {
         truck.set_gun(gun, false)
         truck.guns[gun] = Assignment { line, setback }
@@ -110,7 +128,7 @@ fn report_on(markers: Map<u16, u32>, passes: [Pass], known: [Pattern] = drawing.
   printout.report_of([Road { name: "A7", markers, lines, jobs }], known)
 }
 
-test "the report agrees with a count of each millimeter's coats" (trips: List<Trip>) {
+fn expect_the_models_report(trips: [Trip]) {
   var world = World {}, passes = List<Pass>()
   for trip in trips { passes.push(world.drive(trip)) }
   printed = report_on(world.markers, passes)
@@ -140,6 +158,25 @@ test "the report agrees with a count of each millimeter's coats" (trips: List<Tr
 
   expect rows_under(printed, "Passes not placed").map(row => millimeters(row[row.size - 1]))
     == world.lost_lengths
+}
+
+test "the report agrees with a count of each millimeter's coats" (trips: List<Trip>) {
+  expect_the_models_report(trips)
+}
+
+test "the report rounds as the model does, on trips that all paint at an uneven pulse" (
+  trips: List<(Trip, PulseQuarters, PulseNanometers)>,
+) {
+  is_fine = each(false, true)
+  expect_the_models_report(trips.map(((trip, quarters, nanometers)) => {
+    uneven: Step = if is_fine {
+      :calibrate_finely(nanometers)
+    } else {
+      :calibrate_in_quarters(quarters)
+    }
+
+    Trip { ..trip, steps: [uneven, :toggle(0)] + trip.steps + [Step.known_marker] }
+  }))
 }
 
 fn range_of(from: Str, to: Str) -> List<Int> {
