@@ -39,8 +39,11 @@
 - Between two known markers, the wheel's distances are scaled to meet both, which changes the
   sprayed length. The report shows each pass's length both ways. Elsewhere the wheel alone measures.
   That places the truck. A gun is its whole setback behind it, which is never scaled.
+- A scaled distance from the marker behind is rounded to the nearest millimeter, or on a tie to even.
 - A pass is set aside if its wheel and two neighboring markers differ by more than 1 m plus 2% of the
   distance by wheel. A marker that the road doesn't list is ignored.
+- A pass's markers are taken from the rearmost on the wheel. One that isn't beyond the last one used,
+  on both the wheel and the road, is checked against it and then left out, as when it's seen twice.
 - Paint before a road's zero point has a negative position.
 - It takes two dashes in a row to recognize a pattern. Where patterns compete for a dash, the longer
   run wins, then the shorter cycle, then the earlier row. A run of dashes wins over the solid pattern.
@@ -48,6 +51,7 @@
   mark at that end of the stretch has a dash's length too.
 - A known dash that shows through a hole in a solid line keeps its pattern. It divides the solid
   stretch in two, so that hole isn't listed as a gap.
+- A flawed dash whose remains make a run of another pattern is billed as that, and has no gap listed.
 - Any paint inside an interruption of up to `max_gap_mm` is billed as the pattern on both sides.
 - A gap in a dashed line runs from the first missing paint to the last, in step with the upper end
   of the good mark below it. A missing dash has to leave half a space before the next good one.

@@ -68,6 +68,13 @@ test "markers may be passed while backing up, and passed again" {
   expect placed(:up, seen, [(-10, 100)]) == :placed(sprays([(199_990, 200_100)]))
 }
 
+test "a marker that's seen twice is measured from where it was seen farther back" {
+  expect placed(:up, [(1, 1000), (1, 0), (2, 97_059)], [(0, 97_059)])
+    == :placed(sprays([(100_000, 200_000)]))
+  expect placed(:up, [(1, 1020), (1, 0)], []) == :placed([])
+  expect placed(:up, [(1, 1021), (1, 0)], []) == :unplaced(:markers_disagree)
+}
+
 test "a wrong heading, marker or calibration isn't guessed at" {
   expect placed(:down, [(1, 0), (2, 100_000)], [(0, 10)]) == :unplaced(:markers_disagree)
   expect placed(:up, [(1, 0), (3, 100_000)], [(0, 10)]) == :unplaced(:markers_disagree)

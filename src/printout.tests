@@ -1,10 +1,30 @@
-// Lets a test print a report from a log's bytes, and read its tables back.
+// Lets a test log some paint, print a report from the log's bytes, and read its tables back.
 import ./decoder
 import ./encoder
-import ./log { Log, Road }
+import ./log { Assignment, Event, Heading, Log, Pass, Road }
+import ./paint { Span }
 import ./patterns { Pattern }
 import ./report
 import ./survey
+
+// A pass that starts at the zero marker, and paints `spans` on one line.
+pub fn pass_over(heading: Heading, spans: [Span], line: u8 = 1) -> Pass {
+  var events: List<Event> = [:assign(0, Assignment { line }), :marker(1)], here = 0
+  for span in spans.sorted_by(next => heading.sign * next.start) {
+    (from, to) = if heading == :up { (span.start, span.end) } else { (span.end, span.start) }
+    events.extend([
+      :roll(i32(heading.sign * (from - here))),
+      :open(0),
+      :roll(i32(span.length())),
+      :close(0),
+    ])
+    here = to
+  }
+
+  Pass { heading, calibration: 1_000_000, events }
+}
+
+pub const zero_marker = Map<u16, u32>.of_pairs([(1, 0)])
 
 pub fn report_of(roads: [Road], known: [Pattern]) -> Text {
   report.billing(survey.survey(decoder.decode(encoder.encode(Log { roads }))), known)

@@ -1,9 +1,9 @@
 // Compares the printed report with a model: a truck that moves one pulse at a time along a road
-// which counts the coats on each millimeter. The model is written from FORMAT.md.
+// which counts the coats on each millimeter. The model is written from FORMAT.md and NOTES.md.
 import ./drawing
 import ./log { Assignment, Event, Heading, Job, Line, Pass, Road }
 import ./patterns
-import ./printout { millimeters, rows_under }
+import ./printout { millimeters, pass_over, rows_under, zero_marker }
 import ./samples
 
 type Pulses = i32 where -12 <= it <= 12
@@ -14,6 +14,10 @@ type Setback = i16 where -3 <= it <= 3
 type ZeroOrOne = u8 where it <= 1
 type Start = Int where 10_000 <= it <= 10_030
 
+// How far a marker is from where the wheel says: a little, or about as much as is allowed.
+type Drift = Int where -6 <= it <= 6
+type DriftMeters = Int where -1 <= it <= 1
+
 type Step =
   | roll(Pulses)
   | stripe(gun: ZeroOrOne, pulses: Pulses)
@@ -23,6 +27,8 @@ type Step =
   | calibrate_finely(PulseNanometers)
   | move_gun(gun: ZeroOrOne, line: ZeroOrOne, setback: Setback)
   | known_marker
+  | drifted_marker(Drift)
+  | doubtful_marker(DriftMeters, Drift)
   | unknown_marker
 
 data Trip { start: Start, heading: Heading, steps: List<Step> }
@@ -31,10 +37,14 @@ data Trip { start: Start, heading: Heading, steps: List<Step> }
 data World {
   coats: Map<(u8, Int), Int> = Map(),
   markers: Map<u16, u32> = Map(),
-  lost_lengths: List<Int> = [],
+  set_aside: List<Text> = [],
 }
 
-// `position` is the nearest millimeter, and the truck is `leftover` nanometers ahead of it.
+// A millimeter of travel with a gun open, and a known marker, each where the wheel put the truck.
+data Dab { gun: Assignment, from: Int, to: Int }
+data Seen { by_wheel: Int, on_road: Int }
+
+// `position` is the wheel's nearest millimeter, and the truck is `leftover` nanometers ahead of it.
 data ModelTruck {
   position: Int,
   facing: Int,
@@ -42,7 +52,8 @@ data ModelTruck {
   pulse: Int = 1_000_000,
   guns: [Assignment; 2] = [Assignment { line: 0 }, Assignment { line: 1 }],
   is_open: [Bool; 2] = [false, false],
-  painted: List<(u8, Int)> = [],
+  painted: List<Dab> = [],
+  seen: List<Seen> = [],
   events: List<Event> = [:assign(0, Assignment { line: 0 }), :assign(1, Assignment { line: 1 })],
 }
 
@@ -60,9 +71,7 @@ fn ModelTruck.roll(edit self, pulses: Pulses) {
 
 fn ModelTruck.go_to(edit self, next: Int) {
   for number, gun in @guns {
-    if @is_open[number] {
-      @painted.push((gun.line, min(@position, next) - @facing * gun.setback))
-    }
+    if @is_open[number] { @painted.push(Dab { gun, from: @position, to: next }) }
   }
 
   @position = next
@@ -79,6 +88,65 @@ fn ModelTruck.set_gun(edit self, gun: ZeroOrOne, is_open: Bool) {
   }
 
   @is_open[gun] = is_open
+}
+
+// Returns the markers to measure from, rearmost first, or none if the pass has to be set aside.
+fn ModelTruck.trusted_markers(self) -> List<Seen>? {
+  ordered = @seen.sorted_by(marker => @facing * marker.by_wheel)
+  var trusted: List<Seen> = [try ordered.first()]
+  for marker in ordered[1..] {
+    last = trusted[trusted.size - 1]
+    by_wheel = @facing * (marker.by_wheel - last.by_wheel)
+    on_road = @facing * (marker.on_road - last.on_road)
+    if 50 * ((by_wheel - on_road).abs() - 1000) > by_wheel { return none }
+    if by_wheel > 0 and on_road > 0 { trusted.push(marker) }
+  }
+
+  trusted
+}
+
+fn ModelTruck.on_road(self, trusted: [Seen], by_wheel: Int) -> Int {
+  behind = trusted.last_where(marker => @facing * marker.by_wheel < @facing * by_wheel)
+  ahead = trusted.first_where(marker => @facing * marker.by_wheel >= @facing * by_wheel)
+  (some(from), some(to)) = (behind, ahead) else {
+    nearest = behind else trusted[0]
+    return nearest.on_road + by_wheel - nearest.by_wheel
+  }
+
+  // Of the two millimeters beside the exact distance, take the nearer, or else the even one.
+  whole = (to.by_wheel - from.by_wheel).abs()
+  scaled = (to.on_road - from.on_road).abs() * (by_wheel - from.by_wheel).abs()
+  choices = [scaled / whole, scaled / whole + 1].sorted_by(
+    gone => ((gone * whole - scaled).abs(), gone % 2)
+  )
+  from.on_road + @facing * choices[0]
+}
+
+fn World.pass_marker(edit self, edit truck: ModelTruck, drift: Int) {
+  on_road = truck.position + drift
+  @markers[u16(on_road)] = u32(on_road)
+  truck.events.push(:marker(u16(on_road)))
+  truck.seen.push(Seen { by_wheel: truck.position, on_road })
+}
+
+fn World.add_paint(edit self, truck: ModelTruck) {
+  trusted = truck.trusted_markers() else {
+    reason = if truck.seen.is_empty() {
+      "no known road marker"
+    } else {
+      "its markers disagree with its wheel or heading"
+    }
+
+    @set_aside.push("{reason} {meters(truck.painted.size)}")
+    return
+  }
+
+  for dab in truck.painted {
+    (from, to) = (truck.on_road(trusted, dab.from), truck.on_road(trusted, dab.to))
+    for at in min(from, to)..max(from, to) {
+      @coats.increment((dab.gun.line, at - truck.facing * dab.gun.setback))
+    }
+  }
 }
 
 // Makes a trip, and returns what the truck logged.
@@ -101,20 +169,14 @@ fn World.drive(edit self, trip: Trip) -> Pass {
         truck.guns[gun] = Assignment { line, setback }
         truck.events.push(:assign(gun, truck.guns[gun]))
       }
-      :known_marker => {
-        @markers[u16(truck.position)] = u32(truck.position)
-        truck.events.push(:marker(u16(truck.position)))
-      }
+      :known_marker => @pass_marker(edit truck, 0)
+      :drifted_marker(drift) => @pass_marker(edit truck, drift)
+      :doubtful_marker(far, drift) => @pass_marker(edit truck, far * 1000 + drift)
       :unknown_marker => truck.events.push(:marker(0))
     }
   }
 
-  if trip.steps.has(:known_marker) {
-    for spot in truck.painted { @coats.increment(spot) }
-  } else {
-    @lost_lengths.push(truck.painted.size)
-  }
-
+  @add_paint(truck)
   Pass { heading: trip.heading, calibration: 1_000_000, events: truck.events }
 }
 
@@ -154,10 +216,13 @@ fn expect_the_models_report(trips: [Trip]) {
     for row in rows_under(printed, "Gaps").filter(row => row[0] == line.name) {
       expect not range_of(row[3], row[4]).any(at => world.coats.has((u8(number), at)))
     }
+
+    for row in rows_under(printed, "Breaks").filter(row => row[0] == line.name) {
+      expect not range_of(row[2], row[3]).any(at => world.coats.has((u8(number), at)))
+    }
   }
 
-  expect rows_under(printed, "Passes not placed").map(row => millimeters(row[row.size - 1]))
-    == world.lost_lengths
+  expect rows_under(printed, "Passes not placed").map(row => row[3..].join(" ")) == world.set_aside
 }
 
 test "the report agrees with a count of each millimeter's coats" (trips: List<Trip>) {
@@ -177,6 +242,18 @@ test "the report rounds as the model does, on trips that all paint at an uneven 
 
     Trip { ..trip, steps: [uneven, :toggle(0)] + trip.steps + [Step.known_marker] }
   }))
+}
+
+test "the report scales as the model does, on trips that paint from marker to marker" (
+  trip: Trip,
+  legs: List<(Pulses, DriftMeters?, Drift)>,
+) {
+  var steps: List<Step> = [:toggle(0), :known_marker]
+  for (pulses, far, drift) in legs {
+    steps.extend([:roll(pulses), :doubtful_marker(far else 0, drift)])
+  }
+
+  expect_the_models_report([trip, Trip { ..trip, steps: trip.steps + steps }])
 }
 
 fn range_of(from: Str, to: Str) -> List<Int> {
@@ -238,25 +315,6 @@ test "any drive at all is reported, or refused for going too far" (
     return
   }
 }
-
-// A pass that starts at the zero marker, and paints `spans` on the center line.
-fn pass_over(heading: Heading, spans: [Span]) -> Pass {
-  var events: List<Event> = [:assign(0, Assignment { line: 1 }), :marker(1)], here = 0
-  for span in spans.sorted_by(next => heading.sign * next.start) {
-    (from, to) = if heading == :up { (span.start, span.end) } else { (span.end, span.start) }
-    events.extend([
-      :roll(i32(heading.sign * (from - here))),
-      :open(0),
-      :roll(i32(span.length())),
-      :close(0),
-    ])
-    here = to
-  }
-
-  Pass { heading, calibration: 1_000_000, events }
-}
-
-const zero_marker = Map<u16, u32>.of_pairs([(1, 0)])
 
 // Five dashes of the sample's broken pattern, counted from 0, apart from any that's `missed`.
 fn broken_from(start: Int, missed: Int? = none) -> List<Span> {

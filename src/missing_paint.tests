@@ -1,0 +1,210 @@
+// Plans flawless lines, takes paint out of them, and checks that the report lists just that paint
+// and bills the rest at the right prices. Nothing here recognizes a pattern or looks for a hole.
+import ./log { Assignment, Color, Event, Heading, Job, Line, Pass, Road }
+import ./paint { Span }
+import ./patterns { Pattern }
+import ./printout { millimeters, pass_over, rows_under, zero_marker }
+import ./samples
+
+// Picks a length from a range, from 0 for the least to 100 for the most.
+type Percent = Int where 0 <= it <= 100
+
+fn pick(percent: Percent, least: Int, most: Int) -> Int { least + (most - least) * percent / 100 }
+
+// What becomes of one dash, or of a like length of solid line.
+type Fate = whole | missed | starts_late(Percent) | ends_early(Percent) | holed(Percent)
+
+// An outage is too long for the pattern to bridge.
+type Flaw = sputter(Fate, Fate) | outage
+
+type LineType = solid | broken | dotted
+
+// A second pass, heading the other way, repaints the flaws that are patched.
+data Plan { color: Color, line_type: LineType, heading: Heading, flaws: List<Mishap> }
+data Mishap { flaw: Flaw, is_patched: Bool }
+
+// A row of the gaps or the breaks.
+data Listed { from: Int, to: Int, length: Int }
+
+data Layout {
+  pattern: Pattern,
+  next_start: Int = 0,
+  first_coat: List<Span> = [],
+  patches: List<Span> = [],
+  repeated: Int = 0,
+  gaps: List<Listed> = [],
+  is_in_gap: Bool = false,
+  breaks: List<Listed> = [],
+}
+
+// The part of a dash that's left bare, from the dash's start. It's always over the tolerance.
+fn Fate.bare_part(self, pattern: Pattern) -> (Int, Int)? {
+  (least, whole) = (pattern.tolerance + 1, Int(pattern.paint))
+  match self {
+    :whole => none
+    :missed => (0, whole)
+    :starts_late(size) => (0, pick(size, least, whole - 1))
+    :ends_early(size) => (whole - pick(size, least, whole - 1), whole)
+    :holed(size) => (whole / 3, whole / 3 + pick(size, least, whole - whole / 3 - 1))
+  }
+}
+
+fn Layout.spray(edit self, start: Int, end: Int, is_patched: Bool) {
+  if start == end { return }
+
+  @first_coat.push(Span { start, end })
+  @is_in_gap = false
+  if is_patched { @repeated += end - start }
+}
+
+// Paint that's left out makes one gap until there's paint again.
+fn Layout.leave_out(edit self, from: Int, to: Int) {
+  if not @is_in_gap { @gaps.push(Listed { from, to, length: 0 }) }
+  @is_in_gap = true
+  edit gap = @gaps[@gaps.size - 1]
+  gap.to = to
+  gap.length += to - from
+}
+
+fn Layout.add_dash(edit self, fate: Fate, is_patched: Bool = false) {
+  start = @next_start
+  end = start + @pattern.paint
+  @next_start = end + @pattern.space
+  if is_patched { @patches.push(Span { start, end }) }
+
+  (from, to) = fate.bare_part(@pattern) else return @spray(start, end, is_patched)
+  @spray(start, start + from, is_patched)
+  if not is_patched { @leave_out(start + from, start + to) }
+  @spray(start + to, end, is_patched)
+}
+
+fn Layout.add_outage(edit self, is_patched: Bool) {
+  count = @pattern.max_gap / (@pattern.paint + @pattern.space) + 1
+  if is_patched {
+    for _ in 0..count { @add_dash(:missed, is_patched) }
+    return
+  }
+
+  from = @next_start - @pattern.space
+  @next_start += count * (@pattern.paint + @pattern.space)
+  @breaks.push(Listed { from, to: @next_start, length: @next_start - from })
+}
+
+// It takes two dashes to recognize a pattern, so there are two on each side of every flaw.
+fn Plan.lay_out(self) -> Layout {
+  var layout = Layout { pattern: patterns.parse(samples.patterns)[Int(@line_type)] }
+  for _ in 0..2 { layout.add_dash(:whole) }
+  for mishap in @flaws {
+    match mishap.flaw {
+      :sputter(one, other) => for fate in [one, other] { layout.add_dash(fate, mishap.is_patched) }
+      :outage => layout.add_outage(mishap.is_patched)
+    }
+
+    for _ in 0..2 { layout.add_dash(:whole) }
+  }
+
+  layout
+}
+
+type Plans = List<Plan> where 1 <= it.size <= 8
+
+// Each line is named by its number.
+fn road_of(name: Str, plans: Plans) -> Road {
+  var lines = List<Line>(), passes = List<Pass>()
+  for number, plan in plans {
+    layout = plan.lay_out()
+    lines.push(Line { name: "{number}", color: plan.color })
+    passes.push(pass_over(plan.heading, layout.first_coat, u8(number)))
+    if not layout.patches.is_empty() {
+      passes.push(
+        pass_over(if plan.heading == :up { :down } else { :up }, layout.patches, u8(number))
+      )
+    }
+  }
+
+  Road { name, markers: zero_marker, lines, jobs: [Job { name: "job", passes }] }
+}
+
+fn report_of(roads: [Road]) -> Text { printout.report_of(roads, patterns.parse(samples.patterns)) }
+
+fn listed_under(printed: Str, title: Str, line: Int) -> List<Listed> {
+  rows_under(printed, title).filter(row => row[0] == "{line}").map(row => {
+    [from, to, length] = row.last_items(3).map(cell => millimeters(cell)) else panic("a short row")
+    Listed { from, to, length }
+  })
+}
+
+test "the paint that's taken out of a line is listed, until it's patched" (plans: Plans) {
+  printed = report_of([road_of("A7", plans)])
+  for number, plan in plans {
+    layout = plan.lay_out()
+    expect listed_under(printed, "Gaps", number) == layout.gaps
+    expect listed_under(printed, "Breaks", number) == layout.breaks
+  }
+}
+
+// The color, line type, billed length and repeated length of each row, in the report's order.
+fn planned_rows(plans: [Plan]) -> List<Text> {
+  var rows = List<Text>()
+  for color in Color.all {
+    for line_type in [LineType.broken, :dotted, :solid] {
+      layouts = plans
+        .filter(plan => plan.color == color and plan.line_type == line_type)
+        .map(plan => plan.lay_out())
+      sprayed = layouts
+        .flat_map(layout => layout.first_coat + layout.patches)
+        .sum(span => span.end - span.start)
+      repeated = layouts.sum(layout => layout.repeated)
+      if sprayed > 0 {
+        rows.push("{color.name} {line_type.name} {sprayed - repeated} {repeated}")
+      }
+    }
+  }
+
+  rows
+}
+
+fn printed_rows(printed: Str, road: Str) -> List<Text> {
+  (_, some(rest)) = printed.cut_text("== {road} (meters) ==\n\n") else panic("no {road}")
+  rows = rows_under(rest, "Quantities")
+  rows[..rows.size - 1].map(row => "{row[0]} {row[1]} {millimeters(row[2])} {millimeters(row[3])}")
+}
+
+test "each length is in the row for its color and line type, on its road and in all" (
+  one: Plans,
+  other: Plans,
+) {
+  printed = report_of([road_of("A7", one), road_of("B8", other)])
+  expect printed_rows(printed, "A7") == planned_rows(one)
+  expect printed_rows(printed, "B8") == planned_rows(other)
+  expect printed_rows(printed, "All roads") == planned_rows(one + other)
+}
+
+fn report_on_line(ends: [(Int, Int)]) -> Text {
+  pass = pass_over(:up, ends.map(((start, end)) => Span { start, end }), 0)
+  lines: List<Line> = [Line { name: "0", color: :white }]
+  report_of([
+    Road { name: "A7", markers: zero_marker, lines, jobs: [Job { name: "job", passes: [pass] }] },
+  ])
+}
+
+test "a hole in a solid line is a gap from over the tolerance up to max_gap, and then a break" {
+  length = each(50, 51, 20_000, 20_001)
+  hole = Listed { from: 5000, to: 5000 + length, length }
+  printed = report_on_line([(0, hole.from), (hole.to, hole.to + 5000)])
+  expect listed_under(printed, "Gaps", 0) == if length is 51 | 20_000 { [hole] } else { [] }
+  expect listed_under(printed, "Breaks", 0) == if length == 20_001 { [hole] } else { [] }
+}
+
+test "a dash whose remains look just like another pattern is read as that, with no gap" {
+  printed = report_on_line([
+    (0, 3000),
+    (12_000, 15_000),
+    (24_000, 24_600),
+    (26_400, 27_000),
+    (36_000, 39_000),
+    (48_000, 51_000),
+  ])
+  expect rows_under(printed, "Stretches").map(row => row[2]) == ["broken", "dotted", "broken"]
+  expect rows_under(printed, each("Gaps", "Breaks")).is_empty()
+}
