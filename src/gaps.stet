@@ -23,8 +23,8 @@ pub fn gaps_in(stretch: Stretch) -> List<Gap> {
   spec var below = 0
   spec var above = 0
   for at in 1..marks.size {
+    // Each hole so far has its gap, if one is due.
     invariant are_due(gaps, stretch, at)
-    invariant every gap in gaps { is_in_a_bad_hole(stretch, gap.span) }
     invariant if good_dashes is some((before, after)) {
       pattern.kind == :dashed
         and are_around(stretch, below, at - 1, above)

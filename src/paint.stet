@@ -85,16 +85,10 @@ pub fn merge(sprays: [Span]) -> List<Mark> {
 
     spec before = marks
     add_coat(edit marks, spray)
+
+    // Whether the last mark is new or has grown, it takes in no earlier spray.
     spec newest = marks[marks.size - 1].span
-    prove if marks.size > before.size {
-      every done in ordered[..at] { done.end < newest.start }
-    }
-
     prove if marks.size > before.size { sprayed_in(newest, ordered[..at]) == 0 }
-    prove if marks.size == before.size {
-      every done in ordered[..at] { done.end <= before[before.size - 1].span.end }
-    }
-
     prove if marks.size == before.size {
       sprayed_in(newest, ordered[..at]) == sprayed_in(before[before.size - 1].span, ordered[..at])
     }

@@ -60,7 +60,6 @@ pub fn parse(text: Str) -> List<Pattern> {
 
   var names = Set<Text>.of([unrecognized])
   for at, pattern in patterns {
-    invariant are_distinct(patterns[..at])
     invariant every earlier in patterns[..at] { names.has(unicode.name_key(earlier.name)) }
 
     if not names.add(unicode.name_key(pattern.name)) {

@@ -81,7 +81,6 @@ fn consistent_fixes(seen: [Fix]) -> List<Fix>? {
     invariant stand_for(fixes, ordered[..at])
 
     if fixes.last() is some(last) {
-      prove last.offset <= fix.offset and seen.has(last) and seen.has(fix)
       if not agrees(last, fix) { return none }
       if fix.offset == last.offset or fix.along <= last.along { continue }
     }
@@ -100,12 +99,7 @@ fn place_strokes(fixes: [Fix], heading: Heading, strokes: [Stroke]) -> List<Spra
   }
 
   var placed = List<Spray>()
-  for at, stroke in strokes {
-    invariant are_scaled(fixes, heading, strokes[..at], placed)
-    invariant every start: Position {
-      if are_exact(fixes, start, heading) { are_moved(start, heading, strokes[..at], placed) }
-    }
-
+  for stroke in strokes {
     if place_stroke(fixes, heading, stroke) is some(landed) { placed.push(landed) }
   }
 

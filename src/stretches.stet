@@ -57,13 +57,6 @@ pub fn recognize(coats: [Coat], known: [Pattern]) -> List<Stretch> {
   while first < marks.size {
     invariant stretches.flat_map(stretch => stretch.marks) == marks[..first]
     invariant every stretch in stretches { stretch.knows_its_whole_dashes() }
-    invariant if patterns.are_distinct(known) {
-      every at in 1..stretches.size { not should_be_joined(stretches[at - 1], stretches[at]) }
-    }
-
-    invariant if stretches.last() is some(last) {
-      first > 0 and last.marks[last.marks.size - 1] == marks[first - 1]
-    }
 
     invariant if patterns.are_distinct(known)
         and first < marks.size

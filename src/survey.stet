@@ -102,8 +102,6 @@ fn survey_road(road: Road) -> SurveyedRoad {
 
   var passes = List<SurveyedPass>()
   for done, job in road.jobs {
-    invariant are_true_to(passes, road.jobs[..done].flat_map(earlier => earlier.passes), road)
-
     for at, pass in job.passes {
       invariant are_true_to(
         passes,
@@ -135,7 +133,6 @@ fn survey_pass(road: Road, job: Name, number: Int, pass: Pass) -> SurveyedPass {
       placement is :placed(placed) and are_where_the_guns_went(placed, start, pass)
     }
   } by {
-    same_start(start, track, pass, road)
     if placement is :placed(placed) { moved_where_the_guns_went(start, track, pass, placed) }
   }
 

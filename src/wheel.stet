@@ -109,15 +109,6 @@ fn Truck.end_strokes(edit self) {
       @coats(line, millimeter) == (old self).coats(line, millimeter)
     }
 
-    invariant every other in 0..gun_count {
-      @guns[other]
-        == if other < gun {
-          (old @guns)[other].restarted(@odometer.offset())
-        } else {
-          (old @guns)[other]
-        }
-    }
-
     @end_stroke(u8(gun))
   }
 }
@@ -135,7 +126,6 @@ fn Truck.roll(edit self, pulses: i32) {
 
   spec from = @here()
   @odometer.roll(pulses)
-  prove if @is_backing { @here() <= from } else { from <= @here() }
   prove every line: Int, millimeter: Int {
     unfinished(@guns[..], @here(), line, millimeter)
       == unfinished(@guns[..], from, line, millimeter)
@@ -183,9 +173,6 @@ pub fn follow(pass: Pass, line_count: Size) -> Track {
     invariant truck.state() == travel.state(pass, at)
       and truck.has_not_turned()
       and truck.line_count == line_count
-    invariant every done in 0..at {
-      travel.state(pass, done).allows(pass.events[done], line_count)
-    }
 
     invariant truck.track.seen() == travel.sightings(pass, at)
     invariant every line: Int, millimeter: Int {
@@ -197,7 +184,6 @@ pub fn follow(pass: Pass, line_count: Size) -> Track {
     prove truck.state() == travel.state(pass, at + 1)
     prove before.here() == travel.state(pass, at).offset()
     prove truck.here() == travel.state(pass, at + 1).offset()
-    prove identical(before.state().guns, travel.state(pass, at).guns)
   }
 
   truck.end_strokes()

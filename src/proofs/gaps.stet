@@ -9,12 +9,6 @@ proof fn marks_of_a_stretch(line: [Stretch], at: Int) {
   claim line[..at + 1].flat_map(found => found.marks).size == first + line[at].marks.size
   claim first + line[at].marks.size <= marks.size
   claim every index, mark in line[at].marks { marks.get(first + index) == mark }
-
-  prove line == line[..at] + [line[at]] + line[at + 1..]
-  prove marks
-    == line[..at].flat_map(found => found.marks)
-      + line[at].marks
-      + line[at + 1..].flat_map(found => found.marks)
 }
 
 proof fn hole_is_unmarked(marks: [Mark], above: Int) {

@@ -14,6 +14,7 @@ proof fn scaling_keeps_order(fixes: [Fix], near: Int, near_along: Int, far: Int,
     lands_at(fixes, far, far_along)
   claim near_along <= far_along
 
+  // A marker between the two keeps them in order. Without one, they share a proportion.
   stays_on_its_side(fixes, near, near_along)
   stays_on_its_side(fixes, far, far_along)
   if fixes.find_where(fix => near < fix.offset) is some(at) and at > 0 and far < fixes[at].offset {
