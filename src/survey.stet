@@ -4,7 +4,7 @@ part proofs/survey
 import ./log { Heading, Line, Log, Name, Pass, Road }
 import ./paint { Position }
 import ./placing { Placement, Spray }
-import ./travel
+import ./travel { Spot }
 import ./wheel { Stroke, Track }
 
 pub data SurveyedRoad { name: Name, lines: List<Line>, passes: List<SurveyedPass> }
@@ -41,13 +41,14 @@ spec fn coats_in(sprays: [Spray], line: Int, millimeter: Int) -> Int {
 spec fn are_where_the_guns_went(placed: [Spray], start: Int, pass: Pass) -> Bool {
   every line: Int, millimeter: Position {
     coats_in(placed, line, millimeter)
-      == travel.coats(pass, pass.events.size, line, ahead(start, pass.heading, millimeter))
+      == travel.coats(pass, pass.events.size, spot_at(start, pass.heading, line, millimeter))
   }
 }
 
-// How far ahead of `start` a millimeter of the road begins, for a truck with this heading.
-spec fn ahead(start: Int, heading: Heading, millimeter: Int) -> Int {
-  if heading == :up { millimeter - start } else { start - (millimeter + 1) }
+// A millimeter of the road, as a truck that began at `start` sees it.
+spec fn spot_at(start: Int, heading: Heading, line: Int, millimeter: Int) -> Spot {
+  ahead = if heading == :up { millimeter - start } else { start - (millimeter + 1) }
+  Spot { line, millimeter: ahead, setback: none }
 }
 
 // The pass is followed and placed by the rules. If its wheel is right, that's just where it

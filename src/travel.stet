@@ -60,22 +60,28 @@ pub spec fn is_possible(pass: Pass, line_count: Int) -> Bool {
   every at, event in pass.events { state(pass, at).allows(event, line_count) }
 }
 
-// The gun sprays this millimeter of this line as the truck moves between two offsets, either way.
-pub spec fn Nozzle.sweeps(self, from: Int, to: Int, line: Int, millimeter: Int) -> Bool {
-  @is_open
-    and @assignment is some(assigned)
-    and assigned.line == line
-    and min(from, to) <= millimeter + assigned.setback < max(from, to)
+// A millimeter of a line, ahead of where the pass began. If there's a `setback`, only the guns that
+// have it count, so that a claim can tell a setback from a distance that the wheel measured.
+pub spec data Spot { line: Int, millimeter: Int, setback: Int? }
+
+// A gun like this goes over the spot as the truck moves between two offsets, either way.
+pub spec fn Spot.is_under(self, line: Int, setback: Int, from: Int, to: Int) -> Bool {
+  @line == line
+    and (@setback is none or @setback == setback)
+    and min(from, to) <= @millimeter + setback < max(from, to)
 }
 
-// How often an open gun went over a millimeter of a line, in the first `count` events.
-pub spec fn coats(pass: Pass, count: Int, line: Int, millimeter: Int) -> Int {
+pub spec fn Nozzle.sweeps(self, from: Int, to: Int, spot: Spot) -> Bool {
+  @is_open and @assignment is some(gun) and spot.is_under(gun.line, gun.setback, from, to)
+}
+
+// How often an open gun went over a spot, in the first `count` events.
+pub spec fn coats(pass: Pass, count: Int, spot: Spot) -> Int {
   if count <= 0 { return 0 }
 
   before = state(pass, count - 1)
-  coats(pass, count - 1, line, millimeter) + before.guns.count(
-    gun => gun.sweeps(before.offset(), state(pass, count).offset(), line, millimeter)
-  )
+  coats(pass, count - 1, spot)
+    + before.guns.count(gun => gun.sweeps(before.offset(), state(pass, count).offset(), spot))
 }
 
 // The number and the offset of each marker in the first `count` events.

@@ -4,7 +4,7 @@ part proofs/wheel
 
 import ./log { Assignment, Calibration, Event, Gun, Pass, gun_count }
 import ./paint { Span }
-import ./travel { Nozzle, State }
+import ./travel { Nozzle, Spot, State }
 
 const nanometers_per_mm = 1_000_000
 const longest_road_mm = 4_294_967_295
@@ -20,9 +20,11 @@ pub data Stroke { line: Size, setback: i16, span: Span }
 pub data Sighting { marker: u16, offset: Offset }
 pub data Track { strokes: List<Stroke> = [], sightings: List<Sighting> = [] }
 
-// How many of the strokes painted a millimeter of a line.
-pub spec fn coats_in(strokes: [Stroke], line: Int, millimeter: Int) -> Int {
-  strokes.count(stroke => stroke.line == line and stroke.span.covers(millimeter + stroke.setback))
+// How many of the strokes painted a spot.
+pub spec fn coats_in(strokes: [Stroke], spot: Spot) -> Int {
+  strokes.count(
+    stroke => spot.is_under(stroke.line, stroke.setback, stroke.span.start, stroke.span.end)
+  )
 }
 
 spec fn Track.seen(self) -> [(u16, Int)] {
@@ -30,10 +32,10 @@ spec fn Track.seen(self) -> [(u16, Int)] {
 }
 
 // Each marker is where the truck was, and each millimeter has a stroke for every time that an open
-// gun went over it.
+// gun went over it, with that gun's setback.
 pub spec fn Track.follows(self, pass: Pass) -> Bool {
-  @seen() == travel.sightings(pass, pass.events.size) and every line: Int, millimeter: Int {
-    coats_in(@strokes, line, millimeter) == travel.coats(pass, pass.events.size, line, millimeter)
+  @seen() == travel.sightings(pass, pass.events.size) and every spot: Spot {
+    coats_in(@strokes, spot) == travel.coats(pass, pass.events.size, spot)
   }
 }
 
@@ -83,9 +85,7 @@ type Truck {
 
 // Records what an open gun has sprayed so far, and starts its next stroke here.
 fn Truck.end_stroke(edit self, gun: Gun) {
-  claim every line: Int, millimeter: Int {
-    @coats(line, millimeter) == (old self).coats(line, millimeter)
-  }
+  claim every spot: Spot { @coats(spot) == (old self).coats(spot) }
 
   :open(assignment, since) = @guns[gun] else return
   here = @odometer.offset()
@@ -96,18 +96,14 @@ fn Truck.end_stroke(edit self, gun: Gun) {
 }
 
 fn Truck.end_strokes(edit self) {
-  claim every line: Int, millimeter: Int {
-    @coats(line, millimeter) == (old self).coats(line, millimeter)
-  }
+  claim every spot: Spot { @coats(spot) == (old self).coats(spot) }
 
   claim every gun in 0..gun_count { @guns[gun] == (old @guns)[gun].restarted(@odometer.offset()) }
   claim @state() == (old self).state()
   claim @track.sightings == old @track.sightings
 
   for gun in 0..gun_count {
-    invariant every line: Int, millimeter: Int {
-      @coats(line, millimeter) == (old self).coats(line, millimeter)
-    }
+    invariant every spot: Spot { @coats(spot) == (old self).coats(spot) }
 
     @end_stroke(u8(gun))
   }
@@ -126,12 +122,12 @@ fn Truck.roll(edit self, pulses: i32) {
 
   spec from = @here()
   @odometer.roll(pulses)
-  prove every line: Int, millimeter: Int {
-    unfinished(@guns[..], @here(), line, millimeter)
-      == unfinished(@guns[..], from, line, millimeter)
-        + @state().guns.count(gun => gun.sweeps(from, @here(), line, millimeter))
+  prove every spot: Spot {
+    unfinished(@guns[..], @here(), spot)
+      == unfinished(@guns[..], from, spot)
+        + @state().guns.count(gun => gun.sweeps(from, @here(), spot))
   } by {
-    strokes_grow(@guns[..], from, @here(), line, millimeter)
+    strokes_grow(@guns[..], from, @here(), spot)
   }
 }
 
@@ -175,9 +171,7 @@ pub fn follow(pass: Pass, line_count: Size) -> Track {
       and truck.line_count == line_count
 
     invariant truck.track.seen() == travel.sightings(pass, at)
-    invariant every line: Int, millimeter: Int {
-      truck.coats(line, millimeter) == travel.coats(pass, at, line, millimeter)
-    }
+    invariant every spot: Spot { truck.coats(spot) == travel.coats(pass, at, spot) }
 
     spec before = truck
     truck.apply(event) catch fault { fail BadEvent { event: at + 1, fault } }
@@ -187,9 +181,7 @@ pub fn follow(pass: Pass, line_count: Size) -> Track {
   }
 
   truck.end_strokes()
-  prove every line: Int, millimeter: Int {
-    unfinished(truck.guns[..], truck.here(), line, millimeter) == 0
-  }
+  prove every spot: Spot { unfinished(truck.guns[..], truck.here(), spot) == 0 }
 
   truck.track
 }

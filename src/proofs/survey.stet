@@ -7,6 +7,6 @@ proof fn moved_where_the_guns_went(start: Position, track: Track, pass: Pass, pl
 
   prove every line: Int, millimeter: Position {
     coats_in(placed, line, millimeter)
-      == wheel.coats_in(track.strokes, line, ahead(start, pass.heading, millimeter))
+      == wheel.coats_in(track.strokes, spot_at(start, pass.heading, line, millimeter))
   }
 }

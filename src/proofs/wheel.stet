@@ -20,12 +20,12 @@ spec fn Truck.state(self) -> State {
 spec fn Truck.here(self) -> Int { @odometer.offset() }
 
 // Counts the strokes that are recorded, and those that open guns have yet to end.
-spec fn Truck.coats(self, line: Int, millimeter: Int) -> Int {
-  coats_in(@track.strokes, line, millimeter) + unfinished(@guns[..], @here(), line, millimeter)
+spec fn Truck.coats(self, spot: Spot) -> Int {
+  coats_in(@track.strokes, spot) + unfinished(@guns[..], @here(), spot)
 }
 
-spec fn unfinished(guns: [GunState], here: Int, line: Int, millimeter: Int) -> Int {
-  guns.count(gun => gun is :open(_, since) and gun.nozzle().sweeps(since, here, line, millimeter))
+spec fn unfinished(guns: [GunState], here: Int, spot: Spot) -> Int {
+  guns.count(gun => gun is :open(_, since) and gun.nozzle().sweeps(since, here, spot))
 }
 
 // The truck has gone just one way since each unfinished stroke began.
@@ -47,24 +47,22 @@ spec fn Truck.comes_after(self, before: Truck, event: Event) -> Bool {
     and @has_not_turned()
     and @track.seen()
       == before.track.seen() + (if event is :marker(number) { [(number, @here())] } else { [] })
-    and every line: Int, millimeter: Int {
-      @coats(line, millimeter)
-        == before.coats(line, millimeter)
-          + before.state().guns.count(gun => gun.sweeps(before.here(), @here(), line, millimeter))
+    and every spot: Spot {
+      @coats(spot)
+        == before.coats(spot)
+          + before.state().guns.count(gun => gun.sweeps(before.here(), @here(), spot))
     }
 }
 
 // Going on in the same direction adds to each unfinished stroke just what its gun goes over.
-proof fn strokes_grow(guns: [GunState], from: Int, to: Int, line: Int, millimeter: Int) {
+proof fn strokes_grow(guns: [GunState], from: Int, to: Int, spot: Spot) {
   require every gun in guns {
     if gun is :open(_, since) { since <= from <= to or to <= from <= since }
   }
 
-  claim unfinished(guns, to, line, millimeter)
-    == unfinished(guns, from, line, millimeter)
-      + guns.map(gun => gun.nozzle()).count(gun => gun.sweeps(from, to, line, millimeter))
+  claim unfinished(guns, to, spot)
+    == unfinished(guns, from, spot)
+      + guns.map(gun => gun.nozzle()).count(gun => gun.sweeps(from, to, spot))
 
-  if guns.size > 0 {
-    strokes_grow(guns[..guns.size - 1], from, to, line, millimeter)
-  }
+  if guns.size > 0 { strokes_grow(guns[..guns.size - 1], from, to, spot) }
 }
