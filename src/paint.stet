@@ -85,10 +85,12 @@ pub fn merge(sprays: [Span]) -> List<Mark> {
 
     spec before = marks
     add_coat(edit marks, spray)
-
-    // Whether the last mark is new or has grown, it takes in no earlier spray.
     spec newest = marks[marks.size - 1].span
+
+    // A new mark holds no earlier spray.
     prove if marks.size > before.size { sprayed_in(newest, ordered[..at]) == 0 }
+
+    // A mark that grows holds the same ones as before.
     prove if marks.size == before.size {
       sprayed_in(newest, ordered[..at]) == sprayed_in(before[before.size - 1].span, ordered[..at])
     }

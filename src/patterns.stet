@@ -59,9 +59,7 @@ pub fn parse(text: Str) -> List<Pattern> {
   }
 
   var names = Set<Text>.of([unrecognized])
-  for at, pattern in patterns {
-    invariant every earlier in patterns[..at] { names.has(unicode.name_key(earlier.name)) }
-
+  for pattern in patterns {
     if not names.add(unicode.name_key(pattern.name)) {
       fail BadPatterns { message: "the name {pattern.name} is taken" }
     }

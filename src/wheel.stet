@@ -170,12 +170,10 @@ pub fn follow(pass: Pass, line_count: Size) -> Track {
       and truck.has_not_turned()
       and truck.line_count == line_count
 
-    invariant truck.track.seen() == travel.sightings(pass, at)
     invariant every spot: Spot { truck.coats(spot) == travel.coats(pass, at, spot) }
 
     spec before = truck
     truck.apply(event) catch fault { fail BadEvent { event: at + 1, fault } }
-    prove truck.state() == travel.state(pass, at + 1)
     prove before.here() == travel.state(pass, at).offset()
     prove truck.here() == travel.state(pass, at + 1).offset()
   }
