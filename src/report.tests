@@ -12,7 +12,9 @@ type PulseQuarters = Int where 1 <= it <= 11  // These often leave the wheel on 
 type PulseNanometers = Int where 300_001 <= it <= 2_718_281
 type Setback = i16 where -3 <= it <= 3
 type ZeroOrOne = u8 where it <= 1
-type Start = Int where 10_000 <= it <= 10_030
+
+// A marker can't lie before the road's zero point, so trips start far from it.
+type Start = Int where 1_000_000_000 <= it <= 1_000_000_030
 
 // How far a marker is from where the wheel says: a little, or about as much as is allowed.
 type Drift = Int where -6 <= it <= 6
@@ -124,8 +126,9 @@ fn ModelTruck.on_road(self, trusted: [Seen], by_wheel: Int) -> Int {
 
 fn World.pass_marker(edit self, edit truck: ModelTruck, drift: Int) {
   on_road = truck.position + drift
-  @markers[u16(on_road)] = u32(on_road)
-  truck.events.push(:marker(u16(on_road)))
+  number = u16(1 + (@markers.values().find(u32(on_road)) else @markers.size))
+  @markers[number] = u32(on_road)
+  truck.events.push(:marker(number))
   truck.seen.push(Seen { by_wheel: truck.position, on_road })
 }
 
@@ -254,6 +257,13 @@ test "the report scales as the model does, on trips that paint from marker to ma
   }
 
   expect_the_models_report([trip, Trip { ..trip, steps: trip.steps + steps }])
+}
+
+test "the report agrees with the model on a long trip down the road" {
+  leg: List<Step> = [:roll(12), :known_marker]
+  first: List<Step> = [:calibrate(3), :toggle(0)]
+  steps = first + List.filled(300, leg).flat_map(part => part) + [Step.doubtful_marker(-1, 4)]
+  expect_the_models_report([Trip { start: 1_000_000_000, heading: :down, steps }])
 }
 
 fn range_of(from: Str, to: Str) -> List<Int> {
