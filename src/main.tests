@@ -3,6 +3,8 @@ import server/scenarios {
   CommandResult, check_all_or_nothing, read_file, read_file_bytes, run_command, write_file,
 }
 import ./log { Assignment, Job, Line, Log, Pass, Road }
+import ./paint { Span }
+import ./printout { pass_over }
 
 fn with_tool(scene: fn()) {
   scenarios.run(main, autostart: false, files: [("notes", "mine")], scene)
@@ -150,5 +152,29 @@ test "wrong patterns print only the reason" with scenarios {
     expect run_command("report log -p log")
       == CommandResult { exit_code: 1, stderr: "stripes: log: the patterns aren't UTF-8 text\n" }
     expect run_command("report log -p missing").exit_code == 2
+  })
+}
+
+// Five dashes of 10 feet.
+fn ten_foot_dashes(start: Int, space: Int) -> List<Span> {
+  List
+    .filled_by(5, dash => start + dash * (3048 + space))
+    .map(from => Span { start: from, end: from + 3048 })
+}
+
+test "no bill is made from patterns that would both fit the same dashes" with scenarios {
+  with_tool(() => {
+    // Both coats are flawless for the new pattern, and the first also fits `broken`.
+    write_file("patterns", samples.patterns + "ten-thirty,dashed,3048,9144,150,40000\n")
+    write_file("log", log_of([
+      pass_over(:up, ten_foot_dashes(0, 9144), line: 0),
+      pass_over(:down, ten_foot_dashes(2100, 9160), line: 0),
+    ]))
+
+    reason = "the same dashes and spaces would fit both broken and ten-thirty"
+    expect run_command("report log -p patterns") == CommandResult {
+      exit_code: 1,
+      stderr: "stripes: patterns: {reason}, so one needs a smaller tolerance_mm or other lengths\n",
+    }
   })
 }
