@@ -48,8 +48,19 @@ pub spec fn are_distinct(known: [Pattern]) -> Bool {
   every i in 0..known.size, j in 0..i { known[i] != known[j] }
 }
 
+spec fn Pattern.allows(self, dash: Int, space: Int) -> Bool {
+  @kind == :dashed and (dash - @paint).abs() <= @tolerance and (space - @space).abs() <= @tolerance
+}
+
 pub fn parse(text: Str) -> List<Pattern> {
   claim if succeeds { are_distinct(result) }
+
+  // No dashes are flawless for two patterns, so a flawless line has just one price.
+  claim if succeeds {
+    every i in 0..result.size, j in 0..i, dash: Int, space: Int {
+      not (result[i].allows(dash, space) and result[j].allows(dash, space))
+    }
+  }
 
   options = csv.RecordOptions { trim_cells: true }
   patterns = csv.decode<Pattern>(text, ',', options) catch e { fail BadPatterns { message: "{e}" } }

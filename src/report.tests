@@ -444,3 +444,37 @@ test "a solid line is solid, whatever dashes are under it" (
   expect rows_under(report_on(zero_marker, passes), "Stretches")
     .any(row => row[2] == "solid" and millimeters(row[3]) <= start and end <= millimeters(row[4]))
 }
+
+type Length = Int where 1 <= it <= 8
+type Tolerance = Int where 0 <= it <= 2
+data Shape { paint: Length, space: Length, tolerance: Tolerance }
+
+// A solid pattern, and each of the dashed ones that the program accepts beside those before it.
+fn accepted_patterns(solid: Length, shapes: [Shape]) -> List<Pattern> {
+  var text = "{samples.patterns.lines()[0]}\nsolid,solid,{solid},0,0,20\n"
+  for number, shape in shapes {
+    tolerance = min(shape.tolerance, min(shape.paint - 1, shape.space / 2))
+    longer = "{text}p{number},dashed,{shape.paint},{shape.space},{tolerance},60\n"
+    _ = patterns.parse(longer) catch _ { continue }
+    text = longer
+  }
+
+  patterns.parse(text)
+}
+
+test "rules 8 and 9 hold for any patterns that are accepted" (
+  solid: Length,
+  shapes: [Shape; 4],
+  coats: List<(Heading, Run)>,
+) {
+  known = accepted_patterns(solid, shapes)
+  pattern = known[each(1..known.size)]
+  flawless = coats.map(((heading, run)) => FlawlessCoat { heading, runs: [run] })
+  printed = report_on(zero_marker, flawless.map(coat => coat.pass(pattern)), known)
+  expect rows_under(printed, "Stretches").all(row => row[2] == pattern.name)
+
+  listed = rows_under(printed, "Gaps").map(row => (millimeters(row[3]), millimeters(row[4])))
+  for run in flawless.flat_map(coat => coat.lay_out(pattern)) {
+    expect listed.all(((from, to)) => to <= run[0].start or run[run.size - 1].end <= from)
+  }
+}
