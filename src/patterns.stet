@@ -42,6 +42,22 @@ pub fn Pattern.fits(self, mark: Span) -> Bool {
   }
 }
 
+// Returns true if some run of dashes would be flawless for both patterns.
+fn Pattern.overlaps(self, other: Pattern) -> Bool {
+  // Patterns that can be told apart aren't refused.
+  claim result == any mark: Int, hole: Int { @allows(mark, hole) and other.allows(mark, hole) }
+
+  slack = @tolerance + other.tolerance
+  are_close = (@paint - other.paint).abs() <= slack and (@space - other.space).abs() <= slack
+  if @kind != :dashed or other.kind != :dashed or not are_close { return false }
+
+  // Both allow the shortest dash and space that neither finds too short.
+  spec dash = max(@paint - @tolerance, other.paint - other.tolerance)
+  spec space = max(@space - @tolerance, other.space - other.tolerance)
+  prove @allows(dash, space) and other.allows(dash, space)
+  true
+}
+
 pub data BadPatterns { message: Text }
 
 pub spec fn are_distinct(known: [Pattern]) -> Bool {
@@ -70,9 +86,16 @@ pub fn parse(text: Str) -> List<Pattern> {
   }
 
   var names = Set<Text>.of([unrecognized])
-  for pattern in patterns {
+  for at, pattern in patterns {
     if not names.add(unicode.name_key(pattern.name)) {
       fail BadPatterns { message: "the name {pattern.name} is taken" }
+    }
+
+    if patterns[..at].first_where(earlier => earlier.overlaps(pattern)) is some(twin) {
+      fail BadPatterns {
+        message: "the same dashes and spaces would fit both {twin.name} and {pattern.name}, "
+          + "so one needs a smaller tolerance_mm or other lengths",
+      }
     }
   }
 

@@ -46,3 +46,10 @@ test "a set of patterns that's empty or ambiguous is refused" {
   expect refusal("a,solid,5,0,0,9\nA,dashed,5,9,1,99") == "the name A is taken"
   expect refusal("Unrecognized,solid,5,0,0,9") == "the name Unrecognized is taken"
 }
+
+test "dashed patterns have to differ in the dash or the space by more than both tolerances" {
+  first = "a,dashed,30,90,2,400\n"
+  expect refusal(first + each("b,dashed,34,90,1,400", "b,dashed,30,86,1,400")) == "accepted"
+  expect refusal(first + each("b,dashed,30,90,2,400", "b,dashed,33,87,1,400"))
+    .starts_with("the same dashes and spaces would fit both a and b")
+}
