@@ -63,11 +63,11 @@ test "a dash that every coat missed is in step with the upper end of the mark be
     """)
 }
 
-test "a dash that every coat missed still has to leave half a space" {
+test "a dash that every coat missed is a gap, however little space the coats leave" {
   finds("""
     ####........####....................####........####.....
     .....####........####....................####........####
-    .........................................................
+    .............................gggg........................
     """)
 }
 
