@@ -180,12 +180,47 @@ test "each length is in the row for its color and line type, on its road and in 
   expect printed_rows(printed, "All roads") == planned_rows(one + other)
 }
 
-fn report_on_line(ends: [(Int, Int)]) -> Text {
-  pass = pass_over(:up, ends.map(((start, end)) => Span { start, end }), 0)
+fn report_on_passes(passes: [Pass]) -> Text {
   lines: List<Line> = [Line { name: "0", color: :white }]
-  report_of([
-    Road { name: "A7", markers: zero_marker, lines, jobs: [Job { name: "job", passes: [pass] }] },
-  ])
+  report_of([Road { name: "A7", markers: zero_marker, lines, jobs: [Job { name: "job", passes }] }])
+}
+
+fn report_on_line(ends: [(Int, Int)]) -> Text {
+  report_on_passes([pass_over(:up, ends.map(((start, end)) => Span { start, end }), 0)])
+}
+
+// `lag` is how far a coat is out of step, up to just under a cycle.
+data Recoat { heading: Heading, lag: Percent }
+type Recoats = List<Recoat> where it.size > 0
+
+test "dashes that every coat missed are listed, however the coats are offset" (coats: Recoats) {
+  pattern = patterns.parse(samples.patterns)[Int(each(LineType.broken, LineType.dotted))]
+  missed = each(1..=4)
+  cycle = pattern.paint + pattern.space
+  lags = coats.map(coat => pick(coat.lag, 0, cycle - 1))
+  printed = report_on_passes(List.filled_by(coats.size, at => {
+    starts = [0, 1, 2 + missed, 3 + missed].map(number => lags[at] + number * cycle)
+    pass_over(coats[at].heading, starts.map(start => Span { start, end: start + pattern.paint }), 0)
+  }))
+
+  // What's owed is the dashes that the uppermost coat missed, and that no other coat reached.
+  ordered = lags.sorted()
+  from = ordered[ordered.size - 1] + cycle + pattern.paint
+  to = ordered[0] + (2 + missed) * cycle
+  owed = List
+    .filled_by(missed, number => from + pattern.space + number * cycle)
+    .map(start => Span { start, end: start + pattern.paint })
+    .filter(dash => dash.end <= to)
+
+  listed = (listed_under(printed, "Gaps", 0), listed_under(printed, "Breaks", 0))
+  if to - from > pattern.max_gap {
+    expect listed == ([], [Listed { from, to, length: to - from }])
+  } else if owed.last() is some(last) {
+    length = owed.size * pattern.paint
+    expect listed == ([Listed { from: owed[0].start, to: last.end, length }], [])
+  } else {
+    expect listed == ([], [])
+  }
 }
 
 test "a hole in a solid line is a gap from over the tolerance up to max_gap, and then a break" {
