@@ -11,10 +11,9 @@
 - **Which bare road needs another pass?** The log has no plan of the work, so a junction looks just
   like a miss. A hole inside a recognized stretch is a gap. Other bare road between two stretches
   is listed as a break, for a person to judge.
-- **Is a dash that every coat missed a gap if the coats leave no room for it?** A missing dash has
-  to leave half a space before the next good mark, however many coats there are. So no gap is listed
-  for one dash that was missed by coats more than half a space out of step either way: for the
-  sample's `broken`, between 4.5 m and 7.5 m.
+- **Is a hole a gap if the coats missed different dashes there?** Coats that are spread over more
+  than a space each paint part of what another missed. No whole dash is bare, so nothing is listed.
+  Three coats of `broken` at 0, 5 and 10 m that each miss a dash leave 11 m bare in this way.
 - **Which passes are flawless, for rules 8 and 9?** Each pass is judged by the lengths and spaces
   that it leaves, so two kinds don't count. One backs up and repaints its own dashes out of step,
   which can read as solid. The other leaves another pattern's space between two runs. If both
@@ -54,7 +53,9 @@
 - A flawed dash whose remains make a run of another pattern is billed as that, and has no gap listed.
 - Any paint inside an interruption of up to `max_gap_mm` is billed as the pattern on both sides.
 - A gap in a dashed line runs from the first missing paint to the last, in step with the upper end
-  of the good mark below it. A missing dash has to leave half a space before the next good one.
+  of the good mark below it. A missing dash has to leave half a space before the next good mark.
+  If known dashes make both ends of the hole, it's enough to leave that in the shorter of their own
+  coats' holes, as long as that's at most a space longer than the one on the road.
 - Bare road between two stretches is a break if it's longer than the space plus the tolerance of both.
 - Unrecognized marks are one stretch until a hole is longer than every pattern's `max_gap_mm`. No
   gaps are listed inside it. Nor is anything listed before a line's first paint or after its last.

@@ -2,7 +2,7 @@
 part gaps_rules, proofs/gaps
 
 import ./bill { PaintedLine }
-import ./paint { Mark, Span }
+import ./paint { Mark, Position, Span }
 import ./patterns { Pattern }
 import ./stretches { Stretch }
 
@@ -19,28 +19,27 @@ pub fn gaps_in(stretch: Stretch) -> List<Gap> {
 
   pattern = stretch.pattern else return []
   marks = stretch.marks
-  var gaps = List<Gap>(), good_dashes: (Span, Span)? = none
+  var gaps = List<Gap>(), opening: Opening? = none
   spec var below = 0
   spec var above = 0
   for at in 1..marks.size {
     // Each hole so far has its gap, if one is due.
     invariant are_due(gaps, stretch, at)
-    invariant if good_dashes is some((before, after)) {
+    invariant if opening is some(found) {
       pattern.kind == :dashed
         and are_around(stretch, below, at - 1, above)
-        and before == marks[below].span
-        and after == marks[above].span
+        and found == opening_of(pattern, stretch, below, above)
     }
 
     if pattern.kind == :dashed and stretch.is_good[at - 1] {
       flawed_count = stretch.is_good[at..].find(true) else panic("a stretch ends with a good mark")
-      good_dashes = (marks[at - 1].span, marks[at + flawed_count].span)
+      opening = opening_between(pattern, stretch, at - 1, at + flawed_count)
       spec below = at - 1
       spec above = at + flawed_count
     }
 
     hole = Span { start: marks[at - 1].span.end, end: marks[at].span.start }
-    prove if pattern.kind == :dashed and good_dashes is not none {
+    prove if pattern.kind == :dashed and opening is not none {
       are_around(stretch, below, at, above)
     }
 
@@ -48,8 +47,8 @@ pub fn gaps_in(stretch: Stretch) -> List<Gap> {
     match pattern.kind {
       :solid => gaps.push(Gap { span: hole, missing: hole.length() })
       :dashed => {
-        (before, after) = good_dashes else panic("a stretch begins with a good mark")
-        if missing_dashes(pattern, hole, before, after) is some(gap) { gaps.push(gap) }
+        around = opening else panic("a stretch begins with a good mark")
+        if missing_dashes(pattern, hole, around) is some(gap) { gaps.push(gap) }
       }
     }
   }
@@ -57,41 +56,58 @@ pub fn gaps_in(stretch: Stretch) -> List<Gap> {
   gaps
 }
 
-// Returns the part of a hole that's owed dashes, given the nearest good dash on each side.
+// The room for missing dashes above a good mark, which ends at `start`.
+data Opening { start: Position, room: Int }
+
+// Takes the indexes of two good marks. Coats that are out of step each hide part of the other's
+// hole, so there's as much room as both of them skipped. But if more than a space is hidden, one
+// coat painted where the other missed.
+fn opening_between(pattern: Pattern, stretch: Stretch, lower: Size, upper: Size) -> Opening {
+  start = stretch.marks[lower].span.end
+  between = stretch.marks[upper].span.start - start
+  skipped = min(stretch.skips[lower].above, stretch.skips[upper].below)
+  Opening {
+    start,
+    room: if between < skipped <= between + pattern.space { skipped } else { between },
+  }
+}
+
+// Returns the part of a hole that's owed dashes, given the opening that it's in.
 //
-// Dashes are owed in step with `before`, as far as they leave half a space ahead of `after`. Dash n
-// of them ends n cycles after `before` does. One that the hole only grazes is left out.
-fn missing_dashes(pattern: Pattern, hole: Span, before: Span, after: Span) -> Gap? {
+// Dash n ends n cycles into the opening, and is owed if it leaves half a space of the room. One
+// that the hole only grazes is left out.
+fn missing_dashes(pattern: Pattern, hole: Span, opening: Opening) -> Gap? {
   claim if result is some(gap) { hole.start <= gap.span.start and gap.span.end <= hole.end }
 
   // The space between two good dashes is never a gap.
-  claim if after.start - before.end <= pattern.space + pattern.tolerance { result is none }
+  claim if hole.end - opening.start <= pattern.space + pattern.tolerance { result is none }
 
   // Every dash that's owed is in the gap.
   claim if hole.length() > pattern.tolerance {
-    is_dashed_gap(result, pattern, Extent { start: hole.start, end: hole.end }, before, after)
+    is_dashed_gap(result, pattern, Extent { start: hole.start, end: hole.end }, opening)
   }
 
   cycle = pattern.cycle()
-  owed = (after.start - before.end - pattern.space / 2).floor_div(cycle)
-  first = max((hole.start + pattern.tolerance - before.end).floor_div(cycle) + 1, 1)
-  last = min((hole.end - pattern.tolerance + pattern.paint - before.end).ceil_div(cycle) - 1, owed)
+  owed = (opening.room - pattern.space / 2).floor_div(cycle)
+  first = max((hole.start + pattern.tolerance - opening.start).floor_div(cycle) + 1, 1)
+  last =
+    min((hole.end - pattern.tolerance + pattern.paint - opening.start).ceil_div(cycle) - 1, owed)
   spec extent = Extent { start: hole.start, end: hole.end }
   prove every number: Int {
     if hole.length() > pattern.tolerance {
-      is_owed(pattern, extent, before, after, number) == (first <= number <= last)
+      is_owed(pattern, extent, opening, number) == (first <= number <= last)
     }
   }
 
   if first > last { return none }
 
   prove if hole.length() > pattern.tolerance {
-    is_owed(pattern, extent, before, after, first) and is_owed(pattern, extent, before, after, last)
+    is_owed(pattern, extent, opening, first) and is_owed(pattern, extent, opening, last)
   }
 
   span = Span {
-    start: max(hole.start, before.end + first * cycle - pattern.paint),
-    end: min(hole.end, before.end + last * cycle),
+    start: max(hole.start, opening.start + first * cycle - pattern.paint),
+    end: min(hole.end, opening.start + last * cycle),
   }
 
   Gap { span, missing: span.length() - (last - first) * pattern.space }

@@ -71,6 +71,30 @@ test "a dash that every coat missed is a gap, however little space the coats lea
     """)
 }
 
+test "a long space isn't a gap unless the coats on both sides skipped a dash there" {
+  // Both coats restart out of step.
+  finds("""
+    ####........####.............####........####..
+    ..####........####.............####........####
+    ...............................................
+    """)
+
+  // One restarts out of step, where the other has missed two.
+  finds("""
+    ####........####.............####........####.....................
+    .####........####................................####........####.
+    ..................................................................
+    """)
+}
+
+test "coats that each missed a different dash leave no gap" {
+  finds("""
+    ..####........####....................####........####........####
+    ####........####........####....................####........####..
+    ..................................................................
+    """)
+}
+
 type Small = Int where 0 <= it <= 60
 
 test "the missing dashes are those that a walk along the pattern finds" (
@@ -79,7 +103,6 @@ test "the missing dashes are those that a walk along the pattern finds" (
   trail: Small,
 ) {
   pattern = each(drawing.wide, drawing.close)
-  before = Span { start: -pattern.paint, end: 0 }
   hole = Span { start: lead, end: lead + pattern.tolerance + 1 + extra }
   after = Span { start: hole.end + trail, end: hole.end + trail + pattern.paint }
 
@@ -96,5 +119,5 @@ test "the missing dashes are those that a walk along the pattern finds" (
     missing: bare_parts.sum(part => part.length()),
   })
 
-  expect missing_dashes(pattern, hole, before, after) == expected
+  expect missing_dashes(pattern, hole, Opening { start: 0, room: after.start }) == expected
 }

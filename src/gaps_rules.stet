@@ -37,37 +37,44 @@ spec fn are_around(stretch: Stretch, below: Int, at: Int, above: Int) -> Bool {
     and every between in below + 1..above { not stretch.is_good[between] }
 }
 
-// The part of a hole where dash `number` belongs, counting from the good mark `before`.
-spec fn bare_part(pattern: Pattern, hole: Extent, before: Span, number: Int) -> Extent {
-  end = before.end + number * (pattern.paint + pattern.space)
+// The room reaches to the next good mark, or up to a space more if the coats on both sides skipped
+// that far.
+spec fn opening_of(pattern: Pattern, stretch: Stretch, below: Int, above: Int) -> Opening {
+  (some(lower), some(upper)) = (stretch.marks.get(below), stretch.marks.get(above))
+    else return Opening { start: 0, room: 0 }
+  between = upper.span.start - lower.span.end
+  hidden = min(stretch.skips[below].above - between, stretch.skips[above].below - between)
+  Opening {
+    start: lower.span.end,
+    room: between + if 0 <= hidden <= pattern.space { hidden } else { 0 },
+  }
+}
+
+// The part of a hole where dash `number` belongs, counting from the good mark below the opening.
+spec fn bare_part(pattern: Pattern, hole: Extent, opening: Opening, number: Int) -> Extent {
+  end = opening.start + number * (pattern.paint + pattern.space)
   Extent { start: max(end - pattern.paint, hole.start), end: min(end, hole.end) }
 }
 
-// The dash leaves half a space ahead of `after`, and more than the tolerance of it is in the hole.
-spec fn is_owed(pattern: Pattern, hole: Extent, before: Span, after: Span, number: Int) -> Bool {
-  bare = bare_part(pattern, hole, before, number)
+// The dash leaves half a space of the room, and more than the tolerance of it is in the hole.
+spec fn is_owed(pattern: Pattern, hole: Extent, opening: Opening, number: Int) -> Bool {
+  bare = bare_part(pattern, hole, opening, number)
   number >= 1
-    and before.end + number * (pattern.paint + pattern.space) + pattern.space / 2 <= after.start
+    and number * (pattern.paint + pattern.space) + pattern.space / 2 <= opening.room
     and bare.end - bare.start > pattern.tolerance
 }
 
 // The gap runs from the first paint that's owed in the hole to the last, and counts no spaces.
-spec fn is_dashed_gap(
-  gap: Gap?,
-  pattern: Pattern,
-  hole: Extent,
-  before: Span,
-  after: Span,
-) -> Bool {
-  found = gap else return every number: Int { not is_owed(pattern, hole, before, after, number) }
+spec fn is_dashed_gap(gap: Gap?, pattern: Pattern, hole: Extent, opening: Opening) -> Bool {
+  found = gap else return every number: Int { not is_owed(pattern, hole, opening, number) }
   any first: Int, last: Int {
-    is_owed(pattern, hole, before, after, first)
-      and is_owed(pattern, hole, before, after, last)
+    is_owed(pattern, hole, opening, first)
+      and is_owed(pattern, hole, opening, last)
       and (every number: Int {
-        if is_owed(pattern, hole, before, after, number) { first <= number <= last }
+        if is_owed(pattern, hole, opening, number) { first <= number <= last }
       })
-      and found.span.start == bare_part(pattern, hole, before, first).start
-      and found.span.end == bare_part(pattern, hole, before, last).end
+      and found.span.start == bare_part(pattern, hole, opening, first).start
+      and found.span.end == bare_part(pattern, hole, opening, last).end
       and found.missing == found.span.end - found.span.start - (last - first) * pattern.space
   }
 }
@@ -80,7 +87,7 @@ spec fn is_due(gap: Gap?, stretch: Stretch, at: Int) -> Bool {
   if pattern.kind == :dashed {
     return any below: Int, above: Int {
       are_around(stretch, below, at, above)
-        and is_dashed_gap(gap, pattern, hole, stretch.marks[below].span, stretch.marks[above].span)
+        and is_dashed_gap(gap, pattern, hole, opening_of(pattern, stretch, below, above))
     }
   }
 

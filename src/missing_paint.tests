@@ -223,6 +223,20 @@ test "dashes that every coat missed are listed, however the coats are offset" (c
   }
 }
 
+test "patching what's listed leaves no new gap where the first coat restarted out of step" {
+  first_coat = broken_dashes(:up, [0, 12, 53, 65, 101, 113])
+  expect listed_under(report_on_passes([first_coat]), "Gaps", 0).map(gap => (gap.from, gap.to))
+    == [(24_000, 39_000), (77_000, 92_000)]
+
+  patched = report_on_passes([first_coat, broken_dashes(:down, [24, 36, 77, 89])])
+  expect rows_under(patched, each("Gaps", "Breaks")).is_empty()
+}
+
+// Takes where each dash starts, in meters.
+fn broken_dashes(heading: Heading, starts: [Int]) -> Pass {
+  pass_over(heading, starts.map(start => Span { start: start * 1000, end: (start + 3) * 1000 }), 0)
+}
+
 test "a hole in a solid line is a gap from over the tolerance up to max_gap, and then a break" {
   length = each(50, 51, 20_000, 20_001)
   hole = Listed { from: 5000, to: 5000 + length, length }

@@ -4,8 +4,12 @@ import ./patterns { Pattern }
 
 // Neighboring marks, in order. A mark is good if it fits the pattern, or took it from a known dash.
 // If there's a pattern, the first and the last marks are good.
-pub data Stretch { pattern: Pattern?, marks: List<Mark>, is_good: List<Bool> }
-  where marks.size > 0, is_good.size == marks.size
+pub data Stretch { pattern: Pattern?, marks: List<Mark>, is_good: List<Bool>, skips: List<Skips> }
+  where marks.size > 0, is_good.size == marks.size, skips.size == marks.size
+
+// If a known dash makes an end of a mark, this is how far it is from there to the next known dash
+// of its own coat, whatever other coats laid in between. Otherwise it's 0.
+pub data Skips { below: Int = 0, above: Int = 0 }
 
 pub fn Stretch.line_type(self) -> Str {
   if @pattern is some(pattern) { pattern.name } else { patterns.unrecognized }
@@ -51,7 +55,8 @@ pub fn recognize(coats: [Coat], known: [Pattern]) -> List<Stretch> {
 
   marks = paint.merge(coats.flat_map(coat => coat))
   spans = marks.map(mark => mark.span)
-  dash_labels = label_known_dashes(spans, coats, known)
+  inside = read_coats(spans, coats, known)
+  dash_labels = inside.map(pieces => pieces.label(known))
   labels = label_rest(dash_labels, spans, known)
   var stretches = List<Stretch>(), first = 0
   while first < marks.size {
@@ -84,6 +89,7 @@ pub fn recognize(coats: [Coat], known: [Pattern]) -> List<Stretch> {
         at => label is some(index)
           and (dash_labels[first + at] == index or known[index].fits(spans[first + at])),
       ),
+      skips: inside[first..end].map(pieces => pieces.skips),
     })
 
     first = end
@@ -99,16 +105,12 @@ fn max_gap(label: Label, known: [Pattern]) -> Int {
 }
 
 // What the coats, each taken alone, laid inside one mark.
-data Pieces { longest: Int = 0, known_dashes: KnownDashes = :absent }
+data Pieces { longest: Int = 0, known_dashes: KnownDashes = :absent, skips: Skips = Skips {} }
 type KnownDashes = absent | all_of(pattern: Size) | mixed
 
-// Takes an unbroken piece of one coat, and the label that it has in that coat alone.
-fn Pieces.add(edit self, piece: Span, label: Label, known: [Pattern]) {
-  @longest = max(@longest, piece.length())
-  if label is some(index) and known[index].kind == :dashed and known[index].fits(piece) {
-    agrees = @known_dashes == :absent or @known_dashes == :all_of(index)
-    @known_dashes = if agrees { :all_of(index) } else { :mixed }
-  }
+fn Pieces.add_known_dash(edit self, pattern: Size) {
+  agrees = @known_dashes == :absent or @known_dashes == :all_of(pattern)
+  @known_dashes = if agrees { :all_of(pattern) } else { :mixed }
 }
 
 fn Pieces.label(self, known: [Pattern]) -> Label {
@@ -118,20 +120,48 @@ fn Pieces.label(self, known: [Pattern]) -> Label {
 
 // Coats that are out of step leave marks and spaces of any length, so a dash is known by the coat
 // that laid it. `marks` are those that all the coats leave together.
-fn label_known_dashes(marks: [Span], coats: [Coat], known: [Pattern]) -> List<Label> {
-  // The marks of a single coat are its pieces, so they needn't be read twice.
-  if coats.size == 1 { return unlabeled(marks) }
-
+fn read_coats(marks: [Span], coats: [Coat], known: [Pattern]) -> List<Pieces> {
   var inside = List.filled(marks.size, Pieces {})
+
+  // The marks of a single coat are its pieces, so they needn't be read twice.
+  if coats.size == 1 { return inside }
+
   for coat in coats {
     pieces = paint.merge(coat).map(piece => piece.span)
     labels = label_rest(unlabeled(pieces), pieces, known)
+    var previous: KnownDash? = none
     for at, piece in pieces {
-      inside[marks.partition_point(mark => mark.end < piece.end)].add(piece, labels[at], known)
+      mark = marks.partition_point(found => found.end < piece.end)
+      inside[mark].longest = max(inside[mark].longest, piece.length())
+      pattern = labels[at] else continue
+      if known[pattern].kind != :dashed or not known[pattern].fits(piece) { continue }
+
+      inside[mark].add_known_dash(pattern)
+      dash = KnownDash { span: piece, pattern, mark }
+      if previous is some(lower) and lower.pattern == pattern {
+        add_skip(edit inside, marks, lower, dash)
+      }
+
+      previous = dash
     }
   }
 
-  inside.map(pieces => pieces.label(known))
+  inside
+}
+
+// `mark` is the index of the mark that holds the dash.
+data KnownDash { span: Span, pattern: Size, mark: Size }
+
+// Takes two known dashes of one coat that have no other between them.
+fn add_skip(edit inside: [Pieces], marks: [Span], lower: KnownDash, upper: KnownDash) {
+  skip = upper.span.start - lower.span.end
+  if lower.span.end == marks[lower.mark].end {
+    inside[lower.mark].skips.above = max(inside[lower.mark].skips.above, skip)
+  }
+
+  if upper.span.start == marks[upper.mark].start {
+    inside[upper.mark].skips.below = max(inside[upper.mark].skips.below, skip)
+  }
 }
 
 // Labels marks by their lengths and spaces. The strongest evidence comes first, and no step changes
