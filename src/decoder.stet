@@ -95,7 +95,9 @@ fn has_right_checksum(file: [u8]) -> Bool {
 
 pub fn decode(file: [u8]) -> Log {
   // Nothing is read from a file whose checksum is wrong.
-  claim if succeeds { has_right_checksum(file) }
+  claim if succeeds {
+    file.size >= 4 and file.le32(file.size - 4) == crc.crc32(0, file[..file.size - 4])
+  }
 
   if not file.starts_with(magic) { fail Damage { offset: 0, fault: :not_a_log } }
   if file.size < magic.size + 1 + checksum_size { fail Damage { offset: 0, fault: :cut_short } }
