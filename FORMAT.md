@@ -2,8 +2,8 @@
 
 A log has no clock. It counts wheel pulses, and every other event happens wherever the truck is
 after the pulses before it. Numbers are little-endian. A *name* is a u8 count and then that many
-bytes of UTF-8, which aren't all blank and have no control characters. A *chunk* is a u32 count and
-then that many bytes.
+bytes of UTF-8, which aren't all blank and have no control characters, line or paragraph separators,
+or marks that change the direction of text. A *chunk* is a u32 count and then that many bytes.
 
     file    "STRIPES", the version (u8, 1), roads, and the CRC-32 (u32) of all the bytes before it
     road    'R', and a chunk: its name, then markers, lines and jobs in any order
@@ -13,7 +13,8 @@ then that many bytes.
     pass    'P', and a chunk: its heading (u8), the wheel's calibration (u32), then events
 
 A road's lines are numbered from 0, in the order in which they come. No two roads, and no two lines
-of a road, have the same name, ignoring case. No two markers of a road have the same number.
+of a road, have the same name, ignoring case, spaces at either end and how an accent is encoded. No
+two markers of a road have the same number.
 
 A heading is 0 (up) if the truck faces toward higher positions, and 1 (down) if it faces the other
 way. A calibration is the nanometers traveled for each pulse, and isn't 0.

@@ -17,14 +17,26 @@
 - **Which passes are flawless, for rules 8 and 9?** Each pass is judged by the lengths and spaces
   that it leaves, so two kinds don't count. One backs up and repaints its own dashes out of step,
   which can read as solid. The other leaves another pattern's space between two runs. If both
-  patterns have the same dash, it can read as the other one with dashes missing.
+  patterns have the same dash, it can read as the other one with dashes missing. Either way, its
+  spaces are listed as gaps.
+- **Should a hole be listed when other paint divides it?** In three cases it isn't, and shows only
+  under Stretches. Each could be listed as a break.
+  - A known dash that shows through a hole in a solid line keeps its pattern, and divides the solid
+    stretch in two. With the sample patterns, that can hide a hole of about 20 m.
+  - A flawed dash whose remains make a run of another pattern is billed as that.
+  - Nothing is listed inside an unrecognized stretch, so two specks can hide 40 m of bare road.
+- **Should a change of calibration between two markers be scaled on its own?** The wheel's error
+  there is spread evenly, so a new calibration also moves the paint before it, back to the marker.
+  If it's 2% long from 400 m into a kilometer, the first 400 m are billed as 395.257 m.
+- **Should a marker that's seen again correct the wheel?** Only its rearmost sighting is used. The
+  other is checked against that one, and not against the next marker, so paint can be 1 m out.
 
 ## Rules that must always hold
 1. A stretch of the same line painted twice is billed once, whichever way the truck was traveling.
 2. Every millimeter that was painted and placed is billed, and bare road never is.
 3. Billed and repeated lengths add up exactly to the sprayed length, in whole millimeters.
 4. A pass with no known road marker is listed separately, and never placed by guesswork.
-5. A new calibration changes only the distance after it, and rounding never builds up along a pass.
+5. A new calibration changes only the wheel's distance after it, and rounding never builds up.
 6. Nobody is sent back to paint what's already painted, or the space between two good dashes.
 7. A damaged log is refused, and never turned into a bill.
 8. A line that every pass painted with flawless runs of one dashed pattern is billed wholly as that
@@ -48,17 +60,15 @@
   run wins, then the shorter cycle, then the earlier row. A run of dashes wins over the solid pattern.
 - A lone dash joins the stretch beside it if only whole dashes are missing between them, and the
   mark at that end of the stretch has a dash's length too.
-- A known dash that shows through a hole in a solid line keeps its pattern. It divides the solid
-  stretch in two, so that hole isn't listed as a gap.
-- A flawed dash whose remains make a run of another pattern is billed as that, and has no gap listed.
-- Any paint inside an interruption of up to `max_gap_mm` is billed as the pattern on both sides.
+- An interruption of up to `max_gap_mm` is billed as the pattern on both sides, if none of its paint
+  is recognized as another. A mark in a dashed line that's long enough to be solid is solid.
 - A gap in a dashed line runs from the first missing paint to the last, in step with the upper end
   of the good mark below it. A missing dash has to leave half a space before the next good mark.
   If known dashes make both ends of the hole, it's enough to leave that in the shorter of their own
   coats' holes, as long as that's at most a space longer than the one on the road.
 - Bare road between two stretches is a break if it's longer than the space plus the tolerance of both.
-- Unrecognized marks are one stretch until a hole is longer than every pattern's `max_gap_mm`. No
-  gaps are listed inside it. Nor is anything listed before a line's first paint or after its last.
+- Unrecognized marks are one stretch until a hole is longer than every pattern's `max_gap_mm`.
+- Nothing is listed before a line's first paint or after its last.
 - One impossible event refuses the whole log. Gaps and passes that are set aside don't change the
   exit code from 0.
 - `sample` never replaces a file.

@@ -89,9 +89,17 @@ test "a fault in a road is named" {
 
   lines = concat([['L', 0, 1, 'x'], ['L', 1, 1, 'X']])
   expect decode(sealed(road(lines))) fails Damage { offset: 20, fault: :repeated_line }
+  padded = concat([['L', 0, 1, 'x'], ['L', 1, 2, 'x', ' ']])
+  expect decode(sealed(road(padded))) fails Damage { offset: 20, fault: :repeated_line }
   expect decode(sealed(road(['L', 4, 1, 'x']))) fails Damage { offset: 16, fault: :bad_color }
   expect decode(sealed(road(['L', 0, 0]))) fails Damage { offset: 16, fault: :bad_name }
   expect decode(sealed(road(['L', 0, 1, each(u8(' '), 27, 255)]))) fails Damage {
+    fault: :bad_name,
+    ..,
+  }
+
+  // A right-to-left mark, and a line separator.
+  expect decode(sealed(road(['L', 0, 4, 'x', 0xe2, 0x80, each(u8(0x8f), 0xa8)]))) fails Damage {
     fault: :bad_name,
     ..,
   }
