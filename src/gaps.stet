@@ -39,10 +39,6 @@ pub fn gaps_in(stretch: Stretch) -> List<Gap> {
     }
 
     hole = Span { start: marks[at - 1].span.end, end: marks[at].span.start }
-    prove if pattern.kind == :dashed and opening is not none {
-      are_around(stretch, below, at, above)
-    }
-
     if hole.length() <= pattern.tolerance { continue }
     match pattern.kind {
       :solid => gaps.push(Gap { span: hole, missing: hole.length() })
