@@ -14,6 +14,8 @@
 - **Is a hole a gap if the coats missed different dashes there?** Coats that are spread over more
   than a space each paint part of what another missed. No whole dash is bare, so nothing is listed.
   Three coats of `broken` at 0, 5 and 10 m that each miss a dash leave 11 m bare in this way.
+  Nor is a hole of under 16.5 m listed where one coat's longer outage ends and another's has begun,
+  since a patch over a coat that restarted out of step leaves just such a space.
 - **Which passes are flawless, for rules 8 and 9?** Each pass is judged by the lengths and spaces
   that it leaves, so two kinds don't count. One backs up and repaints its own dashes out of step,
   which can read as solid. The other leaves another pattern's space between two runs. If both
