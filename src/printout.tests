@@ -9,13 +9,25 @@ import ./survey
 
 // A pass that starts at the zero marker, and paints `spans` on one line.
 pub fn pass_over(heading: Heading, spans: [Span], line: u8 = 1) -> Pass {
+  pass_along(heading, going(heading, spans), line)
+}
+
+// Where a gun opens and closes, to paint `spans` while it moves up or down the road.
+pub fn going(way: Heading, spans: [Span]) -> List<(Int, Int)> {
+  spans
+    .sorted_by(next => way.sign * next.start)
+    .map(span => if way == :up { (span.start, span.end) } else { (span.end, span.start) })
+}
+
+// A pass that starts at the zero marker, and paints between each pair of positions in turn. It
+// backs up wherever it has to.
+pub fn pass_along(heading: Heading, moves: [(Int, Int)], line: u8 = 1) -> Pass {
   var events: List<Event> = [:assign(0, Assignment { line }), :marker(1)], here = 0
-  for span in spans.sorted_by(next => heading.sign * next.start) {
-    (from, to) = if heading == :up { (span.start, span.end) } else { (span.end, span.start) }
+  for (from, to) in moves {
     events.extend([
       :roll(i32(heading.sign * (from - here))),
       :open(0),
-      :roll(i32(span.length())),
+      :roll(i32(heading.sign * (to - from))),
       :close(0),
     ])
     here = to

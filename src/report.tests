@@ -3,7 +3,7 @@
 import ./drawing
 import ./log { Assignment, Event, Heading, Job, Line, Pass, Road }
 import ./patterns
-import ./printout { millimeters, pass_over, rows_under, zero_marker }
+import ./printout { going, millimeters, pass_along, pass_over, rows_under, zero_marker }
 import ./samples
 
 type Pulses = i32 where -12 <= it <= 12
@@ -378,6 +378,30 @@ test "long marks that no pass shows to be dashes are solid" {
     "Gaps: solid 5.100 12.000 6.900",
     "Gaps: solid 17.100 24.000 6.900",
   ]
+}
+
+test "dashes that are repainted after backing up are still dashes" {
+  moves = going(:up, broken_from(0)) + going(:up, broken_from(2100))
+  expect findings([pass_along(:up, moves)]) == ["Stretches: broken 0.000 53.100 25.500 4.500"]
+}
+
+test "dashes that are repainted in reverse are still dashes" {
+  moves = going(:down, broken_from(21_000)) + going(:up, broken_from(20_700))
+  expect findings([pass_along(:down, moves)]) == ["Stretches: broken 20.700 72.000 16.500 13.500"]
+}
+
+test "a pass that backs up for a run at each dash lays one coat" {
+  passes =
+    [0, 6000].map(start => pass_along(:up, with_run_ups(going(:up, broken_from(start)), 1500)))
+  expect findings(passes) == ["Stretches: broken 0.000 57.000 30.000 0.000"]
+}
+
+// On reaching each spray, the truck first goes `length` the other way, and paints nothing.
+fn with_run_ups(moves: [(Int, Int)], length: Int) -> List<(Int, Int)> {
+  moves.flat_map(((from, to)) => {
+    behind = from - (to - from).sign() * length
+    [(from, from), (behind, behind), (from, to)]
+  })
 }
 
 test "a pass that backs up over its own dashes is one coat" {
