@@ -60,7 +60,7 @@ pub fn painted_lines(road: SurveyedRoad, known: [Pattern]) -> List<PaintedLine> 
 spec fn spans_in(coats: [Coat]) -> [Span] { coats.flat_map(coat => coat) }
 spec fn length_of(coats: [Coat]) -> Int { spans_in(coats).sum(span => span.length()) }
 
-fn coats_by_line(road: SurveyedRoad) -> List<List<Coat>> {
+pub fn coats_by_line(road: SurveyedRoad) -> List<List<Coat>> {
   claim result.sum(coats => length_of(coats))
     == road.placed_sprays().sum(spray => spray.span.length())
   claim result.size == road.lines.size

@@ -35,18 +35,23 @@ type Step =
 
 data Trip { start: Start, heading: Heading, steps: List<Step> }
 
-// What's really on the road. `coats` is by line and millimeter.
+// What's really on the road. `coats` is by line and millimeter, and `laid` has each coat in turn.
 data World {
   coats: Map<(u8, Int), Int> = Map(),
+  laid: List<Laid> = [],
   markers: Map<u16, u32> = Map(),
   set_aside: List<Text> = [],
 }
 
+// The millimeters that a leg or a coat painted on a line. `way` is 1 up the road, and -1 down it.
+data Laid { line: u8, way: Int, millimeters: List<Int> }
+
 // A millimeter of travel with a gun open, and a known marker, each where the wheel put the truck.
-data Dab { gun: Assignment, from: Int, to: Int }
+data Dab { gun: Assignment, from: Int, to: Int, leg: Size }
 data Seen { by_wheel: Int, on_road: Int }
 
 // `position` is the wheel's nearest millimeter, and the truck is `leftover` nanometers ahead of it.
+// `legs` has 1 for each leg that it drove forward, and -1 for each that it backed.
 data ModelTruck {
   position: Int,
   facing: Int,
@@ -54,6 +59,7 @@ data ModelTruck {
   pulse: Int = 1_000_000,
   guns: [Assignment; 2] = [Assignment { line: 0 }, Assignment { line: 1 }],
   is_open: [Bool; 2] = [false, false],
+  legs: List<Int> = [],
   painted: List<Dab> = [],
   seen: List<Seen> = [],
   events: List<Event> = [:assign(0, Assignment { line: 0 }), :assign(1, Assignment { line: 1 })],
@@ -62,6 +68,7 @@ data ModelTruck {
 fn ModelTruck.roll(edit self, pulses: Pulses) {
   @events.push(:roll(pulses))
   way = Int(pulses).sign()
+  if way != 0 and @legs.last() != way { @legs.push(way) }
   for _ in 0..Int(pulses).abs() {
     @leftover += way * @pulse
     while not (-500_000 <= @leftover < 500_000) {
@@ -73,7 +80,9 @@ fn ModelTruck.roll(edit self, pulses: Pulses) {
 
 fn ModelTruck.go_to(edit self, next: Int) {
   for number, gun in @guns {
-    if @is_open[number] { @painted.push(Dab { gun, from: @position, to: next }) }
+    if @is_open[number] {
+      @painted.push(Dab { gun, from: @position, to: next, leg: @legs.size - 1 })
+    }
   }
 
   @position = next
@@ -144,12 +153,29 @@ fn World.add_paint(edit self, truck: ModelTruck) {
     return
   }
 
+  var by_leg = Map<(u8, Int), List<Int>>()
   for dab in truck.painted {
     (from, to) = (truck.on_road(trusted, dab.from), truck.on_road(trusted, dab.to))
     for at in min(from, to)..max(from, to) {
-      @coats.increment((dab.gun.line, at - truck.facing * dab.gun.setback))
+      millimeter = at - truck.facing * dab.gun.setback
+      @coats.increment((dab.gun.line, millimeter))
+      by_leg.get_or_insert((dab.gun.line, dab.leg), []).push(millimeter)
     }
   }
+
+  var coats = List<Laid>()
+  for (line, leg), painted in by_leg {
+    way = truck.facing * truck.legs[leg]
+    if coats.find_last_where(coat => coat.line == line) is some(latest)
+        and coats[latest].way == way
+        and painted.all(at => coats[latest].millimeters.all(earlier => way * at > way * earlier)) {
+      coats[latest].millimeters.extend(painted)
+    } else {
+      coats.push(Laid { line, way, millimeters: painted })
+    }
+  }
+
+  @laid.append(coats)
 }
 
 // Makes a trip, and returns what the truck logged.
@@ -188,9 +214,12 @@ const lines: List<Line> = [
   Line { name: "center", color: :yellow },
 ]
 
+fn road_with(markers: Map<u16, u32>, passes: [Pass]) -> Road {
+  Road { name: "A7", markers, lines, jobs: passes.map(pass => Job { name: "job", passes: [pass] }) }
+}
+
 fn report_on(markers: Map<u16, u32>, passes: [Pass], known: [Pattern] = drawing.known) -> Text {
-  jobs = passes.map(pass => Job { name: "job", passes: [pass] })
-  printout.report_of([Road { name: "A7", markers, lines, jobs }], known)
+  printout.report_of([road_with(markers, passes)], known)
 }
 
 fn expect_the_models_report(trips: [Trip]) {
@@ -226,6 +255,12 @@ fn expect_the_models_report(trips: [Trip]) {
   }
 
   expect rows_under(printed, "Passes not placed").map(row => row[3..].join(" ")) == world.set_aside
+
+  road = survey.survey(log.Log { roads: [road_with(world.markers, passes)] })[0]
+  for number, coats in bill.coats_by_line(road) {
+    expect coats.map(coat => coat.flat_map(span => millimeters_in(span)).sorted())
+      == world.laid.filter(coat => coat.line == number).map(coat => coat.millimeters.sorted())
+  }
 }
 
 test "the report agrees with a count of each millimeter's coats" (trips: List<Trip>) {
@@ -259,6 +294,18 @@ test "the report scales as the model does, on trips that paint from marker to ma
   expect_the_models_report([trip, Trip { ..trip, steps: trip.steps + steps }])
 }
 
+test "a pass has the model's coats, on trips that keep turning back and coming on again" (
+  trip: Trip,
+  turns: List<(Step, Pulses, Drift, Pulses)>,
+) {
+  var steps: List<Step> = [:known_marker]
+  for (other, away, drift, painted) in turns {
+    steps.extend([other, :roll(away), :roll(-away), :roll(i32(drift)), :stripe(0, painted)])
+  }
+
+  expect_the_models_report([Trip { ..trip, steps }, trip])
+}
+
 test "the report agrees with the model on a long trip down the road" {
   leg: List<Step> = [:roll(12), :known_marker]
   first: List<Step> = [:calibrate(3), :toggle(0)]
@@ -267,8 +314,10 @@ test "the report agrees with the model on a long trip down the road" {
 }
 
 fn range_of(from: Str, to: Str) -> List<Int> {
-  List.filled_by(millimeters(to) - millimeters(from), at => millimeters(from) + at)
+  millimeters_in(Span { start: millimeters(from), end: millimeters(to) })
 }
+
+fn millimeters_in(span: Span) -> List<Int> { List.filled_by(span.length(), at => span.start + at) }
 
 // A length of line that's painted, and the bare road after it. These are near the patterns' sizes.
 table Piece      | paint: Int | bare: Int {
@@ -455,6 +504,53 @@ test "nobody is sent to paint the spaces of a flawless coat" (coats: List<Flawle
   for run in coats.flat_map(coat => coat.lay_out(pattern)) {
     expect listed.all(((from, to)) => to <= run[0].start or run[run.size - 1].end <= from)
   }
+}
+
+// One coat, painted while moving `way`, with a run-up to each of its sprays.
+data Stint { way: Heading, dashes: Run, then: List<Piece>, run_up: Shift }
+
+// Every stint begins within the first two dashes of any other, so none continues another.
+fn Stint.lay_out(self, pattern: Pattern) -> List<Span> {
+  run = Run { ..@dashes, lead: @dashes.lead % pattern.cycle() }
+  var spans = FlawlessCoat { heading: @way, runs: [run] }.lay_out(pattern)[0]
+  for piece in @then {
+    start = spans[spans.size - 1].end + piece.bare
+    spans.push(Span { start, end: start + piece.paint })
+  }
+
+  spans
+}
+
+fn pass_of(stints: [Stint], heading: Heading, pattern: Pattern) -> Pass {
+  moves =
+    stints.flat_map(stint => with_run_ups(going(stint.way, stint.lay_out(pattern)), stint.run_up))
+  pass_along(heading, moves)
+}
+
+test "a pass that repaints is reported as if each coat had its own pass, in any order" (
+  ranked: List<(Stint, Shift)>,
+  heading: Heading,
+) {
+  pattern = each(drawing.wide, drawing.close)
+  together = report_on(zero_marker, [pass_of(ranked.map(pair => pair.0), heading, pattern)])
+  shuffled = ranked.sorted_by(pair => pair.1).map(pair => pair.0)
+  apart =
+    report_on(zero_marker, shuffled.map(stint => pass_over(stint.way, stint.lay_out(pattern))))
+  for section in ["Quantities", "Stretches", "Gaps", "Breaks"] {
+    expect rows_under(together, section) == rows_under(apart, section)
+  }
+}
+
+test "flawless coats from one pass are billed as their pattern, with nothing to paint" (
+  first: Stint,
+  others: List<Stint>,
+  heading: Heading,
+) {
+  pattern = each(drawing.wide, drawing.close)
+  flawless = ([first] + others).map(stint => Stint { ..stint, then: [] })
+  printed = report_on(zero_marker, [pass_of(flawless, heading, pattern)])
+  expect rows_under(printed, "Stretches").map(row => row[2]) == [pattern.name]
+  expect rows_under(printed, "Gaps").is_empty() and rows_under(printed, "Breaks").is_empty()
 }
 
 test "a solid line is solid, whatever dashes are under it" (
