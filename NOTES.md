@@ -1,6 +1,10 @@
 # Notes
 
 ## Open questions about the spec
+- **Should dashes that are each a coat of their own count as a flawless run?** A pass leaves such
+  coats if it repaints each dash before the next, or backs up to each dash from the one beyond it.
+  No coat then shows a run, so out of step they read as `solid` with gaps, or as `unrecognized`.
+  Rule 10 calls for that, so rules 8 and 9 go by coats, and don't cover such a pass.
 - **Do two jobs on one road share a bill?** The spec says, with no exception, that a stretch painted
   twice is billed once. So they do: quantities are given for each road, and not for each job.
 - **Is the paint of a pass that can't be placed part of "the sprayed length"?** Nobody can tell
@@ -16,11 +20,8 @@
   Three coats of `broken` at 0, 5 and 10 m that each miss a dash leave 11 m bare in this way.
   Nor is a hole of under 16.5 m listed where one coat's longer outage ends and another's has begun,
   since a patch over a coat that restarted out of step leaves just such a space.
-- **Which passes are flawless, for rules 8 and 9?** Each pass is judged by the lengths and spaces
-  that it leaves, so two kinds don't count. One backs up and repaints its own dashes out of step,
-  which can read as solid. The other leaves another pattern's space between two runs. If both
-  patterns have the same dash, it can read as the other one with dashes missing. Either way, its
-  spaces are listed as gaps.
+- **Is a coat flawless if it leaves another pattern's space between two runs?** It isn't. If both
+  patterns have the same dash, it can read as the other one with dashes missing.
 - **Should a hole be listed when other paint divides it?** In three cases it isn't, and shows only
   under Stretches. Each could be listed as a break.
   - A known dash that shows through a hole in a solid line keeps its pattern, and divides the solid
@@ -41,14 +42,19 @@
 5. A new calibration changes only the wheel's distance after it, and rounding never builds up.
 6. Nobody is sent back to paint what's already painted, or the space between two good dashes.
 7. A damaged log is refused, and never turned into a bill.
-8. A line that every pass painted with flawless runs of one dashed pattern is billed wholly as that
+8. A line whose every coat is flawless runs of one dashed pattern is billed wholly as that
    pattern, however the coats are offset, headed or ordered.
 9. Nobody is sent to paint the spaces of a flawless coat of such a line.
+10. A line that's repainted after backing up gets the same quantities, stretches, gaps and breaks as
+    if each coat had been laid, in the same place, by a pass of its own.
+11. The order of the coats never changes any of those.
 
 ## Other rules
 - A dashed line is billed for its paint, not its spaces.
 - A third coat counts as repeated again. So does paint laid while backing over the same line.
-- The wheel is read to the nearest millimeter. An exact half goes the way that the truck faces.
+- One pulse the other way ends a leg. A leg's paint and a coat's far end are taken as they're placed
+  on the road, after scaling and setbacks, from all the guns on that line.
+ the nearest millimeter. An exact half goes the way that the truck faces.
 - Between two known markers, the wheel's distances are scaled to meet both, which changes the
   sprayed length. The report shows each pass's length both ways. Elsewhere the wheel alone measures.
   That places the truck. A gun is its whole setback behind it, which is never scaled.

@@ -1,5 +1,6 @@
 // Gathers a road's placed sprays into painted lines, and adds them up by color and line type.
-import ./log { Color, Line }
+import ./legs
+import ./log { Color, Heading, Line }
 import ./paint { Coat, Mark, Span }
 import ./patterns { Pattern }
 import ./placing { Spray }
@@ -76,22 +77,22 @@ pub fn coats_by_line(road: SurveyedRoad) -> List<List<Coat>> {
       spans_in(by_line[line]) == spans_on(survey.placed_by(road.passes[..at]), line)
     }
 
-    if pass.placement is :placed(placed) { add_pass(edit by_line, placed) }
+    if pass.placement is :placed(placed) { add_pass(edit by_line, placed, pass.heading) }
   }
 
   by_line
 }
 
-// Adds a coat to each line that a pass painted.
-fn add_pass(edit by_line: [List<Coat>], sprays: [Spray]) {
+// Adds a pass's coats to each line that it painted.
+fn add_pass(edit by_line: [List<Coat>], sprays: [Spray], heading: Heading) {
   claim by_line.sum(coats => length_of(coats))
     == (old by_line).sum(coats => length_of(coats)) + sprays.sum(spray => spray.span.length())
   claim every line in 0..by_line.size {
     spans_in(by_line[line]) == spans_in((old by_line)[line]) + spans_on(sprays, line)
   }
 
-  groups = sprays.group_by(spray => spray.line)
-  proof sum_by_groups(sprays, spray => spray.line, groups, spray => spray.span.length())
+  groups = sprays.group_by(spray => Size(spray.line))
+  proof sum_by_groups(sprays, spray => Size(spray.line), groups, spray => spray.span.length())
   for line, on_line in groups {
     invariant by_line.sum(coats => length_of(coats))
         + _rest.entry_list().sum(entry => entry.value.sum(spray => spray.span.length()))
@@ -102,7 +103,13 @@ fn add_pass(edit by_line: [List<Coat>], sprays: [Spray]) {
           + if _rest.has(other) { [] } else { spans_on(sprays, other) }
     }
 
-    by_line[line].push(on_line.map(spray => spray.span))
+    coats = legs.into_coats(on_line, heading)
+    prove length_of(coats) == on_line.sum(spray => spray.span.length())
+    prove every earlier in by_line {
+      length_of(earlier + coats) == length_of(earlier) + length_of(coats)
+    }
+
+    by_line[line].append(coats)
   }
 }
 

@@ -24,7 +24,7 @@ pub spec fn Span.covers(self, millimeter: Int) -> Bool { @start <= millimeter < 
 // An unbroken piece of paint. `repeated` is the length of all its coats after the first.
 pub data Mark { span: Span, repeated: Int }
 
-// The sprays that one pass laid on one line.
+// The sprays that one pass laid on one line while it worked its way in one direction.
 pub type Coat = List<Span>
 
 pub spec fn is_sprayed(sprays: [Span], millimeter: Int) -> Bool {

@@ -7,7 +7,7 @@ part placing_rules, proofs/placing
 
 import ./log { Heading }
 import ./paint { Position, Span }
-import ./wheel { Offset, Sighting, Stroke, Track }
+import ./wheel { Leg, Offset, Sighting, Stroke, Track }
 
 // How far the wheel may be from the distance between two markers. More than that isn't wear or a
 // late button, but a wrong marker, heading or calibration, and nothing says which.
@@ -20,7 +20,7 @@ pub table Reason   | message: Str {
 }
 
 // The paint that a stroke left, in road positions.
-pub data Spray { line: Size, span: Span }
+pub data Spray { line: u8, span: Span, leg: Leg }
 
 pub type Placement = placed(List<Spray>) | unplaced(Reason)
 
@@ -120,7 +120,7 @@ fn place_stroke(fixes: [Fix], heading: Heading, stroke: Stroke) -> Spray? {
   proof scaling_keeps_order(fixes, stroke.span.start, from, stroke.span.end, to)
   start = heading.sign * (from - stroke.setback)
   end = heading.sign * (to - stroke.setback)
-  Spray { line: stroke.line, span: try Span.between(start, end) }
+  Spray { line: stroke.line, span: try Span.between(start, end), leg: stroke.leg }
 }
 
 fn distance_along(fixes: [Fix], offset: Position) -> Int {

@@ -1,7 +1,7 @@
 const markers: Map<u16, u32> = Map.of_pairs([(1, 100_000), (2, 200_000), (3, 300_000)])
 
 fn sprays(ends: [(Position, Position)]) -> List<Spray> {
-  ends.map(((start, end)) => Spray { line: 0, span: Span { start, end } })
+  ends.map(((start, end)) => Spray { line: 0, span: Span { start, end }, leg: Leg {} })
 }
 
 // Places strokes from a pass that saw each of these markers at the offset beside it.
@@ -12,7 +12,8 @@ fn placed(
   setback: i16 = 0,
 ) -> Placement {
   sightings = seen.map(((marker, offset)) => Sighting { marker, offset })
-  strokes = ends.map(((start, end)) => Stroke { line: 0, setback, span: Span { start, end } })
+  strokes =
+    ends.map(((start, end)) => Stroke { line: 0, setback, span: Span { start, end }, leg: Leg {} })
   place(Track { strokes, sightings }, heading, markers)
 }
 

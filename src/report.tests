@@ -453,9 +453,15 @@ fn with_run_ups(moves: [(Int, Int)], length: Int) -> List<(Int, Int)> {
   })
 }
 
-test "a pass that backs up over its own dashes is one coat" {
+test "a pass that repaints each dash before the next has no coat that shows them to be dashes" {
   expect findings([pass_over(:up, broken_from(0)[..2] + broken_from(2100)[..2])])
     == ["Stretches: solid 0.000 17.100 10.200 1.800", "Gaps: solid 5.100 12.000 6.900"]
+}
+
+test "dashes that are each laid against the way of the work are each a coat" {
+  passes = [0, 6000].map(start => pass_along(:up, going(:up, broken_from(start)).reversed()))
+  expect findings(passes[..1]) == ["Stretches: broken 0.000 51.000 15.000 0.000"]
+  expect findings(passes) == ["Stretches: unrecognized 0.000 57.000 30.000 0.000"]
 }
 
 type Shift = Int where 0 <= it <= 40

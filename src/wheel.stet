@@ -13,9 +13,15 @@ const farthest_nanometers = longest_road_mm * nanometers_per_mm
 pub type Offset = Int where -longest_road_mm <= it <= longest_road_mm
 type Nanometers = Int where -farthest_nanometers <= it <= farthest_nanometers
 
+// The part of a pass between changes of direction. A pass begins as if it were going forward. It
+// has fewer turns than bytes, which a u32 counts.
+pub data Leg { turns_before: u32 = 0 }
+
+pub fn Leg.is_backing(self) -> Bool { @turns_before % 2 == 1 }
+
 // Where the truck went while a gun painted a line, without closing or changing direction. The paint
 // is `setback` behind that. The two are kept apart because only the span is measured by the wheel.
-pub data Stroke { line: Size, setback: i16, span: Span }
+pub data Stroke { line: u8, setback: i16, span: Span, leg: Leg }
 
 pub data Sighting { marker: u16, offset: Offset }
 pub data Track { strokes: List<Stroke> = [], sightings: List<Sighting> = [] }
@@ -79,7 +85,7 @@ type Truck {
   odometer: Odometer,
   line_count: Size,
   guns: [GunState; gun_count] = [:unassigned; gun_count],
-  is_backing: Bool = false,
+  leg: Leg = Leg {},
   track: Track = Track {},
 }
 
@@ -91,7 +97,12 @@ fn Truck.end_stroke(edit self, gun: Gun) {
   here = @odometer.offset()
   @guns[gun] = :open(assignment, since: here)
   if Span.between(since, here) is some(span) {
-    @track.strokes.push(Stroke { line: assignment.line, setback: assignment.setback, span })
+    @track.strokes.push(Stroke {
+      line: assignment.line,
+      setback: assignment.setback,
+      span,
+      leg: @leg,
+    })
   }
 }
 
@@ -115,9 +126,9 @@ fn Truck.roll(edit self, pulses: i32) {
   claim if succeeds { @comes_after(old self, :roll(pulses)) }
 
   // An open gun that turns back paints over its own paint, which makes a second stroke.
-  if pulses != 0 and (pulses < 0) != @is_backing {
+  if pulses != 0 and (pulses < 0) != @leg.is_backing() {
     @end_strokes()
-    @is_backing = pulses < 0
+    @leg.turns_before += 1
   }
 
   spec from = @here()

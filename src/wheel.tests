@@ -6,8 +6,8 @@ fn track_of(events: List<Event>, calibration: Calibration = one_mm) -> Track {
   follow(Pass { heading: :up, calibration, events: first + events }, 2)
 }
 
-fn stroke(start: Offset, end: Offset, line: Size = 0, setback: i16 = 0) -> Stroke {
-  Stroke { line, setback, span: Span { start, end } }
+fn stroke(start: Offset, end: Offset, line: u8 = 0, setback: i16 = 0, turns: u32 = 0) -> Stroke {
+  Stroke { line, setback, span: Span { start, end }, leg: Leg { turns_before: turns } }
 }
 
 test "a gun sprays from where it opens to where it closes" {
@@ -26,7 +26,7 @@ test "the end of a pass closes its guns" {
 
 test "backing up with an open gun sprays the same road again" {
   track = track_of([:open(0), :roll(10), :roll(-3), :roll(0), :roll(-1), :roll(9), :close(0)])
-  expect track.strokes == [stroke(0, 10), stroke(6, 10), stroke(6, 15)]
+  expect track.strokes == [stroke(0, 10), stroke(6, 10, turns: 1), stroke(6, 15, turns: 2)]
 }
 
 test "each gun has its own line and setback, and can be assigned again" {
@@ -43,8 +43,8 @@ test "each gun has its own line and setback, and can be assigned again" {
   expect track.strokes == [
     stroke(0, 10, line: 1, setback: 100),
     stroke(0, 10),
-    stroke(8, 10),
-    stroke(8, 10, setback: -7),
+    stroke(8, 10, turns: 1),
+    stroke(8, 10, setback: -7, turns: 1),
   ]
 }
 

@@ -32,7 +32,7 @@ spec fn unfinished(guns: [GunState], here: Int, spot: Spot) -> Int {
 spec fn Truck.has_not_turned(self) -> Bool {
   every gun in @guns {
     if gun is :open(_, since) {
-      if @is_backing { @here() <= since } else { since <= @here() }
+      if @leg.is_backing() { @here() <= since } else { since <= @here() }
     }
   }
 }
