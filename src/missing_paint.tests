@@ -257,3 +257,29 @@ test "a dash whose remains look just like another pattern is read as that, with 
   expect rows_under(printed, "Stretches").map(row => row[2]) == ["broken", "dotted", "broken"]
   expect rows_under(printed, each("Gaps", "Breaks")).is_empty()
 }
+
+fn breaks_of(printed: Str) -> List<(Int, Int)> {
+  listed_under(printed, "Breaks", 0).map(found => (found.from, found.to))
+}
+
+test "a hole in a solid line is listed on both sides of an old dash that shows through" {
+  printed = report_on_passes([
+    broken_dashes(:up, [0, 12, 24, 36, 48, 60, 72, 84, 96]),
+    pass_over(:up, [Span { start: 0, end: 44_000 }, Span { start: 56_000, end: 100_000 }], 0),
+  ])
+  expect rows_under(printed, "Stretches").map(row => row[2..].join(" ")) == [
+    "solid 0.000 44.000 44.000 12.000",
+    "broken 48.000 51.000 3.000 0.000",
+    "solid 56.000 100.000 44.000 12.000",
+  ]
+  expect rows_under(printed, "Gaps").is_empty()
+  expect breaks_of(printed) == [(44_000, 48_000), (51_000, 56_000)]
+}
+
+test "a hole between specks is a break if it's longer than every pattern's cycle" {
+  printed = report_on_line([(0, 200), (12_200, 12_400), (24_425, 24_625), (63_625, 63_825)])
+  expect rows_under(printed, "Stretches").map(row => row[2..].join(" "))
+    == ["unrecognized 0.000 63.825 0.800 0.000"]
+  expect rows_under(printed, "Gaps").is_empty()
+  expect breaks_of(printed) == [(12_400, 24_425), (24_625, 63_625)]
+}
