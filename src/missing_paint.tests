@@ -283,3 +283,25 @@ test "a hole between specks is a break if it's longer than every pattern's cycle
   expect rows_under(printed, "Gaps").is_empty()
   expect breaks_of(printed) == [(12_400, 24_425), (24_625, 63_625)]
 }
+
+test "all that's bare in a solid line is listed, wherever one old dash lies in the hole" (
+  below: Percent,
+  above: Percent,
+) {
+  known = patterns.parse(samples.patterns)
+  dashed = known[Int(each(LineType.broken, LineType.dotted))]
+  cycle = dashed.paint + dashed.space
+  old_dashes = List.filled_by(21, at => Span { start: at * cycle, end: at * cycle + dashed.paint })
+  showing = old_dashes[10]
+  from = showing.start - pick(below, 0, dashed.space)
+  to = showing.end + pick(above, 0, dashed.space)
+  printed = report_on_passes([
+    pass_over(:up, old_dashes, 0),
+    pass_over(:down, [Span { start: 0, end: from }, Span { start: to, end: 21 * cycle }], 0),
+  ])
+
+  listed = listed_under(printed, "Gaps", 0) + listed_under(printed, "Breaks", 0)
+  bare = [(from, Int(showing.start)), (Int(showing.end), to)]
+  expect listed.map(found => (found.from, found.to))
+    == bare.filter(((start, end)) => end - start > known[Int(LineType.solid)].tolerance)
+}

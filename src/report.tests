@@ -350,6 +350,55 @@ test "a line has the same stretches and gaps from either direction" (pieces: Lis
   expect rows_under(up, section) == rows_under(down, section)
 }
 
+// A row of the stretches, and how many marks it has.
+data Printed { pattern: Pattern?, from: Int, mark_count: Int }
+
+fn Printed.explains(self, hole: Int) -> Bool {
+  pattern = @pattern else return false
+  (pattern.kind == :solid or @mark_count >= 2) and hole <= pattern.space + pattern.tolerance
+}
+
+test "each hole outside a recognized stretch is a break, in order, unless a pattern explains it" (
+  coats: List<(Shift, List<(Piece, Piece)>)>,
+) {
+  var passes = List<Pass>(), painted = Set<Int>()
+  for (lead, pieces) in coats {
+    var spans = List<Span>(), start = Int(lead)
+    for (mark, hole) in pieces {
+      spans.push(Span { start, end: start + mark.paint })
+      start += mark.paint + hole.bare
+    }
+
+    passes.push(pass_over(:up, spans))
+    painted.extend(spans.flat_map(span => millimeters_in(span)))
+  }
+
+  printed = report_on(zero_marker, passes)
+  starts = painted.keys().filter(at => not painted.has(at - 1)).sorted()
+  ends = painted.keys().map(at => at + 1).filter(at => not painted.has(at)).sorted()
+  by_mark = rows_under(printed, "Stretches").flat_map(row => {
+    from = millimeters(row[3])
+    mark_count = starts.count(start => from <= start < millimeters(row[4]))
+    pattern = drawing.known.first_where(known => known.name == row[2])
+    List.filled(mark_count, Printed { pattern, from, mark_count })
+  })
+
+  var expected = List<(Int, Int)>()
+  for at in 1..starts.size {
+    (below, above, hole) = (by_mark[at - 1], by_mark[at], starts[at] - ends[at - 1])
+    is_explained = if below == above {
+      below.pattern is not none or hole <= drawing.wide.paint + drawing.wide.space
+    } else {
+      below.explains(hole) or above.explains(hole)
+    }
+
+    if not is_explained { expected.push((ends[at - 1], starts[at])) }
+  }
+
+  expect rows_under(printed, "Breaks").map(row => (millimeters(row[2]), millimeters(row[3])))
+    == expected
+}
+
 // The numbers here come from the whole range of each field.
 test "any drive at all is reported, or refused for going too far" (
   heading: Heading,
