@@ -22,12 +22,8 @@
   since a patch over a coat that restarted out of step leaves just such a space.
 - **Is a coat flawless if it leaves another pattern's space between two runs?** It isn't. If both
   patterns have the same dash, it can read as the other one with dashes missing.
-- **Should a hole be listed when other paint divides it?** In three cases it isn't, and shows only
-  under Stretches. Each could be listed as a break.
-  - A known dash that shows through a hole in a solid line keeps its pattern, and divides the solid
-    stretch in two. With the sample patterns, that can hide a hole of about 20 m.
-  - A flawed dash whose remains make a run of another pattern is billed as that.
-  - Nothing is listed inside an unrecognized stretch, so two specks can hide 40 m of bare road.
+- **Should a hole be listed when other paint divides it?** It isn't between two or more old dashes
+  that show through a solid line, or where a flawed dash's remains make a run of another pattern.
 - **Should a change of calibration between two markers be scaled on its own?** The wheel's error
   there is spread evenly, so a new calibration also moves the paint before it, back to the marker.
   If it's 2% long from 400 m into a kilometer, the first 400 m are billed as 395.257 m.
@@ -48,6 +44,7 @@
 10. A line that's repainted after backing up gets the same quantities, stretches, gaps and breaks as
     if each coat had been laid, in the same place, by a pass of its own.
 11. The order of the coats never changes any of those.
+12. No gap or break has a millimeter of its line's placed paint in it.
 
 ## Other rules
 - A dashed line is billed for its paint, not its spaces.
@@ -75,6 +72,10 @@
   If known dashes make both ends of the hole, it's enough to leave that in the shorter of their own
   coats' holes, as long as that's at most a space longer than the one on the road.
 - Bare road between two stretches is a break if it's longer than the space plus the tolerance of both.
+  A dashed stretch of only one mark allows no hole beside it, and nor does an unrecognized stretch.
+- A hole inside an unrecognized stretch is a break if it's longer than `paint_mm` plus `space_mm` of
+  every pattern, including the solid one.
+- A line's breaks are in order of position.
 - Unrecognized marks are one stretch until a hole is longer than every pattern's `max_gap_mm`.
 - Nothing is listed before a line's first paint or after its last.
 - One impossible event refuses the whole log. Gaps and passes that are set aside don't change the

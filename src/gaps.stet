@@ -109,9 +109,52 @@ fn missing_dashes(pattern: Pattern, hole: Span, opening: Opening) -> Gap? {
   Gap { span, missing: span.length() - (last - first) * pattern.space }
 }
 
-// Returns the bare road between two neighboring stretches, if it's more than either pattern leaves.
-pub fn break_between(before: Stretch, after: Stretch) -> Span? {
-  // A break is the whole hole, and is left out only if one of the patterns allows that hole.
+// Takes all of a line's stretches, and returns its breaks in order of position.
+pub fn breaks_in(line: [Stretch], known: [Pattern]) -> List<Span> {
+  // Every hole that's a break is listed, and nothing else is.
+  claim every span: Span {
+    result.has(span) == any at in 0..line.size { is_break(span, line, at, known) }
+  }
+
+  var breaks = List<Span>()
+  for at, stretch in line {
+    invariant every span: Span {
+      breaks.has(span) == any done in 0..at { is_break(span, line, done, known) }
+    }
+
+    breaks.append(breaks_inside(stretch, known))
+    if line.get(at + 1) is some(next) and break_between(stretch, next) is some(span) {
+      breaks.push(span)
+    }
+  }
+
+  breaks
+}
+
+// An unrecognized stretch has no gaps, so its holes that are too long for any pattern are breaks.
+fn breaks_inside(stretch: Stretch, known: [Pattern]) -> List<Span> {
+  claim every span: Span { result.has(span) == is_break_inside(span, stretch, known) }
+
+  if stretch.pattern is not none { return [] }
+
+  var breaks = List<Span>()
+  for at in 1..stretch.marks.size {
+    invariant every span: Span {
+      breaks.has(span)
+        == (is_over_every_cycle(span, known)
+          and any done in 1..at { is_hole_below(span, stretch, done) })
+    }
+
+    hole = Span { start: stretch.marks[at - 1].span.end, end: stretch.marks[at].span.start }
+    if known.all(pattern => hole.length() > pattern.cycle()) { breaks.push(hole) }
+  }
+
+  breaks
+}
+
+// Returns the bare road between two neighboring stretches, if it's more than either one allows.
+fn break_between(before: Stretch, after: Stretch) -> Span? {
+  // A break is the whole hole, and is left out only if one of the stretches allows that hole.
   spec start = before.marks[before.marks.size - 1].span.end
   spec end = after.marks[0].span.start
   claim (result is none) == (allows_hole(before, end - start) or allows_hole(after, end - start))
@@ -121,21 +164,37 @@ pub fn break_between(before: Stretch, after: Stretch) -> Span? {
   if hole.length() > max(usual_hole(before), usual_hole(after)) { hole } else { none }
 }
 
+// One mark shows no spaces, so it may be an old dash in a hole of some other line.
 fn usual_hole(stretch: Stretch) -> Int {
-  if stretch.pattern is some(pattern) { pattern.space + pattern.tolerance } else { 0 }
+  pattern = stretch.pattern else return 0
+  if pattern.kind == :dashed and stretch.marks.size == 1 { return 0 }
+
+  pattern.space + pattern.tolerance
 }
 
-// Nobody is sent back to paint what's already painted: no gap in a stretch, and no break after it,
+// Nobody is sent back to paint what's already painted: no gap in a stretch, and no break at all,
 // has a millimeter that any of the line's sprays covered. `bill.painted_lines` makes such lines.
-pub proof fn only_bare_road_is_listed(painted: PaintedLine, sprays: [Span], at: Size) {
+pub proof fn only_bare_road_is_listed(
+  painted: PaintedLine,
+  sprays: [Span],
+  known: [Pattern],
+  at: Size,
+) {
   require painted.is_painted_once_by(sprays), at < painted.stretches.size
   claim if gaps_in(painted.stretches[at]) returns listed {
     every gap in listed { is_bare(gap.span, sprays) }
   }
 
-  claim if painted.stretches.get(at + 1) is some(next)
-      and break_between(painted.stretches[at], next) returns some(span) {
-    is_bare(span, sprays)
+  claim if breaks_in(painted.stretches, known) returns listed {
+    every span in listed { is_bare(span, sprays) }
+  }
+
+  prove every index in 0..painted.stretches.size {
+    every span: Span {
+      if is_break(span, painted.stretches, index, known) { is_bare(span, sprays) }
+    }
+  } by {
+    holes_are_bare(painted, sprays, index)
   }
 
   holes_are_bare(painted, sprays, at)

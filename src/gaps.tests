@@ -6,9 +6,7 @@ fn finds(rows: Str) {
   expected = pictures.pop() else panic("there are rows")
   found = stretches.recognize(pictures.map(coat_of), drawing.known)
   var spans = found.flat_map(stretch => gaps_in(stretch)).map(gap => (gap.span, u8('g')))
-  for at in 1..found.size {
-    if break_between(found[at - 1], found[at]) is some(span) { spans.push((span, 'b')) }
-  }
+  for span in breaks_in(found, drawing.known) { spans.push((span, 'b')) }
 
   expect draw(pictures[0], spans) == expected
 }
@@ -53,6 +51,20 @@ test "a change of pattern is a break only if it's longer than the spaces beside 
     ########.........####........####..........########..##
     .................................bbbbbbbbbb........bb..
     """)
+}
+
+test "a hole beside a dashed stretch of one mark is a break, unless the other side allows it" {
+  finds("""
+    ####........####........####
+    ###########.......##########
+    ................bb..........
+    """)
+}
+
+test "a hole between specks has to be longer than the shortest solid mark too" {
+  known = [drawing.close, drawing.solid]
+  found = stretches.recognize([coat_of("#........#.........#")], known)
+  expect breaks_in(found, known) == [Span { start: 10, end: 19 }]
 }
 
 test "a dash that every coat missed is in step with the upper end of the mark below" {

@@ -1,4 +1,4 @@
-// Which bare road is a gap, written from NOTES.md for claims to use. None of it runs.
+// Which bare road is a gap or a break, written from NOTES.md for claims to use. None of it runs.
 part of gaps
 
 spec fn is_in_a_bad_hole(stretch: Stretch, span: Span) -> Bool {
@@ -108,7 +108,37 @@ spec fn are_due(gaps: [Gap], stretch: Stretch, count: Int) -> Bool {
 }
 
 spec fn allows_hole(stretch: Stretch, length: Int) -> Bool {
-  stretch.pattern is some(pattern) and length <= pattern.space + pattern.tolerance
+  stretch.pattern is some(pattern)
+    and (pattern.kind == :solid or stretch.marks.size >= 2)
+    and length <= pattern.space + pattern.tolerance
+}
+
+// The span is a break inside stretch `at`, or between it and the next.
+spec fn is_break(span: Span, line: [Stretch], at: Int, known: [Pattern]) -> Bool {
+  stretch = line.get(at) else return false
+  is_break_inside(span, stretch, known)
+    or (line.get(at + 1) is some(next) and is_break_between(span, stretch, next))
+}
+
+spec fn is_break_between(span: Span, before: Stretch, after: Stretch) -> Bool {
+  span.start == before.marks[before.marks.size - 1].span.end
+    and span.end == after.marks[0].span.start
+    and not allows_hole(before, span.end - span.start)
+    and not allows_hole(after, span.end - span.start)
+}
+
+spec fn is_break_inside(span: Span, stretch: Stretch, known: [Pattern]) -> Bool {
+  stretch.pattern is none
+    and is_over_every_cycle(span, known)
+    and any at in 1..stretch.marks.size { is_hole_below(span, stretch, at) }
+}
+
+spec fn is_over_every_cycle(span: Span, known: [Pattern]) -> Bool {
+  every pattern in known { span.end - span.start > pattern.paint + pattern.space }
+}
+
+spec fn is_hole_below(span: Span, stretch: Stretch, at: Int) -> Bool {
+  hole_below(stretch, at) == Extent { start: span.start, end: span.end }
 }
 
 spec fn is_bare(span: Span, sprays: [Span]) -> Bool {

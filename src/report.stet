@@ -107,11 +107,10 @@ fn gaps_section(lines: [PaintedLine]) -> Text {
   )
 }
 
-fn breaks_section(lines: [PaintedLine]) -> Text {
+fn breaks_section(lines: [PaintedLine], known: [Pattern]) -> Text {
   var rows = List<List<Text>>()
   for painted in lines {
-    for at in 1..painted.stretches.size {
-      span = gaps.break_between(painted.stretches[at - 1], painted.stretches[at]) else continue
+    for span in gaps.breaks_in(painted.stretches, known) {
       rows.push(line_cells(painted) + span_cells(span) + [meters(span.length())])
     }
   }
@@ -149,7 +148,7 @@ pub fn billing(roads: [SurveyedRoad], known: [Pattern]) -> Text {
       quantities_section(lines, sprayed),
       stretches_section(lines),
       gaps_section(lines),
-      breaks_section(lines),
+      breaks_section(lines, known),
       placed_section(road),
       unplaced_section(road),
     ])
