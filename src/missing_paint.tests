@@ -3,7 +3,7 @@
 import ./log { Assignment, Color, Event, Heading, Job, Line, Pass, Road }
 import ./paint { Span }
 import ./patterns { Pattern }
-import ./printout { millimeters, pass_over, rows_under, zero_marker }
+import ./printout { millimeters, pass_along, pass_over, rows_under, zero_marker }
 import ./samples
 
 // Picks a length from a range, from 0 for the least to 100 for the most.
@@ -258,6 +258,10 @@ test "a dash whose remains look just like another pattern is read as that, with 
   expect rows_under(printed, each("Gaps", "Breaks")).is_empty()
 }
 
+fn stretches_of(printed: Str) -> List<Text> {
+  rows_under(printed, "Stretches").map(row => row[2..].join(" "))
+}
+
 fn breaks_of(printed: Str) -> List<(Int, Int)> {
   listed_under(printed, "Breaks", 0).map(found => (found.from, found.to))
 }
@@ -267,7 +271,7 @@ test "a hole in a solid line is listed on both sides of an old dash that shows t
     broken_dashes(:up, [0, 12, 24, 36, 48, 60, 72, 84, 96]),
     pass_over(:up, [Span { start: 0, end: 44_000 }, Span { start: 56_000, end: 100_000 }], 0),
   ])
-  expect rows_under(printed, "Stretches").map(row => row[2..].join(" ")) == [
+  expect stretches_of(printed) == [
     "solid 0.000 44.000 44.000 12.000",
     "broken 48.000 51.000 3.000 0.000",
     "solid 56.000 100.000 44.000 12.000",
@@ -278,8 +282,7 @@ test "a hole in a solid line is listed on both sides of an old dash that shows t
 
 test "a hole between specks is a break if it's longer than every pattern's cycle" {
   printed = report_on_line([(0, 200), (12_200, 12_400), (24_425, 24_625), (63_625, 63_825)])
-  expect rows_under(printed, "Stretches").map(row => row[2..].join(" "))
-    == ["unrecognized 0.000 63.825 0.800 0.000"]
+  expect stretches_of(printed) == ["unrecognized 0.000 63.825 0.800 0.000"]
   expect rows_under(printed, "Gaps").is_empty()
   expect breaks_of(printed) == [(12_400, 24_425), (24_625, 63_625)]
 }
@@ -304,4 +307,34 @@ test "all that's bare in a solid line is listed, wherever one old dash lies in t
   bare = [(from, Int(showing.start)), (Int(showing.end), to)]
   expect listed.map(found => (found.from, found.to))
     == bare.filter(((start, end)) => end - start > known[Int(LineType.solid)].tolerance)
+}
+
+test "a coat's own hole counts only where its known dash makes that end of the mark" {
+  printed =
+    report_on_passes([broken_dashes(:up, [0, 12, 34, 46]), broken_dashes(:up, [each(15, 31)])])
+  expect stretches_of(printed) == ["broken 0.000 49.000 15.000 0.000"]
+  expect rows_under(printed, each("Gaps", "Breaks")).is_empty()
+}
+
+test "where several coats make one end, the longest of their holes counts, in any order" {
+  passes = [
+    broken_dashes(:up, [8, 20, 44, 56]),
+    broken_dashes(:up, [0, 12, 39, 51]),
+    broken_dashes(:up, [8, 20, 39, 51]),
+  ]
+  order = each([0, 1, 2], [0, 2, 1], [1, 0, 2], [1, 2, 0], [2, 0, 1], [2, 1, 0])
+  printed = report_on_passes(order.map(at => passes[at]))
+  expect stretches_of(printed) == ["broken 0.000 59.000 24.000 12.000"]
+  expect listed_under(printed, "Gaps", 0) == [Listed { from: 32_000, to: 35_000, length: 3000 }]
+  expect breaks_of(printed).is_empty()
+}
+
+test "a coat's own hole lies between dashes of one pattern" {
+  printed = report_on_passes([
+    pass_along(:up, [(8000, 11_000), (20_000, 23_000), (47_000, 47_600), (49_400, 50_000)], 0),
+    broken_dashes(:up, [0, 12, 36]),
+  ])
+  expect stretches_of(printed)
+    == ["broken 0.000 39.000 15.000 0.000", "dotted 47.000 50.000 1.200 0.000"]
+  expect rows_under(printed, each("Gaps", "Breaks")).is_empty()
 }

@@ -154,6 +154,17 @@ data KnownDash { span: Span, pattern: Size, mark: Size }
 
 // Takes two known dashes of one coat that have no other between them.
 fn add_skip(edit inside: [Pieces], marks: [Span], lower: KnownDash, upper: KnownDash) {
+  // A coat's hole counts only at the ends that its two dashes make.
+  claim every at, pieces in inside {
+    if pieces.skips.above != (old inside)[at].skips.above { marks.get(at)?.end == lower.span.end }
+  }
+
+  claim every at, pieces in inside {
+    if pieces.skips.below != (old inside)[at].skips.below {
+      marks.get(at)?.start == upper.span.start
+    }
+  }
+
   skip = upper.span.start - lower.span.end
   if lower.span.end == marks[lower.mark].end {
     inside[lower.mark].skips.above = max(inside[lower.mark].skips.above, skip)
