@@ -15,20 +15,6 @@
 - **Which bare road needs another pass?** The log has no plan of the work, so a junction looks just
   like a miss. A hole inside a recognized stretch is a gap. Other bare road between two stretches
   is listed as a break, for a person to judge.
-- **Is a hole a gap if the coats missed different dashes there?** Coats that are spread over more
-  than a space each paint part of what another missed. No whole dash is bare, so nothing is listed.
-  Three coats of `broken` at 0, 5 and 10 m that each miss a dash leave 11 m bare in this way.
-  Nor is a hole of under 16.5 m listed where one coat's longer outage ends and another's has begun,
-  since a patch over a coat that restarted out of step leaves just such a space.
-- **Is a coat flawless if it leaves another pattern's space between two runs?** It isn't. If both
-  patterns have the same dash, it can read as the other one with dashes missing.
-- **Should a hole be listed when other paint divides it?** It isn't between two or more old dashes
-  that show through a solid line, or where a flawed dash's remains make a run of another pattern.
-- **Should a change of calibration between two markers be scaled on its own?** The wheel's error
-  there is spread evenly, so a new calibration also moves the paint before it, back to the marker.
-  If it's 2% long from 400 m into a kilometer, the first 400 m are billed as 395.257 m.
-- **Should a marker that's seen again correct the wheel?** Only its rearmost sighting is used. The
-  other is checked against that one, and not against the next marker, so paint can be 1 m out.
 
 ## Rules that must always hold
 1. A stretch of the same line painted twice is billed once, whichever way the truck was traveling.
@@ -39,7 +25,8 @@
 6. Nobody is sent back to paint what's already painted, or the space between two good dashes.
 7. A damaged log is refused, and never turned into a bill.
 8. A line whose every coat is flawless runs of one dashed pattern is billed wholly as that
-   pattern, however the coats are offset, headed or ordered.
+   pattern, however the coats are offset, headed or ordered. A coat isn't flawless if it leaves
+   another pattern's space between two runs.
 9. Nobody is sent to paint the spaces of a flawless coat of such a line.
 10. A line that's repainted after backing up gets the same quantities, stretches, gaps and breaks as
     if each coat had been laid, in the same place, by a pass of its own.
