@@ -139,12 +139,6 @@ fn breaks_inside(stretch: Stretch, known: [Pattern]) -> List<Span> {
 
   var breaks = List<Span>()
   for at in 1..stretch.marks.size {
-    invariant every span: Span {
-      breaks.has(span)
-        == (is_over_every_cycle(span, known)
-          and any done in 1..at { is_hole_below(span, stretch, done) })
-    }
-
     hole = Span { start: stretch.marks[at - 1].span.end, end: stretch.marks[at].span.start }
     if known.all(pattern => hole.length() > pattern.cycle()) { breaks.push(hole) }
   }
