@@ -1,10 +1,11 @@
 # Notes
 
 ## Open questions about the spec
-- **Should dashes that are each a coat of their own count as a flawless run?** A pass leaves such
-  coats if it repaints each dash before the next, or backs up to each dash from the one beyond it.
-  No coat then shows a run, so out of step they read as `solid` with gaps, or as `unrecognized`.
-  Rule 10 calls for that, so rules 8 and 9 go by coats, and don't cover such a pass.
+- **Should a pass's good dashes be known when none of its coats shows them?** A dash is a coat of
+  its own if the pass repaints it before the next, or backs up to it from the one beyond. It's split
+  among coats if the truck rolls back in it, even by 10 mm, with the gun open. Beside paint that's
+  out of step, such dashes read as `solid`, perhaps with gaps, or as `unrecognized`. Rule 10 calls
+  for that, so rules 8 and 9 go by coats, and don't cover such a pass.
 - **Do two jobs on one road share a bill?** The spec says, with no exception, that a stretch painted
   twice is billed once. So they do: quantities are given for each road, and not for each job.
 - **Is the paint of a pass that can't be placed part of "the sprayed length"?** Nobody can tell
@@ -38,7 +39,7 @@
 - A third coat counts as repeated again. So does paint laid while backing over the same line.
 - One pulse the other way ends a leg. A leg's paint and a coat's far end are taken as they're placed
   on the road, after scaling and setbacks, from all the guns on that line.
- the nearest millimeter. An exact half goes the way that the truck faces.
+- The wheel is read to the nearest millimeter. An exact half goes the way that the truck faces.
 - Between two known markers, the wheel's distances are scaled to meet both, which changes the
   sprayed length. The report shows each pass's length both ways. Elsewhere the wheel alone measures.
   That places the truck. A gun is its whole setback behind it, which is never scaled.

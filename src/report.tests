@@ -513,6 +513,24 @@ test "dashes that are each laid against the way of the work are each a coat" {
   expect findings(passes) == ["Stretches: unrecognized 0.000 57.000 30.000 0.000"]
 }
 
+test "a dash in which the truck rolls back with its gun open is split among coats" {
+  passes = [0, 2100].map(start => {
+    rolled: List<(Int, Int)> = [(24_000, 25_500), (25_500, 25_490), (25_490, 27_000)]
+    moves = going(:up, broken_from(start))
+    pass_along(
+      :up,
+      moves[..2] + rolled.map(((from, to)) => (start + from, start + to)) + moves[3..],
+    )
+  })
+
+  expect findings(passes[..1]) == ["Stretches: broken 0.000 51.000 15.000 0.020"]
+  expect findings(passes) == [
+    "Stretches: broken 0.000 17.100 10.200 1.800",
+    "Stretches: solid 24.000 29.100 5.100 0.940",
+    "Stretches: broken 36.000 53.100 10.200 1.800",
+  ]
+}
+
 type Shift = Int where 0 <= it <= 40
 
 // How far off a dash and the space after it are, in tolerances.
