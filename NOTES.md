@@ -1,11 +1,10 @@
 # Notes
 
 ## Open questions about the spec
-- **Should a pass's good dashes be known when none of its coats shows them?** A dash is a coat of
-  its own if the pass repaints it before the next, or backs up to it from the one beyond. It's split
-  among coats if the truck rolls back in it, even by 10 mm, with the gun open. Beside paint that's
-  out of step, such dashes read as `solid`, perhaps with gaps, or as `unrecognized`. Rule 10 calls
-  for that, so rules 8 and 9 go by coats, and don't cover such a pass.
+- **Is the hole where one dashed pattern changes to another a space?** It's in neither stretch, so
+  `check` judges it by its row alone, and rule 6 is taken to mean two dashes of one stretch. If a
+  `dotted` row begins right at the end of the last `broken` dash, and its first dot is 9 m on, those
+  9 m are a gap.
 - **Do two jobs on one road share a bill?** The spec says, with no exception, that a stretch painted
   twice is billed once. So they do: quantities are given for each road, and not for each job.
 - **Is the paint of a pass that can't be placed part of "the sprayed length"?** Nobody can tell
@@ -13,9 +12,9 @@
   has to be exact is over the placed passes.
 - **Is paint that fits no pattern billed?** It has to be, for the lengths to add up. It gets a line
   type of its own, `unrecognized`, so that someone can look at it before the invoice goes out.
-- **Which bare road needs another pass?** The log has no plan of the work, so a junction looks just
-  like a miss. A hole inside a recognized stretch is a gap. Other bare road between two stretches
-  is listed as a break, for a person to judge.
+- **Which bare road needs another pass, without a plan?** To `report`, a junction looks just like a
+  miss. A hole inside a recognized stretch is a gap. Other bare road between two stretches is listed
+  as a break, for a person to judge.
 
 ## Rules that must always hold
 1. A stretch of the same line painted twice is billed once, whichever way the truck was traveling.
@@ -23,16 +22,21 @@
 3. Billed and repeated lengths add up exactly to the sprayed length, in whole millimeters.
 4. A pass with no known road marker is listed separately, and never placed by guesswork.
 5. A new calibration changes only the wheel's distance after it, and rounding never builds up.
-6. Nobody is sent back to paint what's already painted, or the space between two good dashes.
+6. Nobody is sent back to paint what's already painted, or the space between two good dashes. The
+   only exception is that `check` can list a wholly bare row of the plan, even in such a space.
 7. A damaged log is refused, and never turned into a bill.
 8. A line whose every coat is flawless runs of one dashed pattern is billed wholly as that
    pattern, however the coats are offset, headed or ordered. A coat isn't flawless if it leaves
    another pattern's space between two runs.
-9. Nobody is sent to paint the spaces of a flawless coat of such a line.
+9. Nobody is sent to paint the spaces of a flawless coat of such a line, with rule 6's exception.
 10. A line that's repainted after backing up gets the same quantities, stretches, gaps and breaks as
     if each coat had been laid, in the same place, by a pass of its own.
 11. The order of the coats never changes any of those.
 12. No gap or break has a millimeter of its line's placed paint in it.
+13. Every billed millimeter is exactly one of as planned, wrong type and unplanned, so they add up
+    to what `report` bills.
+14. No gap from `check` has a millimeter that's outside the plan, or that has its line's placed paint.
+15. Reordering the plan's rows, or splitting one in two, changes only the Plan tables.
 
 ## Other rules
 - A dashed line is billed for its paint, not its spaces.
@@ -65,7 +69,16 @@
   every pattern, including the solid one.
 - A line's breaks are in order of position.
 - Unrecognized marks are one stretch until a hole is longer than every pattern's `max_gap_mm`.
-- Nothing is listed before a line's first paint or after its last.
+- `report` lists nothing before a line's first paint or after its last.
 - One impossible event refuses the whole log. Gaps and passes that are set aside don't change the
   exit code from 0.
 - `sample` never replaces a file.
+- A plan's position has no exponent, and no fourth decimal, even a 0. Exactly 10,000 km is allowed.
+- A plan's names have to be ones that FORMAT.md allows. Types match as roads and lines do, and
+  `unrecognized` is an unknown type.
+- A plan needs its header even if it has no rows. Other columns and blank rows are ignored.
+- A hole that has one of the report's gaps anywhere in it isn't covered by `check`'s second rule for
+  gaps, even if that gap is outside the row.
+- Paint that differs from the plan, and rows that aren't in the log, leave the exit code at 0.
+- For a log with no roads, `check` prints just "Not in this log", or if the plan has no rows either,
+  says that the log has no roads.
