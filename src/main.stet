@@ -29,6 +29,7 @@ type Sample =
   | shift(Output)     // a short log with reversals, repeats, gaps and a lost pass
   | highway(Highway)  // a log of a long, flawless job
   | patterns(Output)  // line patterns that fit both logs
+  | plan(Output)      // a work plan that fits the shift
 
 data Billing {
   patterns: cli.File,  // the line patterns to recognize, as CSV
@@ -91,6 +92,7 @@ fn run(command: Command) {
     :report(log, billing) => print(report.billing(read_log(log), read_patterns(billing.patterns)))
     :sprays(log) => print(report.sprays(read_log(log)))
     :sample(:patterns(output)) => save_sample(output.out, samples.patterns)
+    :sample(:plan(output)) => save_sample(output.out, samples.plan)
     :sample(:shift(output)) => save_sample(output.out, encoder.encode(samples.shift()))
     :sample(:highway(highway)) =>
       save_sample(highway.out, encoder.encode(samples.highway(highway.km)))

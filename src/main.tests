@@ -21,7 +21,7 @@ test "a sample is a log that can be decoded" with scenarios {
 
 test "a sample never replaces a file" with scenarios {
   with_tool(() => {
-    expect run_command("sample shift -o notes")
+    expect run_command(each("sample shift -o notes", "sample plan -o notes"))
       == CommandResult { exit_code: 2, stderr: "stripes: \"notes\": it already exists\n" }
     expect read_file("notes") == "mine"
   })

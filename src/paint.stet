@@ -3,6 +3,13 @@
 // Millimeters from the road's zero point. The range is far wider than any that a log can reach.
 pub type Position = Int where -(1 << 40) <= it <= 1 << 40
 
+pub type Meters = Decimal(3)
+
+pub fn meters(millimeters: Int) -> Text { Meters.units(millimeters).text() }
+
+expect meters(1_234_050) == "1234.050"
+expect meters(-5) == "-0.005"
+
 // The road from `start` up to `end`. It has no direction, so it's the same from either side.
 pub data Span { start: Position, end: Position } where start < end
 

@@ -2,16 +2,9 @@
 import unicode { Align }
 import ./bill { PaintedLine }
 import ./gaps
-import ./paint { Span }
+import ./paint { Span, meters }
 import ./patterns { Pattern }
 import ./survey { SurveyedPass, SurveyedRoad }
-
-type Meters = Decimal(3)
-
-fn meters(millimeters: Int) -> Text { Meters.units(millimeters).text() }
-
-expect meters(1_234_050) == "1234.050"
-expect meters(-5) == "-0.005"
 
 // A table whose first columns are words, and whose others are numbers.
 fn section(title: Str, words: [Str], numbers: [Str], take rows: List<List<Text>>) -> Text {

@@ -9,6 +9,17 @@ pub const patterns = """
 
   """
 
+// What was ordered of the shift. The south edge stops for a junction.
+pub const plan = """
+  road,line,type,from_m,to_m
+  Route 9,north edge,solid,1000,1600
+  Route 9,center,solid,1000,1201
+  Route 9,center,broken,1201,1600
+  Route 9,south edge,solid,1000,1270
+  Route 9,south edge,solid,1320,1600
+
+  """
+
 // A marker's position has to fit in a u32 of millimeters.
 pub type Kilometers = Int where 1 <= it <= 4294
 

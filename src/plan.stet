@@ -1,0 +1,112 @@
+// The work that was ordered, which the user supplies as a CSV file.
+import csv
+import unicode
+import ./log { Name }
+import ./paint { Meters, Span }
+import ./patterns { Pattern }
+
+// What a row asks for on its line.
+pub data Order { pattern: Pattern, span: Span }
+
+// The names are spelled as they are in the file.
+pub data Row { road: Name, line: Name, line_type: Name, order: Order }
+
+// The same for every spelling of a road and a line.
+pub type LineKey = (Text, Text)
+
+pub fn key_of(road: Str, line: Str) -> LineKey { (unicode.name_key(road), unicode.name_key(line)) }
+
+pub fn Row.key(self) -> LineKey { key_of(@road, @line) }
+
+// `rows` are in the file's order.
+pub type Plan { pub readonly rows: List<Row>, by_line: Map<LineKey, List<Order>> }
+
+// Returns what each of a line's rows asks for, in order of position.
+pub fn Plan.orders_on(self, line: LineKey) -> List<Order> {
+  orders = @by_line.get(line) else return []
+  orders
+}
+
+const max_millimeters = 10_000_000_000
+
+// A position as the file gives it.
+data PositionCell { millimeters: Int } where -max_millimeters <= millimeters <= max_millimeters
+
+PositionCell is Shown {
+  fn text(self) -> Text { paint.meters(@millimeters) }
+}
+
+PositionCell is FromText {
+  misfit = "must be meters, with up to three decimals, within 10,000 km of zero"
+
+  fn read(text: Str) -> PositionCell? {
+    // A spreadsheet that writes 1.23457E+06 has already rounded the position.
+    if text.has('e') or text.has('E') { return none }
+    if text.cut('.').1 is some(decimals) and decimals.size > 3 { return none }
+
+    millimeters = (try Meters.read(text)).units
+    if -max_millimeters <= millimeters <= max_millimeters {
+      PositionCell { millimeters }
+    } else {
+      none
+    }
+  }
+}
+
+data Cells { road: Name, line: Name, line_type: Name, from: PositionCell, to: PositionCell }
+  where from.millimeters < to.millimeters, "from_m has to be below to_m"
+
+Cells is csv.Csv {
+  line_type as "type"
+  from as "from_m"
+  to as "to_m"
+}
+
+pub data BadPlan { message: Text }
+
+pub fn parse(text: Str, known: [Pattern]) -> Plan {
+  options = csv.RecordOptions { trim_cells: true }
+  records = csv.decode<Cells>(text, ',', options) catch e { fail BadPlan { message: "{e}" } }
+  by_name = Map.of(known, pattern => (unicode.name_key(pattern.name), pattern))
+  var rows = List<Row>()
+  for cells in take records {
+    Cells { road, line, line_type, from, to } = take cells
+    pattern = by_name.get(unicode.name_key(line_type)) else fail BadPlan {
+      message: "{road}, {line}, {from} to {to}: the type {line_type} is unknown",
+    }
+
+    span = Span { start: from.millimeters, end: to.millimeters }
+    rows.push(Row { road, line, line_type, order: Order { pattern, span } })
+  }
+
+  Plan.of(rows)
+}
+
+fn Plan.of(take rows: List<Row>) -> Plan {
+  var by_line = Map<LineKey, List<Order>>()
+  for line, on_line in rows.group_by(row => row.key()) { by_line[line] = by_position(on_line) }
+
+  Plan { rows, by_line }
+}
+
+// Takes the rows of one line, and fails if any overlap.
+fn by_position(rows: [Row]) -> List<Order> {
+  sorted = rows.sorted_by(row => row.order.span.start)
+  for at in 1..sorted.size {
+    if sorted[at].order.span.start < sorted[at - 1].order.span.end {
+      fail overlap(sorted[at - 1], sorted[at])
+    }
+  }
+
+  sorted.map(row => row.order)
+}
+
+fn overlap(lower: Row, upper: Row) -> BadPlan {
+  BadPlan {
+    message: "{lower.road}, {lower.line}: the rows {lower.extent()} and {upper.extent()} overlap",
+  }
+}
+
+fn Row.extent(self) -> Text {
+  "from {paint.meters(@order.span.start)} to {paint.meters(@order.span.end)}"
+}
