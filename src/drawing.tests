@@ -1,6 +1,7 @@
 // Lets a test draw a line, with one character for each millimeter and `#` for paint.
 import ./paint { Coat, Span }
 import ./patterns { Pattern }
+import ./plan { Order }
 
 pub const solid = Pattern {
   name: "solid",
@@ -38,6 +39,17 @@ pub fn coat_of(picture: Str) -> Coat {
   }
 
   sprays
+}
+
+// In a picture of a plan, a pattern's first letter orders it.
+pub fn orders_of(picture: Str) -> List<Order> {
+  var rows = List<Order>()
+  for at, letter in picture.bytes {
+    pattern = known.first_where(found => found.name.bytes[0] == letter) else continue
+    rows.push(Order { pattern, span: Span { start: at, end: at + 1 } })
+  }
+
+  plan.joined(rows)
 }
 
 // Draws each span with its letter, on a row as long as the picture.

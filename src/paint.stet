@@ -1,7 +1,10 @@
 // The paint on one line of a road: which millimeters have it, and how much went on top of paint.
 
-// Millimeters from the road's zero point. The range is far wider than any that a log can reach.
-pub type Position = Int where -(1 << 40) <= it <= 1 << 40
+// This is far beyond anywhere that a log or a plan can reach.
+pub const farthest = 1 << 40
+
+// Millimeters from the road's zero point.
+pub type Position = Int where -farthest <= it <= farthest
 
 pub type Meters = Decimal(3)
 

@@ -27,6 +27,22 @@ pub fn Plan.orders_on(self, line: LineKey) -> List<Order> {
   orders
 }
 
+// Takes a line's rows in order of position, and makes one order of those of one type that touch.
+pub fn joined(rows: [Order]) -> List<Order> {
+  var orders = List<Order>()
+  for row in rows {
+    if orders.last() is some(last)
+        and last.span.end == row.span.start
+        and last.pattern == row.pattern {
+      orders[orders.size - 1].span = Span { start: last.span.start, end: row.span.end }
+    } else {
+      orders.push(row)
+    }
+  }
+
+  orders
+}
+
 const max_millimeters = 10_000_000_000
 
 // A position as the file gives it.

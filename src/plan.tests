@@ -75,3 +75,15 @@ test "rows of one line may touch, but not overlap" {
   expect refusal(first + "A7,edge,solid," + each("10,20", "12,13", "0,30", "0,10.001"))
     .ends_with(" overlap")
 }
+
+test "rows are joined only if they touch and have one type" {
+  plan = plan_of("""
+    A7,edge,solid,1,2
+    A7,edge,Solid,0,1
+    A7,edge,solid,2,3
+    A7,edge,dotted,3,4
+    A7,edge,dotted,4.001,5
+    """)
+  expect described(joined(plan.orders_on(key_of("A7", "edge"))))
+    == ["solid 0 3000", "dotted 3000 4000", "dotted 4001 5000"]
+}
