@@ -5,6 +5,7 @@ import system
 import ./decoder
 import ./encoder
 import ./patterns { Pattern }
+import ./plan { Plan }
 import ./report
 import ./samples
 import ./survey { SurveyedRoad }
@@ -22,6 +23,7 @@ claim never uses Stdout except [io.with_stdout, cli.read, cli.report]
 // Turns a road striping truck's log into painted lines and billable lengths.
 type Command =
   | report(log: cli.File, Billing)  // print quantities, stretches and gaps
+  | check(log: cli.File, Checking)  // compare the paint with a work plan
   | sprays(log: cli.File)           // list where each spray landed
   | sample(Sample)                  // write a sample file
 
@@ -35,6 +37,11 @@ data Billing {
   patterns: cli.File,  // the line patterns to recognize, as CSV
 }
 
+data Checking {
+  patterns: cli.File,  // the line patterns to recognize, as CSV
+  plan: cli.File,      // the work that was ordered, as CSV
+}
+
 data Output {
   out: cli.File,  // the file to create, which mustn't exist
 }
@@ -46,6 +53,7 @@ data Highway {
 
 Command is cli.Cli
 Billing is cli.Cli { patterns as "-p --patterns FILE" }
+Checking is cli.Cli { patterns as "-p --patterns FILE", plan as "--plan FILE" }
 Output is cli.Cli { out as "-o --out FILE" }
 Highway is cli.Cli { out as "-o --out FILE" }
 
@@ -72,6 +80,11 @@ fn read_patterns(file: cli.File) -> List<Pattern> {
   patterns.parse(text) catch bad { fail bad_input(file, bad.message) }
 }
 
+fn read_plan(file: cli.File, known: [Pattern]) -> Plan {
+  text = read_bytes(file).into_text() else fail bad_input(file, "the plan isn't UTF-8 text")
+  plan.parse(text, known) catch bad { fail bad_input(file, bad.message) }
+}
+
 fn read_log(file: cli.File) -> List<SurveyedRoad> {
   contents = read_bytes(file)
   log = decoder.decode(contents) catch damage { fail bad_input(file, damage.message()) }
@@ -90,6 +103,11 @@ fn save_sample(out: cli.File, contents: [u8]) {
 fn run(command: Command) {
   match command {
     :report(log, billing) => print(report.billing(read_log(log), read_patterns(billing.patterns)))
+    :check(log, checking) => {
+      roads = read_log(log)
+      known = read_patterns(checking.patterns)
+      print(report.against_plan(roads, known, read_plan(checking.plan, known)))
+    }
     :sprays(log) => print(report.sprays(read_log(log)))
     :sample(:patterns(output)) => save_sample(output.out, samples.patterns)
     :sample(:plan(output)) => save_sample(output.out, samples.plan)

@@ -178,3 +178,71 @@ test "no bill is made from patterns that would both fit the same dashes" with sc
     }
   })
 }
+
+const shift_check: [u8] = embed "../test/shift.check"
+const check_command = "check log -p patterns --plan plan.csv"
+
+test "the check of the sample shift" with scenarios {
+  with_tool(() => {
+    expect run_command("sample shift -o log") == CommandResult {}
+    expect run_command("sample patterns -o patterns") == CommandResult {}
+    expect run_command("sample plan -o plan.csv") == CommandResult {}
+    expect run_command(check_command) == CommandResult { stdout: shift_check.utf8_lossy() }
+  })
+}
+
+fn run_check(log: [u8], rows: Str) -> CommandResult {
+  write_file("log", log)
+  write_file("patterns", samples.patterns)
+  write_file("plan.csv", "road,line,type,from_m,to_m\n" + rows)
+  run_command(check_command)
+}
+
+test "a wrong plan prints only the reason, even if the fault is on another road" with scenarios {
+  with_tool(() => {
+    (rows, reason) = each(
+      (
+        "A7,edge,solid,0,50\nRoute 12,center,solid,0,100\nRoute 12,Center,broken,99.999,200\n",
+        "Route 12, center: the rows from 0.000 to 100.000 and from 99.999 to 200.000 overlap",
+      ),
+      ("Route 9,edge,zigzag,0,50\n", "Route 9, edge, 0.000 to 50.000: the type zigzag is unknown"),
+      (
+        "Route 9,edge,solid,0,49.9995\n",
+        "to_m: must be meters, with up to three decimals, within 10,000 km of zero, on line 2",
+      ),
+    )
+    expect run_check(log_of([short_pass(1)]), rows)
+      == CommandResult { exit_code: 1, stderr: "stripes: plan.csv: {reason}\n" }
+  })
+}
+
+test "check needs a sound log, and a plan that it can read" with scenarios {
+  with_tool(() => {
+    expect run_check("mine", "")
+      == CommandResult { exit_code: 1, stderr: "stripes: log: byte 0: this isn't a striping log\n" }
+
+    write_file("log", log_of([short_pass(1)]))
+    expect run_command("check log -p patterns --plan log")
+      == CommandResult { exit_code: 1, stderr: "stripes: log: the plan isn't UTF-8 text\n" }
+    expect run_command("check log -p patterns --plan missing").exit_code == 2
+    expect run_command("check log -p patterns").exit_code == 2
+  })
+}
+
+test "rows that aren't in the log keep the plan's order and spelling" with scenarios {
+  with_tool(() => {
+    no_roads = encoder.encode(Log { roads: [] })
+    expect run_check(no_roads, "") == CommandResult { stdout: "The log has no roads.\n" }
+    expect run_check(no_roads, "a7,Edge,SOLID,5,9\nA7,edge,solid,-1,5\n") == CommandResult {
+      stdout: """
+        == Not in this log (meters) ==
+
+        Plan
+          road  line  type     from     to
+          a7    Edge  SOLID   5.000  9.000
+          A7    edge  solid  -1.000  5.000
+
+        """,
+    }
+  })
+}

@@ -1,9 +1,13 @@
 // The text that the commands print. Lengths and positions are meters, exact to the millimeter.
+part plan_report
+
 import unicode { Align }
 import ./bill { PaintedLine }
 import ./gaps
 import ./paint { Span, meters }
 import ./patterns { Pattern }
+import ./plan { Plan }
+import ./plan_bill { PlannedLine }
 import ./survey { SurveyedPass, SurveyedRoad }
 
 // A table whose first columns are words, and whose others are numbers.
