@@ -246,3 +246,18 @@ test "rows that aren't in the log keep the plan's order and spelling" with scena
     }
   })
 }
+
+test "the warning needs both a gap and an unplaced pass that sprayed" with scenarios {
+  with_tool(() => {
+    dry_pass = Pass { heading: :up, calibration: 10_000_000, events: [:roll(200)] }
+    (second, end, is_warned) = each(
+      (short_pass(2), "9", true),
+      (short_pass(2), "5.5", false),
+      (short_pass(1), "9", false),
+      (dry_pass, "9", false),
+    )
+    printed = run_check(log_of([short_pass(1), second]), "A7,edge,solid,3.5,{end}").stdout
+    expect printed.contains("Gaps that need another pass: none") == (end == "5.5")
+    expect printed.contains("may have painted") == is_warned
+  })
+}

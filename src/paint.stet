@@ -29,6 +29,8 @@ pub fn Span.between(one: Position, other: Position) -> Span? {
 
 pub fn Span.length(self) -> Int { @end - @start }
 
+pub fn Span.holds(self, inner: Span) -> Bool { @start <= inner.start and inner.end <= @end }
+
 pub spec fn Span.covers(self, millimeter: Int) -> Bool { @start <= millimeter < @end }
 
 // An unbroken piece of paint. `repeated` is the length of all its coats after the first.

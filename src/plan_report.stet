@@ -56,6 +56,21 @@ fn differences_section(lines: [PlannedLine]) -> Text {
   )
 }
 
+fn planned_gaps_section(road: SurveyedRoad, lines: [PlannedLine]) -> Text {
+  var rows = List<List<Text>>()
+  for line in lines {
+    for found in plan_gaps.gaps_on(line.painted.stretches, line.orders) {
+      words = line_cells(line.painted) + [found.line_type]
+      rows.push(words + span_cells(found.gap.span) + [meters(found.gap.missing)])
+    }
+  }
+
+  has_unplaced_paint = road.passes.any(pass => pass.placement is :unplaced(_) and pass.by_wheel > 0)
+  if rows.is_empty() or not has_unplaced_paint { return gaps_table(rows) }
+
+  gaps_table(rows) + "  Passes that weren't placed may have painted some of these.\n"
+}
+
 // Returns the cells of each row whose road or line the log lacks.
 fn rows_not_in(roads: [SurveyedRoad], work: Plan) -> List<List<Text>> {
   logged = Set.of(roads.flat_map(road => road.lines.map(line => plan.key_of(road.name, line.name))))
@@ -78,6 +93,7 @@ pub fn against_plan(roads: [SurveyedRoad], known: [Pattern], work: Plan) -> Text
       split_quantities_section(lines),
       plan_section(lines),
       differences_section(lines),
+      planned_gaps_section(road, lines),
       unplaced_section(road),
     ])
     all_lines.append(lines)

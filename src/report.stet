@@ -8,6 +8,7 @@ import ./paint { Span, meters }
 import ./patterns { Pattern }
 import ./plan { Plan }
 import ./plan_bill { PlannedLine }
+import ./plan_gaps
 import ./survey { SurveyedPass, SurveyedRoad }
 
 // A table whose first columns are words, and whose others are numbers.
@@ -96,6 +97,10 @@ fn gaps_section(lines: [PaintedLine]) -> Text {
     }
   }
 
+  gaps_table(rows)
+}
+
+fn gaps_table(take rows: List<List<Text>>) -> Text {
   section(
     "Gaps that need another pass",
     ["line", "color", "type"],

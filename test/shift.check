@@ -17,6 +17,12 @@ Plan
 
 Paint that differs from the plan: none
 
+Gaps that need another pass
+  line        color   type        from        to  to paint
+  north edge  white   solid   1440.000  1444.000     4.000
+  center      yellow  broken  1402.000  1417.000     6.000
+  Passes that weren't placed may have painted some of these.
+
 Passes not placed or billed
   job      pass  heading  reason                by wheel
   Tuesday  2     up       no known road marker    30.000

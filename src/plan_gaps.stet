@@ -1,0 +1,91 @@
+// Finds the bare road that the plan says should have been painted.
+import ./gaps { Gap }
+import ./paint { Position, Span, farthest }
+import ./patterns { Pattern }
+import ./plan { Order }
+import ./stretches { Stretch }
+
+pub data PlannedGap { line_type: Text, gap: Gap }
+
+// Takes all of a line's stretches and its joined rows, and returns its gaps in order of position.
+pub fn gaps_on(line: [Stretch], orders: [Order]) -> List<PlannedGap> {
+  var found = List<PlannedGap>()
+  for hole in holes_in(line) {
+    first = orders.partition_point(order => order.span.end <= hole.span.start)
+    for order in orders[first..] {
+      if order.span.start >= hole.span.end { break }
+      gap = gap_in(hole, order) else continue
+      found.push(PlannedGap { line_type: order.pattern.name, gap })
+    }
+  }
+
+  found
+}
+
+// A whole run of bare road.
+data Hole { span: Span, reported: Reported }
+
+// What the report makes of a hole.
+type Reported =
+  | gap(Pattern, Gap)
+  | space    // It's inside a dashed stretch, and has no gap.
+  | nothing  // This includes a break.
+
+// Returns all of a line's bare road, including what's before its first paint and after its last.
+fn holes_in(line: [Stretch]) -> List<Hole> {
+  var holes = List<Hole>(), start: Position = -farthest
+  for stretch in line {
+    holes.push(Hole { span: Span { start, end: stretch.span().start }, reported: :nothing })
+    holes.append(holes_inside(stretch))
+    start = stretch.span().end
+  }
+
+  holes.push(Hole { span: Span { start, end: farthest }, reported: :nothing })
+  holes
+}
+
+fn holes_inside(stretch: Stretch) -> List<Hole> {
+  listed = gaps.gaps_in(stretch)
+  var holes = List<Hole>()
+  for at in 1..stretch.marks.size {
+    span = Span { start: stretch.marks[at - 1].span.end, end: stretch.marks[at].span.start }
+    holes.push(Hole { span, reported: reported_in(span, stretch.pattern, listed) })
+  }
+
+  holes
+}
+
+// Takes a hole inside a stretch, with that stretch's pattern and gaps.
+fn reported_in(hole: Span, painted: Pattern?, listed: [Gap]) -> Reported {
+  pattern = painted else return :nothing
+  next = listed.partition_point(gap => gap.span.start < hole.start)
+  if listed.get(next) is some(gap) and hole.holds(gap.span) { return :gap(pattern, gap) }
+
+  if pattern.kind == :dashed { :space } else { :nothing }
+}
+
+// Judges the piece of a hole that's in an order. The first rule that applies decides.
+fn gap_in(hole: Hole, order: Order) -> Gap? {
+  pattern = order.pattern
+  piece = Span {
+    start: max(hole.span.start, order.span.start),
+    end: min(hole.span.end, order.span.end),
+  }
+
+  is_whole_row = piece == order.span
+  if hole.reported is :gap(painted, gap) and painted == pattern and piece.holds(gap.span) {
+    return gap
+  }
+
+  if hole.reported is :space and not is_whole_row { return none }
+
+  missing = match pattern.kind {
+    :solid => if piece.length() > pattern.tolerance { piece.length() } else { 0 }
+    :dashed => {
+      room = piece.length() + pattern.tolerance + if is_whole_row { pattern.space } else { 0 }
+      min(room / pattern.cycle() * pattern.paint, piece.length())
+    }
+  }
+
+  if missing > 0 { Gap { span: piece, missing } } else { none }
+}
