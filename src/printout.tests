@@ -4,6 +4,7 @@ import ./encoder
 import ./log { Assignment, Event, Heading, Log, Pass, Road }
 import ./paint { Span }
 import ./patterns { Pattern }
+import ./plan
 import ./report
 import ./survey
 
@@ -40,6 +41,11 @@ pub const zero_marker = Map<u16, u32>.of_pairs([(1, 0)])
 
 pub fn report_of(roads: [Road], known: [Pattern]) -> Text {
   report.billing(survey.survey(decoder.decode(encoder.encode(Log { roads }))), known)
+}
+
+pub fn check_of(roads: [Road], known: [Pattern], rows: Str) -> Text {
+  surveyed = survey.survey(decoder.decode(encoder.encode(Log { roads })))
+  report.against_plan(surveyed, known, plan.parse("road,line,type,from_m,to_m\n" + rows, known))
 }
 
 // Returns the words of each row of the section whose title begins with `title`.
