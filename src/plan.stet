@@ -1,4 +1,6 @@
 // The work that was ordered, which the user supplies as a CSV file.
+part proofs/plan
+
 import csv
 import unicode
 import ./log { Name }
@@ -9,28 +11,64 @@ import ./patterns { Pattern }
 pub data Order { pattern: Pattern, span: Span }
 
 // The names are spelled as they are in the file.
-pub data Row { road: Name, line: Name, line_type: Name, order: Order }
+pub data Row { road: Name, line: Name, line_type: Name, key: LineKey, order: Order }
 
 // The same for every spelling of a road and a line.
 pub type LineKey = (Text, Text)
 
 pub fn key_of(road: Str, line: Str) -> LineKey { (unicode.name_key(road), unicode.name_key(line)) }
 
-pub fn Row.key(self) -> LineKey { key_of(@road, @line) }
+pub spec fn are_in_order(orders: [Order]) -> Bool {
+  every i in 0..orders.size, j in 0..i { orders[j].span.end <= orders[i].span.start }
+}
+
+pub spec fn are_joined(orders: [Order]) -> Bool {
+  are_in_order(orders) and every i in 0..orders.size, j in 0..i {
+    orders[j].span.end != orders[i].span.start or orders[j].pattern != orders[i].pattern
+  }
+}
+
+pub spec fn asks_for(orders: [Order], pattern: Pattern, millimeter: Int) -> Bool {
+  any order in orders { order.pattern == pattern and order.span.covers(millimeter) }
+}
+
+pub spec fn ask_the_same(one: [Order], other: [Order]) -> Bool {
+  every pattern: Pattern, millimeter: Int {
+    asks_for(one, pattern, millimeter) == asks_for(other, pattern, millimeter)
+  }
+}
+
+// The orders are those of the line's rows, and none overlap.
+pub spec fn are_orders_on(line: LineKey, orders: [Order], rows: [Row]) -> Bool {
+  are_in_order(orders) and every order: Order {
+    orders.has(order) == any row in rows { row.key == line and row.order == order }
+  }
+}
 
 // `rows` are in the file's order.
 pub type Plan { pub readonly rows: List<Row>, by_line: Map<LineKey, List<Order>> }
+  claim every row in @rows { @by_line.has(row.key) }
+  claim every line, orders in @by_line { are_orders_on(line, orders, @rows) }
 
 // Returns what each of a line's rows asks for, in order of position.
 pub fn Plan.orders_on(self, line: LineKey) -> List<Order> {
+  claim are_orders_on(line, result, @rows)
+
   orders = @by_line.get(line) else return []
   orders
 }
 
 // Takes a line's rows in order of position, and makes one order of those of one type that touch.
 pub fn joined(rows: [Order]) -> List<Order> {
+  proved require are_in_order(rows)
+  claim are_joined(result) and ask_the_same(result, rows)
+
   var orders = List<Order>()
-  for row in rows {
+  for at, row in rows {
+    invariant are_joined(orders)
+    invariant ask_the_same(orders, rows[..at])
+    invariant every order in orders, later in rows[at..] { order.span.end <= later.span.start }
+
     if orders.last() is some(last)
         and last.span.end == row.span.start
         and last.pattern == row.pattern {
@@ -92,7 +130,8 @@ pub fn parse(text: Str, known: [Pattern]) -> Plan {
     }
 
     span = Span { start: from.millimeters, end: to.millimeters }
-    rows.push(Row { road, line, line_type, order: Order { pattern, span } })
+    key = key_of(road, line)
+    rows.push(Row { road, line, line_type, key, order: Order { pattern, span } })
   }
 
   Plan.of(rows)
@@ -100,13 +139,20 @@ pub fn parse(text: Str, known: [Pattern]) -> Plan {
 
 fn Plan.of(take rows: List<Row>) -> Plan {
   var by_line = Map<LineKey, List<Order>>()
-  for line, on_line in rows.group_by(row => row.key()) { by_line[line] = by_position(on_line) }
+  for line, on_line in rows.group_by(row => row.key) { by_line[line] = by_position(on_line) }
 
   Plan { rows, by_line }
 }
 
 // Takes the rows of one line, and fails if any overlap.
 fn by_position(rows: [Row]) -> List<Order> {
+  claim if succeeds { are_in_order(result) }
+  claim if succeeds {
+    every order: Order {
+      result.has(order) == any row in rows { row.order == order }
+    }
+  }
+
   sorted = rows.sorted_by(row => row.order.span.start)
   for at in 1..sorted.size {
     if sorted[at].order.span.start < sorted[at - 1].order.span.end {

@@ -76,7 +76,7 @@ fn rows_not_in(roads: [SurveyedRoad], work: Plan) -> List<List<Text>> {
   logged = Set.of(roads.flat_map(road => road.lines.map(line => plan.key_of(road.name, line.name))))
   var rows = List<List<Text>>()
   for row in work.rows {
-    if logged.has(row.key()) { continue }
+    if logged.has(row.key) { continue }
     rows.push([row.road, row.line, row.line_type] + span_cells(row.order.span))
   }
 
