@@ -138,14 +138,14 @@ pub fn tally(marks: [Mark]) -> Tally {
 }
 
 // What a length's price depends on.
-spec data Price { color: Color, line_type: Text }
+pub spec data Price { color: Color, line_type: Text }
 
 spec fn Quantity.has(self, price: Price) -> Bool {
   @color == price.color and @line_type == price.line_type
 }
 
 // The line type is named here from the pattern, and not by the code's own `Stretch.line_type`.
-spec fn Price.applies_to(self, line: Line, stretch: Stretch) -> Bool {
+pub spec fn Price.applies_to(self, line: Line, stretch: Stretch) -> Bool {
   @color == line.color
     and if stretch.pattern is some(pattern) {
       @line_type == pattern.name
@@ -154,7 +154,7 @@ spec fn Price.applies_to(self, line: Line, stretch: Stretch) -> Bool {
     }
 }
 
-spec fn Price.billed_on(self, painted: PaintedLine) -> Int {
+pub spec fn Price.billed_on(self, painted: PaintedLine) -> Int {
   painted.stretches.sum(stretch => if @applies_to(painted.line, stretch) {
     stretch.marks.sum(mark => mark.span.length())
   } else {
@@ -170,7 +170,7 @@ spec fn Price.repeated_on(self, painted: PaintedLine) -> Int {
   })
 }
 
-spec fn Price.billed_in(self, rows: [Quantity]) -> Int {
+pub spec fn Price.billed_in(self, rows: [Quantity]) -> Int {
   rows.sum(row => if row.has(self) { row.tally.billed } else { 0 })
 }
 
@@ -178,7 +178,7 @@ spec fn Price.repeated_in(self, rows: [Quantity]) -> Int {
   rows.sum(row => if row.has(self) { row.tally.repeated } else { 0 })
 }
 
-spec fn has_no_price_twice(rows: [Quantity]) -> Bool {
+pub spec fn has_no_price_twice(rows: [Quantity]) -> Bool {
   every i in 0..rows.size, j in 0..i {
     rows[i].color != rows[j].color or rows[i].line_type != rows[j].line_type
   }

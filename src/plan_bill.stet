@@ -1,5 +1,7 @@
 // Cuts a line's billed paint at the ends of the plan's rows, and says which parts were ordered.
-import ./bill { PaintedLine }
+part proofs/plan_bill
+
+import ./bill { PaintedLine, Price }
 import ./log { Color }
 import ./paint { Position, Span }
 import ./patterns { Pattern }
@@ -11,6 +13,17 @@ import ./survey { SurveyedRoad }
 pub data PlannedLine { painted: PaintedLine, rows: List<Order>, orders: List<Order> }
 
 pub fn planned_lines(road: SurveyedRoad, known: [Pattern], work: Plan) -> List<PlannedLine> {
+  // Each line has its own sprays, and its orders are its rows, joined.
+  claim result.size == road.lines.size
+  claim every at, line in result {
+    line.painted.line == road.lines[at]
+      and line.painted.is_painted_once_by(bill.spans_on(road.placed_sprays(), at))
+  }
+
+  claim every line in result {
+    plan.are_joined(line.orders) and plan.ask_the_same(line.orders, line.rows)
+  }
+
   var lines = List<PlannedLine>()
   for painted in take bill.painted_lines(road, known) {
     rows = work.orders_on(plan.key_of(road.name, painted.line.name))
@@ -22,10 +35,45 @@ pub fn planned_lines(road: SurveyedRoad, known: [Pattern], work: Plan) -> List<P
 
 pub type Verdict = as_planned | wrong_type | unplanned
 
+// This is the owner's rule for one millimeter of paint.
+spec fn verdict_at(millimeter: Int, painted: Pattern?, orders: [Order]) -> Verdict {
+  if painted is some(pattern) and plan.asks_for(orders, pattern, millimeter) { return :as_planned }
+  if orders.any(order => order.span.covers(millimeter)) { :wrong_type } else { :unplanned }
+}
+
+// Counts the millimeters from `start` up to `end` that get this verdict.
+spec fn Verdict.count(self, start: Int, end: Int, painted: Pattern?, orders: [Order]) -> Int {
+  decreases end - start
+
+  if end <= start { return 0 }
+  @count(start, end - 1, painted, orders)
+    + if verdict_at(end - 1, painted, orders) == self { 1 } else { 0 }
+}
+
+spec fn Verdict.count_in(self, stretch: Stretch, orders: [Order]) -> Int {
+  stretch.marks.sum(mark => @count(mark.span.start, mark.span.end, stretch.pattern, orders))
+}
+
+spec fn Verdict.count_on(self, line: PlannedLine, price: Price) -> Int {
+  line.painted.stretches.sum(stretch => if price.applies_to(line.painted.line, stretch) {
+    @count_in(stretch, line.orders)
+  } else {
+    0
+  })
+}
+
 // An order, by its index, or all the unplanned road up to the next one.
 pub data Zone { order: Size?, end: Position }
 
 fn zone_at(orders: [Order], position: Position) -> Zone {
+  claim if plan.are_in_order(orders) {
+    every index in 0..orders.size, millimeter: Int {
+      if position <= millimeter < result.end {
+        orders[index].span.covers(millimeter) == (result.order == index)
+      }
+    }
+  }
+
   at = orders.partition_point(order => order.span.end <= position)
   next = orders.get(at) else return Zone { order: none, end: paint.farthest }
   if position < next.span.start { return Zone { order: none, end: next.span.start } }
@@ -41,8 +89,19 @@ fn Zone.verdict(self, orders: [Order], painted: Pattern?) -> Verdict {
 // A stretch's paint in one zone. `span` runs from its first millimeter to its last.
 pub data Portion { zone: Zone, verdict: Verdict, span: Span, billed: Int }
 
+spec fn Verdict.billed_in(self, portions: [Portion]) -> Int {
+  portions.sum(portion => if portion.verdict == self { portion.billed } else { 0 })
+}
+
 // Returns a portion for each zone in which the stretch has paint, in order of position.
 pub fn portions_of(stretch: Stretch, orders: [Order]) -> List<Portion> {
+  claim result.sum(portion => portion.billed) == stretch.marks.sum(mark => mark.span.length())
+  claim if plan.are_in_order(orders) {
+    every verdict: Verdict {
+      verdict.billed_in(result) == verdict.count_in(stretch, orders)
+    }
+  }
+
   var portions = List<Portion>()
   for mark in stretch.marks { add_mark(edit portions, mark.span, stretch.pattern, orders) }
 
@@ -50,18 +109,38 @@ pub fn portions_of(stretch: Stretch, orders: [Order]) -> List<Portion> {
 }
 
 fn add_mark(edit portions: List<Portion>, mark: Span, painted: Pattern?, orders: [Order]) {
+  claim portions.sum(portion => portion.billed)
+    == (old portions).sum(portion => portion.billed) + mark.length()
+  claim if plan.are_in_order(orders) {
+    every asked: Verdict {
+      asked.billed_in(portions)
+        == asked.billed_in(old portions) + asked.count(mark.start, mark.end, painted, orders)
+    }
+  }
+
   var start = mark.start
   while start < mark.end {
+    invariant mark.start <= start <= mark.end
+    invariant portions.sum(portion => portion.billed)
+      == (old portions).sum(portion => portion.billed) + start - mark.start
+    invariant if plan.are_in_order(orders) {
+      every asked: Verdict {
+        asked.billed_in(portions)
+          == asked.billed_in(old portions) + asked.count(mark.start, start, painted, orders)
+      }
+    }
+
     zone = zone_at(orders, start)
     span = Span { start, end: min(mark.end, zone.end) }
     verdict = zone.verdict(orders, painted)
+    proof count_a_run(verdict, mark.start, start, span.end, painted, orders)
     add_portion(edit portions, Portion { zone, verdict, span, billed: span.length() })
     start = span.end
   }
 }
 
 fn add_portion(edit portions: List<Portion>, added: Portion) {
-  if portions.last() is some(last) and last.zone == added.zone {
+  if portions.last() is some(last) and last.zone == added.zone and last.verdict == added.verdict {
     portions[portions.size - 1] = Portion {
       ..added,
       span: Span { start: last.span.start, end: added.span.end },
@@ -74,6 +153,16 @@ fn add_portion(edit portions: List<Portion>, added: Portion) {
 
 // A billed length, by verdict.
 pub data Split { as_planned: Int = 0, wrong_type: Int = 0, unplanned: Int = 0 }
+
+spec fn Split.of(self, verdict: Verdict) -> Int {
+  match verdict {
+    :as_planned => @as_planned
+    :wrong_type => @wrong_type
+    :unplanned => @unplanned
+  }
+}
+
+spec fn Split.total(self) -> Int { @as_planned + @wrong_type + @unplanned }
 
 fn Split.add(edit self, portion: Portion) {
   match portion.verdict {
@@ -100,7 +189,27 @@ pub data Quantity { color: Color, line_type: Text, billed: Int, split: Split }
 
 // Splits each row of the report's quantities.
 pub fn quantities(lines: [PlannedLine]) -> List<Quantity> {
-  bill.quantities(lines.map(line => line.painted)).map(row => Quantity {
+  // The three lengths add up to what the report bills for that color and line type.
+  claim every row in result { row.split.total() == row.billed }
+
+  // Each of them counts just the millimeters that get its verdict.
+  claim if lines.all(line => plan.are_in_order(line.orders)) {
+    every row in result, verdict: Verdict {
+      row.split.of(verdict) == lines.sum(line => verdict.count_on(line, Price {
+        color: row.color,
+        line_type: row.line_type,
+      }))
+    }
+  }
+
+  billed = bill.quantities(lines.map(line => line.painted))
+  prove every at in 0..billed.size {
+    price_of(billed[at]).billed_in(billed) == billed[at].tally.billed
+  } by {
+    a_price_has_one_row(billed, at)
+  }
+
+  billed.map(row => Quantity {
     color: row.color,
     line_type: row.line_type,
     billed: row.tally.billed,
@@ -109,13 +218,41 @@ pub fn quantities(lines: [PlannedLine]) -> List<Quantity> {
 }
 
 fn split_of(lines: [PlannedLine], color: Color, line_type: Text) -> Split {
-  var split = Split {}
-  for line in lines {
-    for stretch in line.painted.stretches {
-      if line.painted.line.color != color or stretch.line_type() != line_type { continue }
-      for portion in portions_of(stretch, line.orders) { split.add(portion) }
+  spec price = Price { color, line_type }
+  claim result.total() == lines.sum(line => price.billed_on(line.painted))
+  claim if lines.all(line => plan.are_in_order(line.orders)) {
+    every verdict: Verdict {
+      result.of(verdict) == lines.sum(line => verdict.count_on(line, price))
     }
   }
 
+  var split = Split {}
+  for line in lines { split.add_line(line, color, line_type) }
+
   split
+}
+
+fn Split.add_line(edit self, line: PlannedLine, color: Color, line_type: Text) {
+  spec price = Price { color, line_type }
+  claim @total() == (old self).total() + price.billed_on(line.painted)
+  claim if plan.are_in_order(line.orders) {
+    every verdict: Verdict {
+      @of(verdict) == (old self).of(verdict) + verdict.count_on(line, price)
+    }
+  }
+
+  for stretch in line.painted.stretches {
+    if line.painted.line.color == color and stretch.line_type() == line_type {
+      @add_all(portions_of(stretch, line.orders))
+    }
+  }
+}
+
+fn Split.add_all(edit self, portions: [Portion]) {
+  claim @total() == (old self).total() + portions.sum(portion => portion.billed)
+  claim every verdict: Verdict {
+    @of(verdict) == (old self).of(verdict) + verdict.billed_in(portions)
+  }
+
+  for portion in portions { @add(portion) }
 }
