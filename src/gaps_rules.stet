@@ -11,7 +11,7 @@ spec fn is_in_a_bad_hole(stretch: Stretch, span: Span) -> Bool {
 }
 
 // The hole below a mark is between two good marks, and no longer than the pattern's space may be.
-spec fn is_good_space(stretch: Stretch, at: Int) -> Bool {
+pub spec fn is_good_space(stretch: Stretch, at: Int) -> Bool {
   1 <= at < stretch.marks.size
     and stretch.is_good[at - 1]
     and stretch.is_good[at]
@@ -141,7 +141,7 @@ spec fn is_hole_below(span: Span, stretch: Stretch, at: Int) -> Bool {
   hole_below(stretch, at) == Extent { start: span.start, end: span.end }
 }
 
-spec fn is_bare(span: Span, sprays: [Span]) -> Bool {
+pub spec fn is_bare(span: Span, sprays: [Span]) -> Bool {
   every millimeter: Int {
     if span.covers(millimeter) { not paint.is_sprayed(sprays, millimeter) }
   }

@@ -1,4 +1,7 @@
 // Finds the bare road that the plan says should have been painted.
+part proofs/plan_gaps
+
+import ./bill { PaintedLine }
 import ./gaps { Gap }
 import ./paint { Position, Span, farthest }
 import ./patterns { Pattern }
@@ -7,8 +10,37 @@ import ./stretches { Stretch }
 
 pub data PlannedGap { line_type: Text, gap: Gap }
 
+spec fn PlannedGap.is_ordered_by(self, orders: [Order]) -> Bool {
+  any order in orders {
+    order.span.start <= @gap.span.start
+      and @gap.span.end <= order.span.end
+      and @line_type == order.pattern.name
+  }
+}
+
+spec fn PlannedGap.is_all_of_one(self, orders: [Order]) -> Bool {
+  any order in orders { order.span == @gap.span }
+}
+
+// The span has no part of a space that the stretch's pattern allows between two good dashes.
+spec fn misses_spaces(span: Span, stretch: Stretch) -> Bool {
+  every at in 1..stretch.marks.size {
+    if stretch.pattern?.kind == :dashed and gaps.is_good_space(stretch, at) {
+      span.end <= stretch.marks[at - 1].span.end or stretch.marks[at].span.start <= span.start
+    }
+  }
+}
+
 // Takes all of a line's stretches and its joined rows, and returns its gaps in order of position.
 pub fn gaps_on(line: [Stretch], orders: [Order]) -> List<PlannedGap> {
+  claim every row in result { row.is_ordered_by(orders) }
+  claim if are_apart(line) {
+    every row in result, stretch in line {
+      misses_marks(row.gap.span, stretch)
+        and (misses_spaces(row.gap.span, stretch) or row.is_all_of_one(orders))
+    }
+  }
+
   var found = List<PlannedGap>()
   for hole in holes_in(line) {
     first = orders.partition_point(order => order.span.end <= hole.span.start)
@@ -33,8 +65,17 @@ type Reported =
 
 // Returns all of a line's bare road, including what's before its first paint and after its last.
 fn holes_in(line: [Stretch]) -> List<Hole> {
+  claim if are_apart(line) {
+    every hole in result, stretch in line { hole.is_true_to(stretch) }
+  }
+
   var holes = List<Hole>(), start: Position = -farthest
-  for stretch in line {
+  for at, stretch in line {
+    invariant start == if at == 0 { -farthest } else { end_of(line[at - 1]) }
+    invariant if are_apart(line) {
+      every hole in holes, other in line { hole.is_true_to(other) }
+    }
+
     holes.push(Hole { span: Span { start, end: stretch.span().start }, reported: :nothing })
     holes.append(holes_inside(stretch))
     start = stretch.span().end
@@ -45,6 +86,14 @@ fn holes_in(line: [Stretch]) -> List<Hole> {
 }
 
 fn holes_inside(stretch: Stretch) -> List<Hole> {
+  claim if has_marks_apart(stretch) {
+    every hole in result {
+      hole.is_true_to(stretch)
+        and start_of(stretch) <= hole.span.start
+        and hole.span.end <= end_of(stretch)
+    }
+  }
+
   listed = gaps.gaps_in(stretch)
   var holes = List<Hole>()
   for at in 1..stretch.marks.size {
@@ -88,4 +137,32 @@ fn gap_in(hole: Hole, order: Order) -> Gap? {
   }
 
   if missing > 0 { Gap { span: piece, missing } } else { none }
+}
+
+// Nobody is sent to paint what wasn't ordered or is already painted, or a good space unless it has
+// a wholly bare row. `plan_bill.planned_lines` makes such lines.
+pub proof fn only_ordered_bare_road_is_listed(
+  painted: PaintedLine,
+  sprays: [Span],
+  orders: [Order],
+) {
+  require painted.is_painted_once_by(sprays)
+  claim if gaps_on(painted.stretches, orders) returns listed {
+    every row in listed {
+      row.is_ordered_by(orders) and gaps.is_bare(row.gap.span, sprays)
+    }
+  }
+
+  claim if gaps_on(painted.stretches, orders) returns listed {
+    every row in listed, stretch in painted.stretches {
+      misses_spaces(row.gap.span, stretch) or row.is_all_of_one(orders)
+    }
+  }
+
+  stretches_are_apart(painted.stretches)
+  prove every span: Span {
+    if (every stretch in painted.stretches { misses_marks(span, stretch) }) {
+      gaps.is_bare(span, sprays)
+    }
+  }
 }

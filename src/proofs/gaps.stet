@@ -1,7 +1,7 @@
 // Why a hole in a stretch is a hole in its whole line.
 part of gaps
 
-proof fn marks_of_a_stretch(line: [Stretch], at: Int) {
+pub proof fn marks_of_a_stretch(line: [Stretch], at: Int) {
   require 0 <= at < line.size
 
   spec marks = line.flat_map(found => found.marks)
