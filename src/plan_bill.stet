@@ -13,7 +13,7 @@ import ./survey { SurveyedRoad }
 pub data PlannedLine { painted: PaintedLine, rows: List<Order>, orders: List<Order> }
 
 pub fn planned_lines(road: SurveyedRoad, known: [Pattern], work: Plan) -> List<PlannedLine> {
-  // Each line has its own sprays, and its orders are its rows, joined.
+  // Each line has its own sprays, and its own rows of the plan.
   claim result.size == road.lines.size
   claim every at, line in result {
     line.painted.line == road.lines[at]
@@ -21,7 +21,9 @@ pub fn planned_lines(road: SurveyedRoad, known: [Pattern], work: Plan) -> List<P
   }
 
   claim every line in result {
-    plan.are_joined(line.orders) and plan.ask_the_same(line.orders, line.rows)
+    plan.are_orders_on(plan.key_of(road.name, line.painted.line.name), line.rows, work.rows)
+      and plan.are_joined(line.orders)
+      and plan.ask_the_same(line.orders, line.rows)
   }
 
   var lines = List<PlannedLine>()
@@ -187,18 +189,26 @@ pub fn PlannedLine.paint_by_row(self) -> List<Split> {
 // `billed` is the report's own figure.
 pub data Quantity { color: Color, line_type: Text, billed: Int, split: Split }
 
+spec fn Quantity.price(self) -> Price { Price { color: @color, line_type: @line_type } }
+
 // Splits each row of the report's quantities.
 pub fn quantities(lines: [PlannedLine]) -> List<Quantity> {
   // The three lengths add up to what the report bills for that color and line type.
-  claim every row in result { row.split.total() == row.billed }
+  claim every row in result {
+    row.split.total() == row.billed
+      and row.billed == lines.sum(line => row.price().billed_on(line.painted))
+  }
+
+  // No paint is left out, and no color and line type has two rows.
+  claim result.sum(row => row.billed) == lines.sum(
+    line => line.painted.stretches.sum(stretch => stretch.marks.sum(mark => mark.span.length()))
+  )
+  claim every i in 0..result.size, j in 0..i { result[i].price() != result[j].price() }
 
   // Each of them counts just the millimeters that get its verdict.
   claim if lines.all(line => plan.are_in_order(line.orders)) {
     every row in result, verdict: Verdict {
-      row.split.of(verdict) == lines.sum(line => verdict.count_on(line, Price {
-        color: row.color,
-        line_type: row.line_type,
-      }))
+      row.split.of(verdict) == lines.sum(line => verdict.count_on(line, row.price()))
     }
   }
 
