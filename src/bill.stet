@@ -178,7 +178,7 @@ spec fn Price.repeated_in(self, rows: [Quantity]) -> Int {
   rows.sum(row => if row.has(self) { row.tally.repeated } else { 0 })
 }
 
-pub spec fn has_no_price_twice(rows: [Quantity]) -> Bool {
+spec fn has_no_price_twice(rows: [Quantity]) -> Bool {
   every i in 0..rows.size, j in 0..i {
     rows[i].color != rows[j].color or rows[i].line_type != rows[j].line_type
   }

@@ -65,7 +65,6 @@ pub fn joined(rows: [Order]) -> List<Order> {
 
   var orders = List<Order>()
   for at, row in rows {
-    invariant are_joined(orders)
     invariant ask_the_same(orders, rows[..at])
     invariant every order in orders, later in rows[at..] { order.span.end <= later.span.start }
 

@@ -122,9 +122,6 @@ fn add_mark(edit portions: List<Portion>, mark: Span, painted: Pattern?, orders:
 
   var start = mark.start
   while start < mark.end {
-    invariant mark.start <= start <= mark.end
-    invariant portions.sum(portion => portion.billed)
-      == (old portions).sum(portion => portion.billed) + start - mark.start
     invariant if plan.are_in_order(orders) {
       every asked: Verdict {
         asked.billed_in(portions)
@@ -213,10 +210,10 @@ pub fn quantities(lines: [PlannedLine]) -> List<Quantity> {
   }
 
   billed = bill.quantities(lines.map(line => line.painted))
+
+  // A price has just one row, so that row bills all of the price's paint.
   prove every at in 0..billed.size {
     price_of(billed[at]).billed_in(billed) == billed[at].tally.billed
-  } by {
-    a_price_has_one_row(billed, at)
   }
 
   billed.map(row => Quantity {

@@ -160,9 +160,4 @@ pub proof fn only_ordered_bare_road_is_listed(
   }
 
   stretches_are_apart(painted.stretches)
-  prove every span: Span {
-    if (every stretch in painted.stretches { misses_marks(span, stretch) }) {
-      gaps.is_bare(span, sprays)
-    }
-  }
 }

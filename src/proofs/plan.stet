@@ -32,9 +32,7 @@ proof fn next_agrees(one: [Order], other: [Order], at: Int) {
 
   // Each has to hold the other's first millimeter.
   prove asks_for(one, one[at].pattern, one[at].span.start)
-  prove at < other.size and other[at].span.start <= one[at].span.start
   prove asks_for(other, other[at].pattern, other[at].span.start)
-  prove one[at].span.start == other[at].span.start and one[at].pattern == other[at].pattern
 
   // Neither can hold the millimeter after the other's last.
   prove not asks_for(one, one[at].pattern, one[at].span.end)

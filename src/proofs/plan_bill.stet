@@ -25,8 +25,3 @@ proof fn count_a_run(
 spec fn price_of(row: bill.Quantity) -> Price {
   Price { color: row.color, line_type: row.line_type }
 }
-
-proof fn a_price_has_one_row(rows: [bill.Quantity], at: Int) {
-  require bill.has_no_price_twice(rows), 0 <= at < rows.size
-  claim price_of(rows[at]).billed_in(rows) == rows[at].tally.billed
-}

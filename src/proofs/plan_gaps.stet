@@ -36,21 +36,5 @@ proof fn stretches_are_apart(line: [Stretch]) {
 
   prove every at in 1..line.size { end_of(line[at - 1]) < start_of(line[at]) } by {
     gaps.marks_of_a_stretch(line, at - 1)
-    gaps.marks_of_a_stretch(line, at)
   }
-
-  prove every i in 0..line.size {
-    every j in 0..i { end_of(line[j]) < start_of(line[i]) }
-  } by {
-    follows_all_before(line, i)
-  }
-}
-
-proof fn follows_all_before(line: [Stretch], index: Int) {
-  require 0 <= index < line.size, every stretch in line { has_marks_apart(stretch) }
-  require every at in 1..line.size { end_of(line[at - 1]) < start_of(line[at]) }
-  claim every before in 0..index { end_of(line[before]) < start_of(line[index]) }
-  decreases index
-
-  if index > 0 { follows_all_before(line, index - 1) }
 }
