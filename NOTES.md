@@ -1,12 +1,10 @@
 # Notes
 
 ## Open questions about the spec
-- **Is the hole where one dashed pattern changes to another a space?** It's in neither stretch, so
-  `check` judges it by its row alone, and rule 6 is taken to mean two dashes of one stretch. If a
-  `dotted` row begins right at the end of the last `broken` dash, and its first dot is 9 m on, those
-  9 m are a gap.
-- **Do two jobs on one road share a bill?** The spec says, with no exception, that a stretch painted
-  twice is billed once. So they do: quantities are given for each road, and not for each job.
+- **Which job is billed where two jobs painted the same stretch?** The ticket bills a job for the
+  line that its passes painted, which would put that stretch on both invoices. Rule 1 says that it's
+  billed once. So it goes to the job whose placed pass comes first in the log, and is repeated for
+  the other. In the sample shift, Tuesday is billed for 6 m, and not for all the 115 m that it painted.
 - **Is the paint of a pass that can't be placed part of "the sprayed length"?** Nobody can tell
   whether it's a repeat, so it's neither billed nor repeated, and has its own total. The sum that
   has to be exact is over the placed passes.
@@ -22,8 +20,9 @@
 3. Billed and repeated lengths add up exactly to the sprayed length, in whole millimeters.
 4. A pass with no known road marker is listed separately, and never placed by guesswork.
 5. A new calibration changes only the wheel's distance after it, and rounding never builds up.
-6. Nobody is sent back to paint what's already painted, or the space between two good dashes. The
-   only exception is that `check` can list a wholly bare row of the plan, even in such a space.
+6. Nobody is sent back to paint what's already painted, or the space between two good dashes of one
+   stretch. The only exception is that `check` can list a wholly bare row of the plan, even in such
+   a space.
 7. A damaged log is refused, and never turned into a bill.
 8. A line whose every coat is flawless runs of one dashed pattern is billed wholly as that
    pattern, however the coats are offset, headed or ordered. A coat isn't flawless if it leaves
@@ -37,6 +36,9 @@
     to what `report` bills.
 14. No gap from `check` has a millimeter that's outside the plan, or that has its line's placed paint.
 15. Reordering the plan's rows, or splitting one in two, changes only the Plan tables.
+16. A job's billed and repeated lengths add up exactly to what its placed passes sprayed.
+17. Rule 1 holds across jobs: for each color and type, the jobs' rows add up to that of Quantities.
+18. `--by-job` only adds its tables. Everything else is printed as it is without it.
 
 ## Other rules
 - A dashed line is billed for its paint, not its spaces.
@@ -70,6 +72,8 @@
 - A line's breaks are in order of position.
 - Unrecognized marks are one stretch until a hole is longer than every pattern's `max_gap_mm`.
 - `report` lists nothing before a line's first paint or after its last.
+- A job has a row for paint that's all repeated, with 0.000 billed. A job with no placed paint has
+  no rows, but its pass still counts for its place and spelling in "All roads".
 - One impossible event refuses the whole log. Gaps and passes that are set aside don't change the
   exit code from 0.
 - `sample` never replaces a file.
@@ -79,6 +83,9 @@
 - A plan needs its header even if it has no rows. Other columns and blank rows are ignored.
 - A hole that has one of the report's gaps anywhere in it isn't covered by `check`'s second rule for
   gaps, even if that gap is outside the row.
+- The hole where one dashed pattern changes to another is in neither stretch, so `check` judges it by
+  its row alone. If a `dotted` row begins right at the end of the last `broken` dash, and its first
+  dot is 9 m on, those 9 m are a gap.
 - Paint that differs from the plan, and rows that aren't in the log, leave the exit code at 0.
 - For a log with no roads, `check` prints just "Not in this log", or if the plan has no rows either,
   says that the log has no roads.

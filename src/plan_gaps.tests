@@ -45,7 +45,6 @@ test "a dashed row owes a dash for each whole cycle, and a wholly bare one has a
     """)
 }
 
-// NOTES.md asks the owner about this.
 test "the hole where one dashed pattern changes to another is judged by its row" {
   finds([4], """
     ####........####........####......####..####..####
