@@ -222,6 +222,18 @@ pub fn quantities(lines: [PaintedLine]) -> List<Quantity> {
     add_line(edit rows, painted)
   }
 
+  in_table_order(rows)
+}
+
+// Returns one row for each color and line type that the rows have.
+pub fn added_up(rows: [Quantity]) -> List<Quantity> {
+  var totals = List<Quantity>()
+  for row in rows { add_to_row(edit totals, row) }
+
+  in_table_order(totals)
+}
+
+fn in_table_order(rows: [Quantity]) -> List<Quantity> {
   rows.sorted_by(row => (Int(row.color), row.line_type == patterns.unrecognized, row.line_type[..]))
 }
 
@@ -250,7 +262,7 @@ fn add_line(edit rows: List<Quantity>, painted: PaintedLine) {
   }
 }
 
-fn add_to_row(edit rows: List<Quantity>, take added: Quantity) {
+pub fn add_to_row(edit rows: List<Quantity>, take added: Quantity) {
   if rows.find_where(row => row.color == added.color and row.line_type == added.line_type)
       is some(at) {
     rows[at].tally.billed += added.tally.billed
