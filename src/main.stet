@@ -35,6 +35,7 @@ type Sample =
 
 data Billing {
   patterns: cli.File,  // the line patterns to recognize, as CSV
+  by_job: Bool,        // also print each job's quantities
 }
 
 data Checking {
@@ -52,7 +53,7 @@ data Highway {
 }
 
 Command is cli.Cli
-Billing is cli.Cli { patterns as "-p --patterns FILE" }
+Billing is cli.Cli { patterns as "-p --patterns FILE", by_job as "--by-job" }
 Checking is cli.Cli { patterns as "-p --patterns FILE", plan as "--plan FILE" }
 Output is cli.Cli { out as "-o --out FILE" }
 Highway is cli.Cli { out as "-o --out FILE" }
@@ -102,7 +103,8 @@ fn save_sample(out: cli.File, contents: [u8]) {
 
 fn run(command: Command) {
   match command {
-    :report(log, billing) => print(report.billing(read_log(log), read_patterns(billing.patterns)))
+    :report(log, billing) =>
+      print(report.billing(read_log(log), read_patterns(billing.patterns), billing.by_job))
     :check(log, checking) => {
       roads = read_log(log)
       known = read_patterns(checking.patterns)

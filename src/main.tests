@@ -108,6 +108,33 @@ test "the report on the sample shift" with scenarios {
   })
 }
 
+test "--by-job adds one table to the report on the sample shift" with scenarios {
+  with_tool(() => {
+    expect run_command("sample shift -o log") == CommandResult {}
+    expect run_command("sample patterns -o patterns") == CommandResult {}
+    jobs = """
+      Quantities by job
+        job      color   type      billed  repeated
+        Monday   white   solid   1140.000    20.000
+        Monday   yellow  broken    93.000     0.000
+        Monday   yellow  solid    201.000     0.000
+        Tuesday  white   solid      6.000     9.000
+        Tuesday  yellow  solid      0.000   100.000
+      """
+    expect run_command("report log -p patterns --by-job") == CommandResult {
+      stdout: shift_report.utf8_lossy().replace("Stretches", "{jobs}\n\nStretches"),
+    }
+  })
+}
+
+test "no other command has --by-job" with scenarios {
+  with_tool(() => {
+    command = each("sprays log", "check log -p patterns --plan plan", "sample shift -o log")
+    refused = run_command("{command} --by-job")
+    expect refused.exit_code == 2 and refused.stdout == "" and refused.stderr.contains("by-job")
+  })
+}
+
 test "the same positions on two roads aren't repeats, and the roads are added up" with scenarios {
   with_tool(() => {
     first = samples.highway(1).roads[0]

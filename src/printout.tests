@@ -39,8 +39,8 @@ pub fn pass_along(heading: Heading, moves: [(Int, Int)], line: u8 = 1) -> Pass {
 
 pub const zero_marker = Map<u16, u32>.of_pairs([(1, 0)])
 
-pub fn report_of(roads: [Road], known: [Pattern]) -> Text {
-  report.billing(survey.survey(decoder.decode(encoder.encode(Log { roads }))), known)
+pub fn report_of(roads: [Road], known: [Pattern], by_job: Bool = false) -> Text {
+  report.billing(survey.survey(decoder.decode(encoder.encode(Log { roads }))), known, by_job)
 }
 
 pub fn check_of(roads: [Road], known: [Pattern], rows: Str) -> Text {

@@ -2,8 +2,9 @@
 part plan_report
 
 import unicode { Align }
-import ./bill { PaintedLine }
+import ./bill { PaintedLine, Quantity }
 import ./gaps
+import ./job_bill { JobBill }
 import ./paint { Span, meters }
 import ./patterns { Pattern }
 import ./plan { Plan }
@@ -57,18 +58,27 @@ fn sprays_section(road: SurveyedRoad) -> Text {
   section("Sprays", ["job", "pass", "heading", "line", "color"], ["from", "to", "length"], rows)
 }
 
+fn quantity_cells(row: Quantity) -> List<Text> {
+  [row.color.name, row.line_type, meters(row.tally.billed), meters(row.tally.repeated)]
+}
+
 // `sprayed` comes from the passes and not from the rows, so that a reader can check the sum.
 fn quantities_section(lines: [PaintedLine], sprayed: Int) -> Text {
   quantities = bill.quantities(lines)
-  var rows = List<List<Text>>()
-  for row in quantities {
-    rows.push([row.color.name, row.line_type, meters(row.tally.billed), meters(row.tally.repeated)])
-  }
-
+  rows = quantities.map(quantity_cells)
   billed = meters(quantities.sum(row => row.tally.billed))
   repeated = meters(quantities.sum(row => row.tally.repeated))
   section("Quantities", ["color", "type"], ["billed", "repeated"], rows)
     + "  {billed} billed + {repeated} repeated = {meters(sprayed)} sprayed\n"
+}
+
+fn jobs_section(pass_bills: [JobBill]) -> Text {
+  var rows = List<List<Text>>()
+  for total in job_bill.by_job(pass_bills) {
+    for row in total.rows { rows.push([Text(total.job)] + quantity_cells(row)) }
+  }
+
+  section("Quantities by job", ["job", "color", "type"], ["billed", "repeated"], rows)
 }
 
 fn line_cells(painted: PaintedLine) -> List<Text> { [painted.line.name, painted.line.color.name] }
@@ -140,14 +150,20 @@ pub fn sprays(roads: [SurveyedRoad]) -> Text {
 }
 
 // Gives each road's bill and what's left to do on it, and then the quantities of all the roads.
-pub fn billing(roads: [SurveyedRoad], known: [Pattern]) -> Text {
+pub fn billing(roads: [SurveyedRoad], known: [Pattern], by_job: Bool) -> Text {
   var sections = List<Text>(), all_lines = List<PaintedLine>(), all_sprayed = 0
+  var all_pass_bills = List<JobBill>()
   for road in roads {
     lines = bill.painted_lines(road, known)
     sprayed = survey.total_length(road.placed_sprays())
+    sections.append([title(road.name), quantities_section(lines, sprayed)])
+    if by_job {
+      pass_bills = job_bill.by_pass(road, lines)
+      sections.push(jobs_section(pass_bills))
+      all_pass_bills.append(pass_bills)
+    }
+
     sections.append([
-      title(road.name),
-      quantities_section(lines, sprayed),
       stretches_section(lines),
       gaps_section(lines),
       breaks_section(lines, known),
@@ -160,6 +176,7 @@ pub fn billing(roads: [SurveyedRoad], known: [Pattern]) -> Text {
 
   if roads.size > 1 {
     sections.append([title("All roads"), quantities_section(all_lines, all_sprayed)])
+    if by_job { sections.push(jobs_section(all_pass_bills)) }
   }
 
   document(sections)

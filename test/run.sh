@@ -42,6 +42,9 @@ expect_exit 0 "$PROGRAM" sample highway --km 4294 -o highway.stripes
 expect_exit 0 "$PROGRAM" report highway.stripes -p patterns.csv
 expect_text out '9661502.000 billed + 1073502.000 repeated = 10735004.000 sprayed'
 expect_text out 'Gaps that need another pass: none'
+expect_exit 0 "$PROGRAM" report highway.stripes -p patterns.csv --by-job
+expect_text out 'Restriping  white   solid   8588000.000        0.000'
+expect_text out 'Restriping  yellow  broken  1073502.000  1073502.000'
 expect_exit 0 "$PROGRAM" sprays highway.stripes
 [ "$(grep -c ' center ' out)" = 715668 ]
 
