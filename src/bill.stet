@@ -227,6 +227,9 @@ pub fn quantities(lines: [PaintedLine]) -> List<Quantity> {
 
 // Returns one row for each color and line type that the rows have.
 pub fn added_up(rows: [Quantity]) -> List<Quantity> {
+  claim result.sum(row => row.tally.billed) == rows.sum(row => row.tally.billed)
+  claim result.sum(row => row.tally.repeated) == rows.sum(row => row.tally.repeated)
+
   var totals = List<Quantity>()
   for row in rows { add_to_row(edit totals, row) }
 

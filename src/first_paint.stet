@@ -23,6 +23,11 @@ pub spec fn count(sprays: [Spray], index: Int, end: Int) -> Int {
   count(sprays, index, end - 1) + if is_first(sprays, index, end - 1) { 1 } else { 0 }
 }
 
+// The length that the first `size` sprays laid on bare road.
+pub spec fn total(sprays: [Spray], size: Int) -> Int {
+  if size <= 0 { 0 } else { total(sprays, size - 1) + count(sprays, size - 1, farthest) }
+}
+
 // Takes a road's sprays in the order in which they were laid, and returns the length of each that
 // landed on bare road.
 pub fn lengths(sprays: [Spray]) -> List<Int> {

@@ -77,3 +77,12 @@ proof fn one_is_first(sprays: [Spray], first: Int, from: Int, to: Int) {
 
   if from < to { one_is_first(sprays, first, from, to - 1) }
 }
+
+pub proof fn sum_of_lengths(sprays: [Spray], found: [Int], from: Int, to: Int) {
+  require 0 <= from <= to <= found.size
+  require every at in 0..found.size { found[at] == count(sprays, at, farthest) }
+  claim found[from..to].sum() == total(sprays, to) - total(sprays, from)
+  decreases to - from
+
+  if from < to { sum_of_lengths(sprays, found, from, to - 1) }
+}
