@@ -1,8 +1,10 @@
 // Finds how much of each spray was the first paint on its part of the line.
-part proofs/first_paint
+part proofs/first_paint, proofs/billed_once
 
-import ./paint { Position, farthest }
+import ./bill { PaintedLine }
+import ./paint { Mark, Position, farthest }
 import ./placing { Spray }
+import ./stretches { Stretch }
 
 spec fn paints(spray: Spray, line: Int, millimeter: Int) -> Bool {
   spray.line == line and spray.span.covers(millimeter)

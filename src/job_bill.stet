@@ -32,15 +32,24 @@ spec fn JobBill.is_for_pass(self, road: SurveyedRoad, at: Int) -> Bool {
 // Returns a bill for each pass. One that wasn't placed has no rows, but still gives its job a place
 // in the order. A stretch is billed once even if two jobs painted it, so it goes to the first pass.
 pub fn by_pass(road: SurveyedRoad, lines: [PaintedLine]) -> List<JobBill> {
+  proved require every at, painted in lines {
+    painted.is_painted_once_by(bill.spans_on(survey.placed_by(road.passes), at))
+  }
+
   // A pass is billed for what it was the first to paint, and the rest of its spray is repeated.
   claim result.size == road.passes.size
   claim every at, one in result { one.is_for_pass(road, at) }
+
+  // However the jobs overlap, together they're billed just what the road is.
+  claim result.sum(one => billed_in(one.rows)) == billed_in(bill.quantities(lines))
 
   billed = first_paint.lengths(road.placed_sprays())
   var bills = List<JobBill>(), next = 0
   for at, pass in road.passes {
     invariant bills.size == at and next == survey.placed_by(road.passes[..at]).size
     invariant every done, one in bills { one.is_for_pass(road, done) }
+    invariant bills.sum(one => billed_in(one.rows)) == first_painted_by(road, road.passes[..at])
+    invariant every spray in survey.placed_by(road.passes[..at]) { spray.line < lines.size }
 
     var rows = List<Quantity>()
     if pass.placement is :placed(placed) {
@@ -57,11 +66,13 @@ pub fn by_pass(road: SurveyedRoad, lines: [PaintedLine]) -> List<JobBill> {
     bills.push(JobBill { job: pass.job, rows })
   }
 
+  proof first_paint.is_as_long_as_the_marks(survey.placed_by(road.passes), lines)
   bills
 }
 
 fn rows_of(sprays: [Spray], billed: [Int], lines: [PaintedLine]) -> List<Quantity> {
   proved require billed.size == sprays.size
+  claim every spray in sprays { spray.line < lines.size }
   claim billed_in(result) == billed.sum()
   claim billed_in(result) + repeated_in(result) == sprays.sum(spray => spray.span.length())
 
