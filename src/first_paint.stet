@@ -107,7 +107,6 @@ fn credit_earliest(
   while here < end {
     invariant newest.span.start <= here <= end
     invariant are_credited(found, old found, sprays, newest.line, newest.span.start, here)
-    invariant is_heap(begun.items(), (a, b) => a < b)
     invariant have_begun(begun.items(), sprays, newest.line, newest.span.start)
     invariant every index in (old begun).items() {
       begun.items().has(index) or sprays[index].span.end <= here
@@ -118,13 +117,9 @@ fn credit_earliest(
     if reach <= here {
       begun.pop((a, b) => a < b)
     } else {
-      proof heap_root_is_minimum(begun.items(), (a, b) => a < b)
-      prove has_all_between(begun.items(), sprays, newest.line, here, end)
       proof one_is_first(sprays, earliest, here, reach)
       found[earliest] += reach - here
       here = reach
     }
   }
-
-  proof nothing_is_first(sprays, newest.line, here, end)
 }

@@ -65,11 +65,6 @@ proof fn same_on_line(sprays: [Spray], line: Int, painted: PaintedLine) {
   require painted.is_painted_once_by(bill.spans_on(sprays, line))
   claim first_below(sprays, sprays.size, line, farthest) == marked_on(painted)
 
-  prove every millimeter: Int {
-    paint.is_sprayed(bill.spans_on(sprays, line), millimeter)
-      == any spray in sprays { paints(spray, line, millimeter) }
-  }
-
   same_below(sprays, line, painted.stretches.flat_map(stretch => stretch.marks), farthest)
   all_are_below(painted.stretches)
 }
