@@ -39,6 +39,13 @@ pub fn pass_along(heading: Heading, moves: [(Int, Int)], line: u8 = 1) -> Pass {
 
 pub const zero_marker = Map<u16, u32>.of_pairs([(1, 0)])
 
+// Unlike the sample's, these dashes are longer than their spaces, and long enough to be solid.
+pub const warning_patterns = """
+  name,kind,paint_mm,space_mm,tolerance_mm,max_gap_mm
+  solid,solid,5000,0,50,20000
+  warning,dashed,6000,3000,150,40000
+  """
+
 pub fn report_of(roads: [Road], known: [Pattern], by_job: Bool = false) -> Text {
   report.billing(survey.survey(decoder.decode(encoder.encode(Log { roads }))), known, by_job)
 }

@@ -1,0 +1,138 @@
+// The owner's cases for flawed dashes, with all that `report` prints. Paint is in millimeters.
+import ./log { Job, Line, Name, Pass, Road }
+import ./paint { Span }
+import ./patterns { Pattern }
+import ./printout { pass_over, report_of, warning_patterns, zero_marker }
+import ./samples
+
+const lines: List<Line> = [
+  Line { name: "center", color: :yellow },
+  Line { name: "lane", color: :white },
+  Line { name: "edge", color: :white },
+  Line { name: "turn", color: :white },
+]
+
+fn road(name: Name, passes: List<Pass>) -> Road {
+  Road { name, markers: zero_marker, lines, jobs: [Job { name: "J", passes }] }
+}
+
+fn dashes(length: Int, starts: [Int], line: u8 = 0) -> Pass {
+  pass_over(:up, starts.map(start => Span { start, end: start + length }), line)
+}
+
+fn sample_patterns() -> List<Pattern> { patterns.parse(samples.patterns) }
+
+test "a lone dash that's long enough to be solid is still a dash when the spaces are a little off" {
+  roads = [road("R", [dashes(6000, [0, 9100, 27_300, 45_500, 63_700, 72_800])])]
+  expect report_of(roads, patterns.parse(warning_patterns)) == """
+    == R (meters) ==
+
+    Quantities
+      color   type     billed  repeated
+      yellow  warning  36.000     0.000
+      36.000 billed + 0.000 repeated = 36.000 sprayed
+
+    Stretches
+      line    color   type      from      to  billed  repeated
+      center  yellow  warning  0.000  78.800  36.000     0.000
+
+    Gaps that need another pass
+      line    color   type       from      to  to paint
+      center  yellow  warning  18.100  24.100     6.000
+      center  yellow  warning  36.300  42.300     6.000
+      center  yellow  warning  54.500  60.500     6.000
+
+    Breaks to check against the plan: none
+
+    Passes placed
+      job  pass  heading  by wheel  sprayed
+      J    1     up         36.000   36.000
+
+    Passes not placed or billed: none
+
+    """
+}
+
+test "a lone dash joins its line if each missing dash and space is within the tolerance" {
+  roads = [
+    road("A", [dashes(3000, [0, 12_100, 24_200, 48_400, 72_600, 84_700, 96_800])]),
+    road("B", [
+      dashes(3000, [0, 12_000, 36_450]),
+      dashes(3000, [0, 12_000, 36_475], line: 1),
+      dashes(3000, [0, 35_250, 47_250], line: 2),
+      dashes(3000, [0, 35_225, 47_225], line: 3),
+    ]),
+  ]
+  expect report_of(roads, sample_patterns()) == """
+    == A (meters) ==
+
+    Quantities
+      color   type    billed  repeated
+      yellow  broken  21.000     0.000
+      21.000 billed + 0.000 repeated = 21.000 sprayed
+
+    Stretches
+      line    color   type     from      to  billed  repeated
+      center  yellow  broken  0.000  99.800  21.000     0.000
+
+    Gaps that need another pass
+      line    color   type      from      to  to paint
+      center  yellow  broken  36.200  39.200     3.000
+      center  yellow  broken  60.400  63.400     3.000
+
+    Breaks to check against the plan: none
+
+    Passes placed
+      job  pass  heading  by wheel  sprayed
+      J    1     up         21.000   21.000
+
+    Passes not placed or billed: none
+
+    == B (meters) ==
+
+    Quantities
+      color   type          billed  repeated
+      white   broken        21.000     0.000
+      white   unrecognized   6.000     0.000
+      yellow  broken         9.000     0.000
+      36.000 billed + 0.000 repeated = 36.000 sprayed
+
+    Stretches
+      line    color   type            from      to  billed  repeated
+      center  yellow  broken         0.000  39.450   9.000     0.000
+      lane    white   broken         0.000  15.000   6.000     0.000
+      lane    white   unrecognized  36.475  39.475   3.000     0.000
+      edge    white   broken         0.000  50.250   9.000     0.000
+      turn    white   unrecognized   0.000   3.000   3.000     0.000
+      turn    white   broken        35.225  50.225   6.000     0.000
+
+    Gaps that need another pass
+      line    color   type      from      to  to paint
+      center  yellow  broken  24.000  27.000     3.000
+      edge    white   broken  12.000  27.000     6.000
+
+    Breaks to check against the plan
+      line  color    from      to  length
+      lane  white  15.000  36.475  21.475
+      turn  white   3.000  35.225  32.225
+
+    Passes placed
+      job  pass  heading  by wheel  sprayed
+      J    1     up          9.000    9.000
+      J    2     up          9.000    9.000
+      J    3     up          9.000    9.000
+      J    4     up          9.000    9.000
+
+    Passes not placed or billed: none
+
+    == All roads (meters) ==
+
+    Quantities
+      color   type          billed  repeated
+      white   broken        21.000     0.000
+      white   unrecognized   6.000     0.000
+      yellow  broken        30.000     0.000
+      57.000 billed + 0.000 repeated = 57.000 sprayed
+
+    """
+}
