@@ -671,3 +671,54 @@ test "rules 8 and 9 hold for any patterns that are accepted" (
     expect listed.all(((from, to)) => to <= run[0].start or run[run.size - 1].end <= from)
   }
 }
+
+// Leaves out the dashes that are missed, but for any that it takes to keep a hole within max_gap.
+fn without_missed(dashes: [Span], is_missed: [Bool], pattern: Pattern) -> List<Span> {
+  var left = List<Span>()
+  for at, dash in dashes {
+    is_needed = left.last() is some(last)
+      and dashes.get(at + 1) is some(next)
+      and next.start - last.end > pattern.max_gap
+    if is_needed or not is_missed[at] { left.push(dash) }
+  }
+
+  left
+}
+
+fn has_two_in_a_row(dashes: [Span], pattern: Pattern) -> Bool {
+  for at in 1..dashes.size {
+    errors = [
+      dashes[at - 1].length() - pattern.paint,
+      dashes[at].start - dashes[at - 1].end - pattern.space,
+      dashes[at].length() - pattern.paint,
+    ]
+    if errors.all(error => error.abs() <= pattern.tolerance) { return true }
+  }
+
+  false
+}
+
+test "dashes within the tolerance keep their type when whole ones are missed" (
+  solid: Length,
+  shapes: [Shape; 2],
+  heading: Heading,
+  below: List<(Dash, Bool)>,
+  pair: [Dash; 2],
+  above: List<(Dash, Bool)>,
+) {
+  known = accepted_patterns(solid, shapes)
+  pattern = known[each(1..known.size)]
+  fates = below + pair.map(dash => (dash, false)) + above
+
+  // A worn wheel puts everything off the same way.
+  wear: Slip? = each(none, -1, 1)
+  slips =
+    fates.map(((dash, _)) => Dash { paint: wear else dash.paint, space: wear else dash.space })
+  run = Run { lead: 0, first_two: [slips[0], slips[1]], others: slips[2..] }
+  whole_line = FlawlessCoat { heading, runs: [run] }.lay_out(pattern)[0]
+  dashes = without_missed(whole_line, fates.map(fate => fate.1), pattern)
+  if known.any(other => other != pattern and has_two_in_a_row(dashes, other)) { return }
+
+  printed = report_on(zero_marker, [pass_over(heading, dashes)], known)
+  expect rows_under(printed, "Stretches").map(row => row[2]) == [pattern.name]
+}

@@ -185,9 +185,28 @@ fn label_rest(take labels: List<Label>, marks: [Span], known: [Pattern]) -> List
   labels
 }
 
+// The hole is as long as `count` dashes and the spaces around them, each within the tolerance.
+spec fn lacks_just(count: Int, hole: Int, pattern: Pattern) -> Bool {
+  exact = count * pattern.paint + (count + 1) * pattern.space
+  count >= 0 and (hole - exact).abs() <= (2 * count + 1) * pattern.tolerance
+}
+
 // Returns how many whole dashes are missing between two marks, or none unless both are dashes of
 // the pattern and in step with each other.
 fn dashes_between(pattern: Pattern, before: Span, after: Span) -> Int? {
+  spec bare = after.start - before.end
+  spec are_dashes = pattern.kind == :dashed and pattern.fits(before) and pattern.fits(after)
+  claim if result is some(count) {
+    are_dashes and bare <= pattern.max_gap and lacks_just(count, bare, pattern)
+  }
+
+  // Dashes are in step, however many were missed between them.
+  claim every count: Int {
+    if are_dashes and bare <= pattern.max_gap and lacks_just(count, bare, pattern) {
+      result is some(fewest) and fewest <= count
+    }
+  }
+
   if pattern.kind != :dashed or not pattern.fits(before) or not pattern.fits(after) { return none }
 
   hole = after.start - before.end
