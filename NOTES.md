@@ -39,6 +39,8 @@
 16. A job's billed and repeated lengths add up exactly to what its placed passes sprayed.
 17. Rule 1 holds across jobs: for each color and type, the jobs' rows add up to that of Quantities.
 18. `--by-job` only adds its tables. Everything else is printed as it is without it.
+19. Dashes laid within the tolerance keep their type when whole ones are missed, if two in a row
+    remain, no hole exceeds `max_gap_mm`, and they don't look like another dashed pattern.
 
 ## Other rules
 - A dashed line is billed for its paint, not its spaces.
@@ -58,7 +60,8 @@
 - It takes two dashes in a row to recognize a pattern. Where patterns compete for a dash, the longer
   run wins, then the shorter cycle, then the earlier row. A run of dashes wins over the solid pattern.
 - A lone dash joins the stretch beside it if only whole dashes are missing between them, and the
-  mark at that end of the stretch has a dash's length too.
+  mark at that end of the stretch has a dash's length too. A hole lacks just n whole dashes if it's
+  within 2n + 1 tolerances of n dashes plus n + 1 spaces, and is at most `max_gap_mm`.
 - An interruption of up to `max_gap_mm` is billed as the pattern on both sides, if none of its paint
   is recognized as another. A mark in a dashed line that's long enough to be solid is solid.
 - A gap in a dashed line runs from the first missing paint to the last, in step with the upper end

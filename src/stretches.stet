@@ -191,8 +191,8 @@ spec fn lacks_just(count: Int, hole: Int, pattern: Pattern) -> Bool {
   count >= 0 and (hole - exact).abs() <= (2 * count + 1) * pattern.tolerance
 }
 
-// Returns how many whole dashes are missing between two marks, or none unless both are dashes of
-// the pattern and in step with each other.
+// Returns the fewest whole dashes that could be missing between two marks, or none unless both are
+// dashes of the pattern and in step with each other.
 fn dashes_between(pattern: Pattern, before: Span, after: Span) -> Int? {
   spec bare = after.start - before.end
   spec are_dashes = pattern.kind == :dashed and pattern.fits(before) and pattern.fits(after)
@@ -210,9 +210,13 @@ fn dashes_between(pattern: Pattern, before: Span, after: Span) -> Int? {
   if pattern.kind != :dashed or not pattern.fits(before) or not pattern.fits(after) { return none }
 
   hole = after.start - before.end
-  missing = hole / pattern.cycle()
-  error = hole - missing * pattern.cycle() - pattern.space
-  if error.abs() <= pattern.tolerance and hole <= pattern.max_gap { missing } else { none }
+  if hole > pattern.max_gap { return none }
+
+  // Each missing dash adds itself and a space, and both may be off by the tolerance.
+  excess = hole - pattern.space
+  missing = max(excess - pattern.tolerance, 0).ceil_div(pattern.cycle() + 2 * pattern.tolerance)
+  least_excess = missing * (pattern.cycle() - 2 * pattern.tolerance) - pattern.tolerance
+  if excess >= least_excess { missing } else { none }
 }
 
 // The marks from `first` up to `end`, which are dashes of one pattern with none missing.
