@@ -136,3 +136,47 @@ test "a lone dash joins its line if each missing dash and space is within the to
 
     """
 }
+
+test "a second coat's long piece leaves a dash a dash, unless it's long enough to be solid" {
+  passes = [
+    dashes(3000, [0, 12_000, 24_000, 36_000, 48_000]),
+    dashes(3200, [1900, 13_900, 25_900, 37_900, 49_900]),
+    dashes(3000, [0, 12_000, 24_000], line: 1),
+    dashes(4975, [24_000], line: 1),
+    dashes(3000, [0, 12_000, 24_000], line: 2),
+    dashes(5000, [24_000], line: 2),
+  ]
+  expect report_of([road("R", passes)], sample_patterns()) == """
+    == R (meters) ==
+
+    Quantities
+      color   type    billed  repeated
+      white   broken  16.975     3.000
+      white   solid    5.000     3.000
+      yellow  broken  25.500     5.500
+      47.475 billed + 11.500 repeated = 58.975 sprayed
+
+    Stretches
+      line    color   type      from      to  billed  repeated
+      center  yellow  broken   0.000  53.100  25.500     5.500
+      lane    white   broken   0.000  28.975  10.975     3.000
+      edge    white   broken   0.000  15.000   6.000     0.000
+      edge    white   solid   24.000  29.000   5.000     3.000
+
+    Gaps that need another pass: none
+
+    Breaks to check against the plan: none
+
+    Passes placed
+      job  pass  heading  by wheel  sprayed
+      J    1     up         15.000   15.000
+      J    2     up         16.000   16.000
+      J    3     up          9.000    9.000
+      J    4     up          4.975    4.975
+      J    5     up          9.000    9.000
+      J    6     up          5.000    5.000
+
+    Passes not placed or billed: none
+
+    """
+}
