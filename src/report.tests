@@ -722,3 +722,38 @@ test "dashes within the tolerance keep their type when whole ones are missed" (
   printed = report_on(zero_marker, [pass_over(heading, dashes)], known)
   expect rows_under(printed, "Stretches").map(row => row[2]) == [pattern.name]
 }
+
+type SolidLength = Int where 2 <= it <= 16
+
+test "good dashes stay dashes under any coats that laid nothing long enough to be solid" (
+  shortest_solid: SolidLength,
+  run: Run,
+  coats: List<(Heading, List<(Shift, Shift)>)>,
+) {
+  pattern = each(drawing.wide, drawing.close)
+  good = FlawlessCoat { heading: :up, runs: [run] }
+  var passes: List<Pass> = [good.pass(pattern)]
+  for (heading, pieces) in coats {
+    var spans = List<Span>(), start = 0
+    for (bare, painted) in pieces {
+      start += 1 + bare % pattern.cycle()
+      end = start + 1 + painted % (shortest_solid - 1)
+      spans.push(Span { start, end })
+      start = end
+    }
+
+    passes.push(pass_over(heading, spans))
+  }
+
+  solid = Pattern { ..drawing.solid, paint: shortest_solid }
+  printed = report_on(zero_marker, passes, [solid, pattern])
+  dashes = good.lay_out(pattern)[0]
+  (from, to) = (dashes[0].start, dashes[dashes.size - 1].end)
+  over_the_dashes = ["Stretches", "Gaps"].map(
+    section => rows_under(printed, section)
+      .filter(row => millimeters(row[3]) < to and from < millimeters(row[4]))
+      .map(row => row[2])
+  )
+  expect over_the_dashes[0] == [pattern.name]
+  expect over_the_dashes[1].is_empty()
+}
