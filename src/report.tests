@@ -732,7 +732,7 @@ test "good dashes stay dashes under any coats that laid nothing long enough to b
 ) {
   pattern = each(drawing.wide, drawing.close)
   good = FlawlessCoat { heading: :up, runs: [run] }
-  var passes: List<Pass> = [good.pass(pattern)]
+  var passes: List<Pass> = [good.pass(pattern)], other_paint = List<Span>()
   for (heading, pieces) in coats {
     var spans = List<Span>(), start = 0
     for (bare, painted) in pieces {
@@ -743,17 +743,30 @@ test "good dashes stay dashes under any coats that laid nothing long enough to b
     }
 
     passes.push(pass_over(heading, spans))
+    other_paint.extend(spans)
   }
 
   solid = Pattern { ..drawing.solid, paint: shortest_solid }
   printed = report_on(zero_marker, passes, [solid, pattern])
   dashes = good.lay_out(pattern)[0]
-  (from, to) = (dashes[0].start, dashes[dashes.size - 1].end)
-  over_the_dashes = ["Stretches", "Gaps"].map(
-    section => rows_under(printed, section)
-      .filter(row => millimeters(row[3]) < to and from < millimeters(row[4]))
-      .map(row => row[2])
+  expect dashes.all(dash => types_over(dash, printed, "Stretches") == [pattern.name])
+
+  // Coats that together leave a solid mark in a space, clear of the dashes, do split the stretch.
+  whole_run = Span { start: dashes[0].start, end: dashes[dashes.size - 1].end }
+  has_solid_in_a_space = paint.merge(dashes + other_paint).any(
+    mark => whole_run.holds(mark.span)
+      and mark.span.length() >= shortest_solid
+      and not dashes.any(dash => mark.span.holds(dash))
   )
-  expect over_the_dashes[0] == [pattern.name]
-  expect over_the_dashes[1].is_empty()
+  if has_solid_in_a_space { return }
+
+  expect types_over(whole_run, printed, "Stretches") == [pattern.name]
+  expect types_over(whole_run, printed, "Gaps").is_empty()
+}
+
+// The line type of each of a section's rows that has any part of the span.
+fn types_over(span: Span, printed: Str, section: Str) -> List<Text> {
+  rows_under(printed, section)
+    .filter(row => millimeters(row[3]) < span.end and span.start < millimeters(row[4]))
+    .map(row => row[2])
 }

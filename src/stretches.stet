@@ -56,7 +56,8 @@ pub fn recognize(coats: [Coat], known: [Pattern]) -> List<Stretch> {
   marks = paint.merge(coats.flat_map(coat => coat))
   spans = marks.map(mark => mark.span)
   inside = read_coats(spans, coats, known)
-  dash_labels = inside.map(pieces => pieces.label(known))
+  shortest_solid: Int? = known.first_where(pattern => pattern.kind == :solid)?.paint
+  dash_labels = inside.map(pieces => pieces.label(known, shortest_solid))
   labels = label_rest(dash_labels, spans, known)
   var stretches = List<Stretch>(), first = 0
   while first < marks.size {
@@ -113,8 +114,11 @@ fn Pieces.add_known_dash(edit self, pattern: Size) {
   @known_dashes = if agrees { :all_of(pattern) } else { :mixed }
 }
 
-fn Pieces.label(self, known: [Pattern]) -> Label {
+// A piece that's too long for the known dash overrules it, unless it's too short to be solid.
+fn Pieces.label(self, known: [Pattern], shortest_solid: Int?) -> Label {
   :all_of(index) = @known_dashes else return none
+  if shortest_solid is some(length) and @longest < length { return index }
+
   if @longest <= known[index].paint + known[index].tolerance { index } else { none }
 }
 

@@ -74,7 +74,7 @@ test "coats of dashes are dashes even where they leave no space" {
     """)
 }
 
-test "a known dash decides a mark until one coat's piece of it is too long for a dash" {
+test "a known dash decides a mark until one coat's piece of it is long enough to be solid" {
   recognizes("""
     ####........####........####.....
     ............................#####
@@ -82,9 +82,21 @@ test "a known dash decides a mark until one coat's piece of it is too long for a
     """)
   recognizes("""
     ####........####........####.....
-    ...........................######
+    ..........................#######
+    wwwwwwwwwwwwwwwwwwwwwwwwwwwwwwwww
+    """)
+  recognizes("""
+    ####........####........####.....
+    .........................########
     wwwwwwwwwwwwwwww........sssssssss
     """)
+}
+
+test "with no solid pattern, a known dash decides a mark until a piece is too long for a dash" {
+  (length, last_type) = each((5, "wide"), (6, "unrecognized"))
+  piece = Span { start: 27, end: 27 + length }
+  found = recognize([coat_of("####........####........####"), [piece]], [drawing.wide])
+  expect found.last()?.line_type() == last_type
 }
 
 test "known dashes of two patterns don't decide a mark" {
