@@ -180,3 +180,77 @@ test "a second coat's long piece leaves a dash a dash, unless it's long enough t
 
     """
 }
+
+test "a hole with no gap is a break if it's longer than one and a half spaces" {
+  passes = [
+    dashes(3000, [0, 12_000, 24_000, 36_000, 60_000, 72_000, 84_000]),
+    dashes(3000, [5000, 17_000, 29_000, 41_000]),
+    dashes(3000, [0, 12_000, 28_500, 40_500], line: 1),
+    dashes(3000, [0, 12_000, 28_525, 40_525], line: 2),
+  ]
+  expect report_of([road("R", passes)], sample_patterns()) == """
+    == R (meters) ==
+
+    Quantities
+      color   type    billed  repeated
+      white   broken  24.000     0.000
+      yellow  broken  33.000     0.000
+      57.000 billed + 0.000 repeated = 57.000 sprayed
+
+    Stretches
+      line    color   type     from      to  billed  repeated
+      center  yellow  broken  0.000  87.000  33.000     0.000
+      lane    white   broken  0.000  43.500  12.000     0.000
+      edge    white   broken  0.000  43.525  12.000     0.000
+
+    Gaps that need another pass: none
+
+    Breaks to check against the plan
+      line    color     from      to  length
+      center  yellow  44.000  60.000  16.000
+      edge    white   15.000  28.525  13.525
+
+    Passes placed
+      job  pass  heading  by wheel  sprayed
+      J    1     up         21.000   21.000
+      J    2     up         12.000   12.000
+      J    3     up         12.000   12.000
+      J    4     up         12.000   12.000
+
+    Passes not placed or billed: none
+
+    """
+}
+
+test "a long dash that two coats missed is a break where they're too far out of step for a gap" {
+  passes = [
+    dashes(6000, [0, 9000, 18_000, 36_000, 45_000, 54_000]),
+    dashes(6000, [3100, 12_100, 21_100, 39_100, 48_100, 57_100]),
+  ]
+  expect report_of([road("R", passes)], patterns.parse(warning_patterns)) == """
+    == R (meters) ==
+
+    Quantities
+      color   type     billed  repeated
+      yellow  warning  54.200    17.800
+      54.200 billed + 17.800 repeated = 72.000 sprayed
+
+    Stretches
+      line    color   type      from      to  billed  repeated
+      center  yellow  warning  0.000  63.100  54.200    17.800
+
+    Gaps that need another pass: none
+
+    Breaks to check against the plan
+      line    color     from      to  length
+      center  yellow  27.100  36.000   8.900
+
+    Passes placed
+      job  pass  heading  by wheel  sprayed
+      J    1     up         36.000   36.000
+      J    2     up         36.000   36.000
+
+    Passes not placed or billed: none
+
+    """
+}

@@ -310,10 +310,11 @@ test "all that's bare in a solid line is listed, wherever one old dash lies in t
 }
 
 test "a coat's own hole counts only where its known dash makes that end of the mark" {
-  printed =
-    report_on_passes([broken_dashes(:up, [0, 12, 34, 46]), broken_dashes(:up, [each(15, 31)])])
+  (touch_up, hole) = each((15, (18_000, 34_000)), (31, (15_000, 31_000)))
+  printed = report_on_passes([broken_dashes(:up, [0, 12, 34, 46]), broken_dashes(:up, [touch_up])])
   expect stretches_of(printed) == ["broken 0.000 49.000 15.000 0.000"]
-  expect rows_under(printed, each("Gaps", "Breaks")).is_empty()
+  expect rows_under(printed, "Gaps").is_empty()
+  expect breaks_of(printed) == [hole]
 }
 
 test "where several coats make one end, the longest of their holes counts, in any order" {
