@@ -128,9 +128,20 @@ spec fn is_break_between(span: Span, before: Stretch, after: Stretch) -> Bool {
 }
 
 spec fn is_break_inside(span: Span, stretch: Stretch, known: [Pattern]) -> Bool {
-  stretch.pattern is none
-    and is_over_every_cycle(span, known)
-    and any at in 1..stretch.marks.size { is_hole_below(span, stretch, at) }
+  any at in 1..stretch.marks.size {
+    is_hole_below(span, stretch, at) and if stretch.pattern is none {
+      is_over_every_cycle(span, known)
+    } else {
+      is_long_for_dashes(span, stretch) and is_due(none, stretch, at)
+    }
+  }
+}
+
+// The stretch is dashed, and the span is longer than one and a half of its spaces.
+spec fn is_long_for_dashes(span: Span, stretch: Stretch) -> Bool {
+  stretch.pattern is some(pattern)
+    and pattern.kind == :dashed
+    and 2 * (span.end - span.start) > 3 * pattern.space
 }
 
 spec fn is_over_every_cycle(span: Span, known: [Pattern]) -> Bool {

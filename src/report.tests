@@ -358,7 +358,7 @@ fn Printed.explains(self, hole: Int) -> Bool {
   (pattern.kind == :solid or @mark_count >= 2) and hole <= pattern.space + pattern.tolerance
 }
 
-test "each hole outside a recognized stretch is a break, in order, unless a pattern explains it" (
+test "each hole is a break, in order, unless it has a gap or a pattern explains it" (
   coats: List<(Shift, List<(Piece, Piece)>)>,
 ) {
   var passes = List<Pass>(), painted = Set<Int>()
@@ -383,16 +383,20 @@ test "each hole outside a recognized stretch is a break, in order, unless a patt
     List.filled(mark_count, Printed { pattern, from, mark_count })
   })
 
+  gap_starts = rows_under(printed, "Gaps").map(row => millimeters(row[3]))
   var expected = List<(Int, Int)>()
   for at in 1..starts.size {
     (below, above, hole) = (by_mark[at - 1], by_mark[at], starts[at] - ends[at - 1])
-    is_explained = if below == above {
-      below.pattern is not none or hole <= drawing.wide.paint + drawing.wide.space
-    } else {
+    has_gap = gap_starts.any(start => ends[at - 1] <= start < starts[at])
+    is_explained = if below != above {
       below.explains(hole) or above.explains(hole)
+    } else if below.pattern is some(pattern) {
+      pattern.kind == :solid or 2 * hole <= 3 * pattern.space
+    } else {
+      hole <= drawing.wide.paint + drawing.wide.space
     }
 
-    if not is_explained { expected.push((ends[at - 1], starts[at])) }
+    if not has_gap and not is_explained { expected.push((ends[at - 1], starts[at])) }
   }
 
   expect rows_under(printed, "Breaks").map(row => (millimeters(row[2]), millimeters(row[3])))
