@@ -11,8 +11,8 @@
 - **Is paint that fits no pattern billed?** It has to be, for the lengths to add up. It gets a line
   type of its own, `unrecognized`, so that someone can look at it before the invoice goes out.
 - **Which bare road needs another pass, without a plan?** To `report`, a junction looks just like a
-  miss. A hole inside a recognized stretch is a gap. Other bare road between two stretches is listed
-  as a break, for a person to judge.
+  miss. Paint that a recognized stretch lacks is a gap. Other bare road that's too long for a space
+  is listed as a break, for a person to judge.
 
 ## Rules that must always hold
 1. A stretch of the same line painted twice is billed once, whichever way the truck was traveling.
@@ -41,6 +41,8 @@
 18. `--by-job` only adds its tables. Everything else is printed as it is without it.
 19. Dashes laid within the tolerance keep their type when whole ones are missed, if two in a row
     remain, no hole exceeds `max_gap_mm`, and they don't look like another dashed pattern.
+20. In `report`, every hole in a dashed stretch that's longer than one and a half spaces has a gap or
+    is a break, never both.
 
 ## Other rules
 - A dashed line is billed for its paint, not its spaces.

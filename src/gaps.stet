@@ -17,14 +17,36 @@ pub fn gaps_in(stretch: Stretch) -> List<Gap> {
   // All the paint that's owed is listed, and nothing else is.
   claim are_due(result, stretch, stretch.marks.size)
 
-  pattern = stretch.pattern else return []
+  by_hole = gaps_by_hole(stretch)
+  var gaps = List<Gap>()
+  for at, found in by_hole {
+    invariant are_due(gaps, stretch, at + 1)
+
+    if found is some(gap) { gaps.push(gap) }
+  }
+
+  gaps
+}
+
+// Returns the gap, if there is one, in each hole of a stretch in turn.
+fn gaps_by_hole(stretch: Stretch) -> List<Gap?> {
+  claim result.size == stretch.marks.size - 1
+  claim every at, gap in result { is_due(gap, stretch, at + 1) }
+  claim every found in result {
+    if found is some(gap) { is_in_a_bad_hole(stretch, gap.span) }
+  }
+
   marks = stretch.marks
-  var gaps = List<Gap>(), opening: Opening? = none
+  var gaps = List<Gap?>.filled(marks.size - 1, none), opening: Opening? = none
+  pattern = stretch.pattern else return gaps
   spec var below = 0
   spec var above = 0
   for at in 1..marks.size {
     // Each hole so far has its gap, if one is due.
-    invariant are_due(gaps, stretch, at)
+    invariant every index, gap in gaps {
+      if index + 1 < at { is_due(gap, stretch, index + 1) } else { gap is none }
+    }
+
     invariant if opening is some(found) {
       pattern.kind == :dashed
         and are_around(stretch, below, at - 1, above)
@@ -40,11 +62,11 @@ pub fn gaps_in(stretch: Stretch) -> List<Gap> {
 
     hole = Span { start: marks[at - 1].span.end, end: marks[at].span.start }
     if hole.length() <= pattern.tolerance { continue }
-    match pattern.kind {
-      :solid => gaps.push(Gap { span: hole, missing: hole.length() })
+    gaps[at - 1] = match pattern.kind {
+      :solid => Gap { span: hole, missing: hole.length() }
       :dashed => {
         around = opening else panic("a stretch begins with a good mark")
-        if missing_dashes(pattern, hole, around) is some(gap) { gaps.push(gap) }
+        missing_dashes(pattern, hole, around)
       }
     }
   }
@@ -131,16 +153,21 @@ pub fn breaks_in(line: [Stretch], known: [Pattern]) -> List<Span> {
   breaks
 }
 
-// An unrecognized stretch has no gaps, so its holes that are too long for any pattern are breaks.
+// A hole that has no gap is a break if it's too long to pass for a space.
 fn breaks_inside(stretch: Stretch, known: [Pattern]) -> List<Span> {
   claim every span: Span { result.has(span) == is_break_inside(span, stretch, known) }
 
-  if stretch.pattern is not none { return [] }
-
+  gaps = gaps_by_hole(stretch)
   var breaks = List<Span>()
   for at in 1..stretch.marks.size {
     hole = Span { start: stretch.marks[at - 1].span.end, end: stretch.marks[at].span.start }
-    if known.all(pattern => hole.length() > pattern.cycle()) { breaks.push(hole) }
+    is_too_long = if stretch.pattern is some(own) {
+      own.kind == :dashed and 2 * hole.length() > 3 * own.space
+    } else {
+      known.all(pattern => hole.length() > pattern.cycle())
+    }
+
+    if is_too_long and gaps[at - 1] is none { breaks.push(hole) }
   }
 
   breaks

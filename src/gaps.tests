@@ -39,10 +39,10 @@ test "the bare part of a short or broken dash is a gap" {
     """)
 }
 
-test "a space that's too long, but has no room for a dash, isn't a gap" {
+test "a space that has no room for a dash isn't a gap, but is a break if it's over half too long" {
   finds("""
-    ####........####.............####........####
-    .............................................
+    ####........####............####........####.............####........####
+    ............................................bbbbbbbbbbbbb................
     """)
 }
 

@@ -129,11 +129,12 @@ spec fn is_break_between(span: Span, before: Stretch, after: Stretch) -> Bool {
 
 spec fn is_break_inside(span: Span, stretch: Stretch, known: [Pattern]) -> Bool {
   any at in 1..stretch.marks.size {
-    is_hole_below(span, stretch, at) and if stretch.pattern is none {
-      is_over_every_cycle(span, known)
-    } else {
-      is_long_for_dashes(span, stretch) and is_due(none, stretch, at)
-    }
+    is_hole_below(span, stretch, at)
+      and if stretch.pattern is none {
+        is_over_every_cycle(span, known)
+      } else {
+        is_long_for_dashes(span, stretch) and is_due(none, stretch, at)
+      }
   }
 }
 

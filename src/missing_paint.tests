@@ -229,7 +229,8 @@ test "patching what's listed leaves no new gap where the first coat restarted ou
     == [(24_000, 39_000), (77_000, 92_000)]
 
   patched = report_on_passes([first_coat, broken_dashes(:down, [24, 36, 77, 89])])
-  expect rows_under(patched, each("Gaps", "Breaks")).is_empty()
+  expect rows_under(patched, "Gaps").is_empty()
+  expect breaks_of(patched) == [(39_000, 53_000)]
 }
 
 // Takes where each dash starts, in meters.
