@@ -220,3 +220,29 @@ pub proof fn only_bare_road_is_listed(
 
   holes_are_bare(painted, sprays, at)
 }
+
+// No long hole in a dashed line goes unlisted, and none is listed twice.
+pub proof fn long_holes_have_a_gap_or_a_break(
+  painted: PaintedLine,
+  sprays: [Span],
+  known: [Pattern],
+  at: Size,
+  above: Size,
+  hole: Span,
+) {
+  require painted.is_painted_once_by(sprays), at < painted.stretches.size
+
+  spec stretch = painted.stretches[at]
+
+  require is_hole_below(hole, stretch, above), is_long_for_dashes(hole, stretch)
+
+  claim if gaps_in(stretch) returns gaps and breaks_in(painted.stretches, known) returns breaks {
+    breaks.has(hole) != any gap in gaps { hole.holds(gap.span) }
+  }
+
+  stretches_are_apart(painted.stretches)
+  only_its_stretch_breaks_a_hole(painted.stretches, known, at, above, hole)
+  if gaps_in(stretch) returns gaps {
+    gap_of_a_hole(gaps, stretch, stretch.marks.size, above, hole)
+  }
+}

@@ -2,7 +2,7 @@
 part proofs/plan_gaps
 
 import ./bill { PaintedLine }
-import ./gaps { Gap }
+import ./gaps { Gap, are_apart, end_of, has_marks_apart, start_of }
 import ./paint { Position, Span, farthest }
 import ./patterns { Pattern }
 import ./plan { Order }
@@ -159,5 +159,5 @@ pub proof fn only_ordered_bare_road_is_listed(
     }
   }
 
-  stretches_are_apart(painted.stretches)
+  gaps.stretches_are_apart(painted.stretches)
 }

@@ -1,7 +1,7 @@
 // Why a hole in a stretch is a hole in its whole line.
 part of gaps
 
-pub proof fn marks_of_a_stretch(line: [Stretch], at: Int) {
+proof fn marks_of_a_stretch(line: [Stretch], at: Int) {
   require 0 <= at < line.size
 
   spec marks = line.flat_map(found => found.marks)
@@ -62,5 +62,74 @@ proof fn holes_are_bare(painted: PaintedLine, sprays: [Span], at: Size) {
   if at + 1 < painted.stretches.size {
     marks_of_a_stretch(painted.stretches, at + 1)
     hole_is_unmarked(marks, first + own.size)
+  }
+}
+
+pub spec fn start_of(stretch: Stretch) -> Int { stretch.marks[0].span.start }
+pub spec fn end_of(stretch: Stretch) -> Int { stretch.marks[stretch.marks.size - 1].span.end }
+
+pub spec fn has_marks_apart(stretch: Stretch) -> Bool {
+  every i in 0..stretch.marks.size, j in 0..i {
+    stretch.marks[j].span.end < stretch.marks[i].span.start
+  }
+}
+
+pub spec fn are_apart(line: [Stretch]) -> Bool {
+  (every stretch in line { has_marks_apart(stretch) })
+    and every i in 0..line.size, j in 0..i { end_of(line[j]) < start_of(line[i]) }
+}
+
+pub proof fn stretches_are_apart(line: [Stretch]) {
+  spec marks = line.flat_map(found => found.marks)
+
+  require every i in 0..marks.size, j in 0..i { marks[j].span.end < marks[i].span.start }
+
+  claim are_apart(line)
+
+  prove every at in 0..line.size { has_marks_apart(line[at]) } by { marks_of_a_stretch(line, at) }
+
+  prove every at in 1..line.size { end_of(line[at - 1]) < start_of(line[at]) } by {
+    marks_of_a_stretch(line, at - 1)
+  }
+}
+
+// A gap that's due for one hole lies in that hole, so no other hole has it.
+proof fn gap_of_a_hole(gaps: [Gap], stretch: Stretch, count: Int, above: Int, hole: Span) {
+  require has_marks_apart(stretch), count <= stretch.marks.size, are_due(gaps, stretch, count)
+  require is_hole_below(hole, stretch, above)
+  decreases count
+  claim (any gap in gaps { hole.holds(gap.span) })
+    == (above < count and not is_due(none, stretch, above))
+
+  if count <= 1 { return }
+  if is_due(none, stretch, count - 1) and are_due(gaps, stretch, count - 1) {
+    gap_of_a_hole(gaps, stretch, count - 1, above, hole)
+  } else {
+    gap_of_a_hole(gaps[..gaps.size - 1], stretch, count - 1, above, hole)
+    due_gap_is_in_its_hole(gaps[gaps.size - 1], stretch, count - 1)
+  }
+}
+
+proof fn due_gap_is_in_its_hole(gap: Gap, stretch: Stretch, at: Int) {
+  require 1 <= at < stretch.marks.size, is_due(gap, stretch, at)
+  claim not is_due(none, stretch, at)
+  claim stretch.marks[at - 1].span.end <= gap.span.start
+    and gap.span.end <= stretch.marks[at].span.start
+}
+
+proof fn only_its_stretch_breaks_a_hole(
+  line: [Stretch],
+  known: [Pattern],
+  at: Int,
+  above: Int,
+  hole: Span,
+) {
+  require are_apart(line), 0 <= at < line.size
+  require is_hole_below(hole, line[at], above), is_long_for_dashes(hole, line[at])
+  claim (any index in 0..line.size { is_break(hole, line, index, known) })
+    == is_due(none, line[at], above)
+
+  prove every index in 0..line.size {
+    is_break(hole, line, index, known) == (index == at and is_due(none, line[at], above))
   }
 }
