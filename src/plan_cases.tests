@@ -263,3 +263,45 @@ test "several roads, a lost pass, and rows that aren't in the log" {
 
     """
 }
+
+test "a row that ends or begins in a missing dash has a gap for its part, if over the tolerance" {
+  passes: List<Pass> = [
+    pass_along(:up, dashes(0, 3) + dashes(48_000, 3), line: 0),
+    pass_along(:up, dashes(0, 3) + dashes(60_000, 2), line: 1),
+    pass_along(:up, dashes(0, 3) + dashes(48_000, 3), line: 2),
+  ]
+  rows = """
+    R,center,broken,0,38
+    R,lane,broken,37,75
+    R,edge,broken,0,36.15
+    """
+  expect check_of([road("R", [center, lane, edge], passes)], rows) == """
+    == R (meters) ==
+
+    Quantities
+      color   type    as planned  wrong type  unplanned
+      white   broken      15.000       0.000     18.000
+      yellow  broken       9.000       0.000      9.000
+      24.000 as planned + 0.000 wrong type + 27.000 unplanned = 51.000 billed
+
+    Plan
+      line    color   type      from      to  as planned  wrong type
+      center  yellow  broken   0.000  38.000       9.000       0.000
+      lane    white   broken  37.000  75.000       6.000       0.000
+      edge    white   broken   0.000  36.150       9.000       0.000
+
+    Paint that differs from the plan
+      line    color   type    planned    from      to  billed
+      center  yellow  broken  -        48.000  75.000   9.000
+      lane    white   broken  -         0.000  27.000   9.000
+      edge    white   broken  -        48.000  75.000   9.000
+
+    Gaps that need another pass
+      line    color   type      from      to  to paint
+      center  yellow  broken  36.000  38.000     2.000
+      lane    white   broken  37.000  51.000     5.000
+
+    Passes not placed or billed: none
+
+    """
+}
