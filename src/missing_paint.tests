@@ -1,7 +1,7 @@
 // Plans flawless lines, takes paint out of them, and checks that the report lists just that paint
 // and bills the rest at the right prices. Nothing here recognizes a pattern or looks for a hole.
 import ./log { Assignment, Color, Event, Heading, Job, Line, Pass, Road }
-import ./paint { Span }
+import ./paint { Span, meters }
 import ./patterns { Pattern }
 import ./printout { millimeters, pass_along, pass_over, rows_under, zero_marker }
 import ./samples
@@ -33,6 +33,7 @@ data Layout {
   patches: List<Span> = [],
   repeated: Int = 0,
   gaps: List<Listed> = [],
+  left_out: List<Span> = [],
   is_in_gap: Bool = false,
   breaks: List<Listed> = [],
 }
@@ -64,6 +65,7 @@ fn Layout.leave_out(edit self, from: Int, to: Int) {
   edit gap = @gaps[@gaps.size - 1]
   gap.to = to
   gap.length += to - from
+  @left_out.push(Span { start: from, end: to })
 }
 
 fn Layout.add_dash(edit self, fate: Fate, is_patched: Bool = false) {
@@ -140,6 +142,46 @@ test "the paint that's taken out of a line is listed, until it's patched" (plans
     layout = plan.lay_out()
     expect listed_under(printed, "Gaps", number) == layout.gaps
     expect listed_under(printed, "Breaks", number) == layout.breaks
+  }
+}
+
+// Returns the paint that was left out between two positions, or none if there's none.
+fn Layout.left_out_in(self, from: Int, to: Int) -> Listed? {
+  parts = @left_out
+    .map(span => (max(span.start, from), min(span.end, to)))
+    .filter(((start, end)) => start < end)
+  Listed {
+    from: (try parts.first()).0,
+    to: (try parts.last()).1,
+    length: parts.sum(p => p.1 - p.0),
+  }
+}
+
+test "check lists the ordered part of the paint that's taken out, wherever a row ends" (
+  plan: Plan,
+  ends: [(Percent, Percent); 2],
+) {
+  layout = plan.lay_out()
+  if layout.gaps.is_empty() { return }
+
+  // Each end of the row is in or near one of the gaps.
+  cuts = ends.map(((which, how_far)) => {
+    gap = layout.gaps[pick(which, 0, layout.gaps.size - 1)]
+    pick(how_far, gap.from - layout.pattern.paint, gap.to + layout.pattern.paint)
+  })
+
+  row = Span.between(cuts[0], cuts[1]) else return
+  printed = printout.check_of(
+    [road_of("A7", [plan])],
+    patterns.parse(samples.patterns),
+    "A7,0,{plan.line_type.name},{meters(row.start)},{meters(row.end)}",
+  )
+
+  for gap in layout.gaps {
+    ordered = layout.left_out_in(max(gap.from, row.start), min(gap.to, row.end)) else continue
+    if ordered.length > layout.pattern.tolerance {
+      expect listed_under(printed, "Gaps", 0).has(ordered)
+    }
   }
 }
 

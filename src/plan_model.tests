@@ -1,11 +1,13 @@
 // Compares what `check` prints with a model that looks at each millimeter. The model is written
-// from the owner's rules, and takes the stretches and their gaps from what `report` prints.
+// from the owner's rules, and takes the stretches and their gaps from what `report` prints. It also
+// takes the good marks as given.
 import random
 import ./drawing { known }
 import ./log { Job, Line, Road }
 import ./paint { Span, meters }
 import ./patterns { Pattern }
 import ./printout { check_of, millimeters, pass_over, report_of, rows_under, zero_marker }
+import ./stretches { recognize }
 
 type Length = Int where 1 <= it <= 30
 type Few = Int where 1 <= it <= 4
@@ -130,18 +132,42 @@ fn holds(spots: [Spot], gap: Extent) -> Bool {
   spots.any(spot => spot.at == gap.from) and spots.any(spot => spot.at == gap.to - 1)
 }
 
-fn gap_for(piece: [Spot], hole: [Spot], spots: [Spot], reported: [List<Text>]) -> List<Text>? {
+// One of the report's gaps, and each millimeter of paint that it lacks.
+data ReportedGap { extent: Extent, lacking: List<Int> }
+
+// A gap's dashes are in step with the upper end of the good mark below it.
+fn reported_gap(row: [Text], coats: Coats) -> ReportedGap {
+  extent = extent_of(row)
+  pattern = pattern_named(extent.line_type) else panic("a gap has a pattern")
+  var good_end = 0
+  for stretch in recognize(coats.map(coat => sprays_of(coat)), known) {
+    for at, mark in stretch.marks {
+      if stretch.is_good[at] and mark.span.end <= extent.from { good_end = mark.span.end }
+    }
+  }
+
+  lacking = List
+    .filled_by(extent.to - extent.from, at => extent.from + at)
+    .filter(at => (at - good_end) % pattern.cycle() >= pattern.space)
+  expect lacking.size == millimeters(row[5])
+  ReportedGap { extent, lacking }
+}
+
+fn gap_for(piece: [Spot], hole: [Spot], spots: [Spot], reported: [ReportedGap]) -> List<Text>? {
   pattern = try pattern_named(piece[0].planned)
   (from, to) = (piece[0].at, piece[0].at + piece.size)
   is_whole_row =
     not spots.any(spot => (spot.at == from - 1 or spot.at == to) and spot.planned == pattern.name)
   for gap in reported {
-    if holds(piece, extent_of(gap)) and extent_of(gap).line_type == pattern.name { return gap }
+    held = gap.lacking.filter(at => from <= at < to)
+    if gap.extent.line_type == pattern.name and held.size > pattern.tolerance {
+      return cells([pattern.name], [held[0], held[held.size - 1] + 1, held.size])
+    }
   }
 
   is_in_dashes =
     piece[0].stretch is some(around) and pattern_named(around.line_type)?.kind == :dashed
-  if is_in_dashes and not reported.any(gap => holds(hole, extent_of(gap))) and not is_whole_row {
+  if is_in_dashes and not reported.any(gap => holds(hole, gap.extent)) and not is_whole_row {
     return none
   }
 
@@ -182,7 +208,7 @@ test "check prints what the model finds" (coats: Coats, steps: List<Step>) {
 
   expect rows_under(printed, "Paint that differs") == differences(spots)
 
-  reported_gaps = rows_under(reported, "Gaps")
+  reported_gaps = rows_under(reported, "Gaps").map(row => reported_gap(row, coats))
   var gaps = List<List<Text>>()
   for hole in spots.chunks_by(spot => spot.is_painted) {
     if hole[0].is_painted { continue }
