@@ -7,7 +7,32 @@ import ./patterns { Pattern }
 import ./stretches { Stretch }
 
 // Bare road that needs another pass. `missing` leaves out any spaces between the dashes to paint.
-pub data Gap { span: Span, missing: Int }
+// Each of those dashes ends a whole number of cycles above `anchor`.
+pub data Gap { span: Span, missing: Int, anchor: Position }
+
+// Returns the paint that a gap of this pattern lacks in a piece of road, or none if there's none.
+pub fn Gap.part_in(self, piece: Span, pattern: Pattern) -> Gap? {
+  claim if result is some(part) { piece.holds(part.span) and @span.holds(part.span) }
+
+  (start, end) = (max(@span.start, piece.start), min(@span.end, piece.end))
+  if start >= end { return none }
+
+  first = (start - @anchor).floor_div(pattern.cycle()) + 1
+  last = (end + pattern.paint - @anchor).ceil_div(pattern.cycle()) - 1
+  if first > last { return none }
+
+  gap_of_dashes(pattern, Span { start, end }, @anchor, first, last)
+}
+
+// Dash n ends n cycles above `anchor`. The first and the last must each have some part in `bare`.
+fn gap_of_dashes(pattern: Pattern, bare: Span, anchor: Position, first: Int, last: Int) -> Gap {
+  span = Span {
+    start: max(bare.start, anchor + first * pattern.cycle() - pattern.paint),
+    end: min(bare.end, anchor + last * pattern.cycle()),
+  }
+
+  Gap { span, missing: span.length() - (last - first) * pattern.space, anchor }
+}
 
 // Returns the gaps inside a stretch, with at most one for each hole between its marks.
 pub fn gaps_in(stretch: Stretch) -> List<Gap> {
@@ -63,7 +88,7 @@ fn gaps_by_hole(stretch: Stretch) -> List<Gap?> {
     hole = Span { start: marks[at - 1].span.end, end: marks[at].span.start }
     if hole.length() <= pattern.tolerance { continue }
     gaps[at - 1] = match pattern.kind {
-      :solid => Gap { span: hole, missing: hole.length() }
+      :solid => Gap { span: hole, missing: hole.length(), anchor: hole.start }
       :dashed => {
         around = opening else panic("a stretch begins with a good mark")
         missing_dashes(pattern, hole, around)
@@ -123,12 +148,7 @@ fn missing_dashes(pattern: Pattern, hole: Span, opening: Opening) -> Gap? {
     is_owed(pattern, extent, opening, first) and is_owed(pattern, extent, opening, last)
   }
 
-  span = Span {
-    start: max(hole.start, opening.start + first * cycle - pattern.paint),
-    end: min(hole.end, opening.start + last * cycle),
-  }
-
-  Gap { span, missing: span.length() - (last - first) * pattern.space }
+  gap_of_dashes(pattern, hole, opening.start, first, last)
 }
 
 // Takes all of a line's stretches, and returns its breaks in order of position.

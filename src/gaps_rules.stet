@@ -76,6 +76,7 @@ spec fn is_dashed_gap(gap: Gap?, pattern: Pattern, hole: Extent, opening: Openin
       and found.span.start == bare_part(pattern, hole, opening, first).start
       and found.span.end == bare_part(pattern, hole, opening, last).end
       and found.missing == found.span.end - found.span.start - (last - first) * pattern.space
+      and found.anchor == opening.start
   }
 }
 

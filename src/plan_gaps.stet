@@ -8,18 +8,19 @@ import ./patterns { Pattern }
 import ./plan { Order }
 import ./stretches { Stretch }
 
-pub data PlannedGap { line_type: Text, gap: Gap }
+// `missing` is the length to paint.
+pub data PlannedGap { line_type: Text, span: Span, missing: Int }
 
 spec fn PlannedGap.is_ordered_by(self, orders: [Order]) -> Bool {
   any order in orders {
-    order.span.start <= @gap.span.start
-      and @gap.span.end <= order.span.end
+    order.span.start <= @span.start
+      and @span.end <= order.span.end
       and @line_type == order.pattern.name
   }
 }
 
 spec fn PlannedGap.is_all_of_one(self, orders: [Order]) -> Bool {
-  any order in orders { order.span == @gap.span }
+  any order in orders { order.span == @span }
 }
 
 // The span has no part of a space that the stretch's pattern allows between two good dashes.
@@ -36,8 +37,8 @@ pub fn gaps_on(line: [Stretch], orders: [Order]) -> List<PlannedGap> {
   claim every row in result { row.is_ordered_by(orders) }
   claim if are_apart(line) {
     every row in result, stretch in line {
-      misses_marks(row.gap.span, stretch)
-        and (misses_spaces(row.gap.span, stretch) or row.is_all_of_one(orders))
+      misses_marks(row.span, stretch)
+        and (misses_spaces(row.span, stretch) or row.is_all_of_one(orders))
     }
   }
 
@@ -46,8 +47,7 @@ pub fn gaps_on(line: [Stretch], orders: [Order]) -> List<PlannedGap> {
     first = orders.partition_point(order => order.span.end <= hole.span.start)
     for order in orders[first..] {
       if order.span.start >= hole.span.end { break }
-      gap = gap_in(hole, order) else continue
-      found.push(PlannedGap { line_type: order.pattern.name, gap })
+      if gap_in(hole, order) is some(gap) { found.push(gap) }
     }
   }
 
@@ -114,7 +114,7 @@ fn reported_in(hole: Span, painted: Pattern?, listed: [Gap]) -> Reported {
 }
 
 // Judges the piece of a hole that's in an order. The first rule that applies decides.
-fn gap_in(hole: Hole, order: Order) -> Gap? {
+fn gap_in(hole: Hole, order: Order) -> PlannedGap? {
   pattern = order.pattern
   piece = Span {
     start: max(hole.span.start, order.span.start),
@@ -122,8 +122,11 @@ fn gap_in(hole: Hole, order: Order) -> Gap? {
   }
 
   is_whole_row = piece == order.span
-  if hole.reported is :gap(painted, gap) and painted == pattern and piece.holds(gap.span) {
-    return gap
+  if hole.reported is :gap(painted, gap)
+      and painted == pattern
+      and gap.part_in(piece, pattern) is some(part)
+      and part.missing > pattern.tolerance {
+    return PlannedGap { line_type: pattern.name, span: part.span, missing: part.missing }
   }
 
   if hole.reported is :space and not is_whole_row { return none }
@@ -136,7 +139,7 @@ fn gap_in(hole: Hole, order: Order) -> Gap? {
     }
   }
 
-  if missing > 0 { Gap { span: piece, missing } } else { none }
+  if missing > 0 { PlannedGap { line_type: pattern.name, span: piece, missing } } else { none }
 }
 
 // Nobody is sent to paint what wasn't ordered or is already painted, or a good space unless it has
@@ -148,14 +151,12 @@ pub proof fn only_ordered_bare_road_is_listed(
 ) {
   require painted.is_painted_once_by(sprays)
   claim if gaps_on(painted.stretches, orders) returns listed {
-    every row in listed {
-      row.is_ordered_by(orders) and gaps.is_bare(row.gap.span, sprays)
-    }
+    every row in listed { row.is_ordered_by(orders) and gaps.is_bare(row.span, sprays) }
   }
 
   claim if gaps_on(painted.stretches, orders) returns listed {
     every row in listed, stretch in painted.stretches {
-      misses_spaces(row.gap.span, stretch) or row.is_all_of_one(orders)
+      misses_spaces(row.span, stretch) or row.is_all_of_one(orders)
     }
   }
 

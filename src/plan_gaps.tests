@@ -4,8 +4,8 @@ import ./drawing { coat_of, draw, orders_of }
 fn finds(to_paint: [Int], rows: Str) {
   [painted, planned, expected] = rows.lines() else panic("there are three rows")
   found = gaps_on(stretches.recognize([coat_of(painted)], drawing.known), orders_of(planned))
-  expect draw(painted, found.map(row => (row.gap.span, row.line_type.bytes[0]))) == expected
-  expect found.map(row => row.gap.missing) == to_paint
+  expect draw(painted, found.map(row => (row.span, row.line_type.bytes[0]))) == expected
+  expect found.map(row => row.missing) == to_paint
 }
 
 test "a solid row's bare road is a gap if it's over the tolerance, but a junction isn't" {
@@ -16,16 +16,32 @@ test "a solid row's bare road is a gap if it's over the tolerance, but a junctio
     """)
 }
 
-test "one of the report's gaps is kept only if a row of its type holds all of it" {
+test "one of the report's gaps is kept as far as a row of its type holds it" {
   finds([4, 4, 20], """
     ####........####....................####....................####....................####
     wwwwwwwwwwwwwwwwwwwwwwwwwwww........wwwwwwwwwwwwwwww............ssssssssssssssssssss....
     ........................wwww....................wwww............ssssssssssssssssssss....
     """)
-  finds([4], """
+  finds([3, 2], """
     ####........####....................####....................####
     wwwwwwwwwwwwwwwwwwwwwwwwwww.........wwwwwwwwwwwwww..............
-    ................wwwwwwwwwww.....................................
+    ........................www.....................ww..............
+    """)
+}
+
+test "a row's part of a gap counts its paint in all, and has no space at either end" {
+  finds([2, 4], """
+    ####........####................................####................................####
+    ...........................wwwwwwwwww.............wwwwwwwwwwwwwwwwwwww..................
+    ...........................wwwwwwwwww.......................wwww........................
+    """)
+}
+
+test "a row that holds no more than the tolerance of a gap's paint is judged by its length" {
+  finds([4], """
+    ####........####................................####........####
+    wwwwwwwwwwwwwwwwwwwwwwwww....wwwwww....wwwwwwwwwwwwwwwwwwwwwwwww
+    .............................wwwwww.............................
     """)
 }
 

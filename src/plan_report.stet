@@ -61,7 +61,7 @@ fn planned_gaps_section(road: SurveyedRoad, lines: [PlannedLine]) -> Text {
   for line in lines {
     for found in plan_gaps.gaps_on(line.painted.stretches, line.orders) {
       words = line_cells(line.painted) + [found.line_type]
-      rows.push(words + span_cells(found.gap.span) + [meters(found.gap.missing)])
+      rows.push(words + span_cells(found.span) + [meters(found.missing)])
     }
   }
 
