@@ -4,7 +4,7 @@ import server/scenarios {
 }
 import ./log { Assignment, Job, Line, Log, Pass, Road }
 import ./paint { Span }
-import ./printout { pass_over }
+import ./printout { pass_over, zero_marker }
 
 fn with_tool(scene: fn()) {
   scenarios.run(main, autostart: false, files: [("notes", "mine")], scene)
@@ -286,5 +286,62 @@ test "the warning needs both a gap and an unplaced pass that sprayed" with scena
     printed = run_check(log_of([short_pass(1), second]), "A7,edge,solid,3.5,{end}").stdout
     expect printed.contains("Gaps that need another pass: none") == (end == "5.5")
     expect printed.contains("may have painted") == is_warned
+  })
+}
+
+fn five_dashes() -> List<u8> {
+  dashes = List.filled_by(5, dash => Span { start: dash * 12_000, end: dash * 12_000 + 3000 })
+  road = Road {
+    name: "R",
+    markers: zero_marker,
+    lines: [Line { name: "center", color: :yellow }],
+    jobs: [Job { name: "J", passes: [pass_over(:up, dashes, line: 0)] }],
+  }
+
+  encoder.encode(Log { roads: [road] })
+}
+
+test "blank rows and unused columns are ignored in the plan and the patterns" with scenarios {
+  with_tool(() => {
+    write_file("log", five_dashes())
+    write_file("patterns", " \n" + samples.patterns.replace("\n", ",note,note\n") + " \n")
+    write_file(
+      "plan.csv",
+      " \n,,\nroad,line,type,from_m,to_m,note,note\n\t\nR,center,broken,0,51,day,dry\n , , , , \n \n",
+    )
+    expect run_command(check_command) == CommandResult {
+      stdout: """
+        == R (meters) ==
+
+        Quantities
+          color   type    as planned  wrong type  unplanned
+          yellow  broken      15.000       0.000      0.000
+          15.000 as planned + 0.000 wrong type + 0.000 unplanned = 15.000 billed
+
+        Plan
+          line    color   type     from      to  as planned  wrong type
+          center  yellow  broken  0.000  51.000      15.000       0.000
+
+        Paint that differs from the plan: none
+
+        Gaps that need another pass: none
+
+        Passes not placed or billed: none
+
+        """,
+    }
+  })
+}
+
+test "a message counts the lines of blank rows" with scenarios {
+  with_tool(() => {
+    write_file("log", five_dashes())
+    write_file("patterns", samples.patterns)
+    write_file(
+      "plan.csv",
+      "road,line,type,from_m,to_m,note,note\n \n , , , , , , \n,center,broken,0,51,,\n",
+    )
+    expect run_command(check_command)
+      == CommandResult { exit_code: 1, stderr: "stripes: plan.csv: road: isn't valid, on line 4\n" }
   })
 }
