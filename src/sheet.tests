@@ -1,0 +1,86 @@
+// Clutters the sample plan and patterns with blank rows and unused columns, and reads them back.
+import csv
+import ./patterns
+import ./plan
+import ./samples
+
+table Blank | text: Str {
+  empty     | ""
+  space     | " "
+  tab       | "\t"
+  mixed     | " \t "
+  quoted    | "\" \""
+}
+
+table Remark | text: Str {
+  empty      | ""
+  space      | " "
+  note       | "note"
+  padded     | " note"
+  capital    | "Road"
+  with_comma | "\"road,name\""
+  two_lines  | "\"dry\n \nday\""
+}
+
+// A row or a column goes in at its `Place`, modulo the number of places that there are.
+type Place = Int where 0 <= it <= 20
+
+data Column { place: Place, heading: Remark, cell: Remark }
+
+data Clutter {
+  columns: List<Column>,
+  rows: List<(Place, List<Blank>)>,
+  line_ending: csv.LineEnding,
+  has_byte_order_mark: Bool,
+}
+
+// Returns the text of each row, with its line ending.
+fn Clutter.rows_with(self, text: Str) -> List<Text> {
+  var rows = text.lines().map(line => line.split(',').map(cell => Text(cell)))
+  for column in @columns {
+    for at in 0..rows.size {
+      remark = if at == 0 { column.heading } else { column.cell }
+      rows[at].insert(column.place % (rows[at].size + 1), remark.text)
+    }
+  }
+
+  for (place, cells) in @rows {
+    rows.insert(place % (rows.size + 1), cells.map(cell => Text(cell.text)))
+  }
+
+  rows.map(row => row.join(",") + @line_ending.text())
+}
+
+fn Clutter.added_to(self, text: Str) -> Text {
+  start: Text = if @has_byte_order_mark { "\u{feff}" } else { "" }
+  start + @rows_with(text).join("")
+}
+
+test "blank rows and unused columns never change what's read" (clutter: Clutter) {
+  known = patterns.parse(samples.patterns)
+  expect patterns.parse(clutter.added_to(samples.patterns)) == known
+  expect plan.parse(clutter.added_to(samples.plan), known).rows
+    == plan.parse(samples.plan, known).rows
+}
+
+fn refusal(text: Str) -> Text {
+  known = patterns.parse(samples.patterns)
+  _ = plan.parse(text, known) catch bad { return bad.message }
+  "accepted"
+}
+
+test "a message gives the line on which the wrong row starts" (clutter: Clutter) {
+  (right, wrong, reason) = each(
+    ("from_m", "start_m", "from_m: there's no column with this name"),
+    ("from_m", "to_m", "two columns have the same name"),
+    ("1201,1600", "1600,1600", "from_m has to be below to_m"),
+    ("1201,1600", "1201,1600,1700", "a row has a different number of cells than the header"),
+  )
+  text = samples.plan.replace(right, wrong)
+  rows = clutter.rows_with(text)
+  at = rows.find_where(row => row.contains(if right == "from_m" { "to_m" } else { "broken" }))
+    else panic("the row is there")
+  message = refusal(clutter.added_to(text))
+  expect message.starts_with(reason)
+    and message.ends_with(", on line {1 + rows[..at].sum(row => row.count("\n"))}")
+}
