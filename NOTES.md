@@ -5,6 +5,8 @@
   line that its passes painted, which would put that stretch on both invoices. Rule 1 says that it's
   billed once. So it goes to the job whose placed pass comes first in the log, and is repeated for
   the other. In the sample shift, Tuesday is billed for 6 m, and not for all the 115 m that it painted.
+- **Is a row of a plan or of patterns blank if all that it has is in unused columns?** It's taken to
+  be, since it would be ignored without those columns, and rule 21 says that they change nothing.
 - **Is the paint of a pass that can't be placed part of "the sprayed length"?** Nobody can tell
   whether it's a repeat, so it's neither billed nor repeated, and has its own total. The sum that
   has to be exact is over the placed passes.
@@ -43,6 +45,7 @@
     remain, no hole exceeds `max_gap_mm`, and they don't look like another dashed pattern.
 20. In `report`, every hole in a dashed stretch that's longer than one and a half spaces has a gap or
     is a break, never both.
+21. Blank rows and unused columns never change what's billed or listed.
 
 ## Other rules
 - A dashed line is billed for its paint, not its spaces.
@@ -85,7 +88,8 @@
 - A plan's position has no exponent, and no fourth decimal, even a 0. Exactly 10,000 km is allowed.
 - A plan's names have to be ones that FORMAT.md allows. Types match as roads and lines do, and
   `unrecognized` is an unknown type.
-- A plan needs its header even if it has no rows. Other columns and blank rows are ignored.
+- A plan needs its header even if it has no rows.
+- A row that isn't blank needs a cell for every column, and a stray quote is refused in any column.
 - A hole that has one of the report's gaps anywhere in it isn't covered by `check`'s second rule for
   gaps, even if that gap is outside the row.
 - The hole where one dashed pattern changes to another is in neither stretch, so `check` judges it by

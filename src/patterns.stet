@@ -3,6 +3,7 @@ import csv
 import unicode
 import ./log { Name }
 import ./paint { Span }
+import ./sheet
 
 // The line type of paint that fits no pattern.
 pub const unrecognized = "unrecognized"
@@ -78,8 +79,7 @@ pub fn parse(text: Str) -> List<Pattern> {
     }
   }
 
-  options = csv.RecordOptions { trim_cells: true }
-  patterns = csv.decode<Pattern>(text, ',', options) catch e { fail BadPatterns { message: "{e}" } }
+  patterns = sheet.decode<Pattern>(text) catch e { fail BadPatterns { message: "{e}" } }
   if patterns.is_empty() { fail BadPatterns { message: "there are no patterns" } }
   if patterns.count(pattern => pattern.kind == :solid) > 1 {
     fail BadPatterns { message: "only one pattern can be solid, as nothing would tell two apart" }

@@ -6,6 +6,7 @@ import unicode
 import ./log { Name }
 import ./paint { Meters, Span }
 import ./patterns { Pattern }
+import ./sheet
 
 // What a row asks for on its line.
 pub data Order { pattern: Pattern, span: Span }
@@ -118,8 +119,7 @@ Cells is csv.Csv {
 pub data BadPlan { message: Text }
 
 pub fn parse(text: Str, known: [Pattern]) -> Plan {
-  options = csv.RecordOptions { trim_cells: true }
-  records = csv.decode<Cells>(text, ',', options) catch e { fail BadPlan { message: "{e}" } }
+  records = sheet.decode<Cells>(text) catch e { fail BadPlan { message: "{e}" } }
   by_name = Map.of(known, pattern => (unicode.name_key(pattern.name), pattern))
   var rows = List<Row>()
   for cells in take records {

@@ -84,3 +84,28 @@ test "a message gives the line on which the wrong row starts" (clutter: Clutter)
   expect message.starts_with(reason)
     and message.ends_with(", on line {1 + rows[..at].sum(row => row.count("\n"))}")
 }
+
+const header = "road,line,type,from_m,to_m"
+
+test "two columns with one needed heading are refused, even if there are no rows" {
+  expect refusal(header + each(",road", ", road\t") + each("", "\nA7,edge,solid,0,5,A7"))
+    == "two columns have the same name, on line 1"
+}
+
+test "a row that has only a remark is ignored, if its cells line up with the header" {
+  expect refusal("{header},note\n, ,,,,ask about A7\n") == "accepted"
+  expect refusal("{header},note\n,,,,5,ask about A7\n") == "road: isn't valid, on line 2"
+  expect refusal("{header},note\n,,,,,,ask about A7\n")
+    == "a row has a different number of cells than the header, on line 2"
+}
+
+test "a file of blank rows has no header" {
+  expect refusal(" \n,\t,\n") == "road: there's no column with this name, on line 1"
+}
+
+test "a stray quote is refused in any column, unless an earlier row is wrong" {
+  stray = "A7,edge,solid,5,9,4\" wide\n"
+  expect refusal(" \n{header},note\n{stray}").contains(", on line 3")
+  expect refusal(" \n{header},note\nA7,edge,solid,5,5,\n{stray}")
+    == "from_m has to be below to_m, on line 3"
+}
