@@ -1,10 +1,6 @@
 # Notes
 
 ## Open questions about the spec
-- **Which job is billed where two jobs painted the same stretch?** The ticket bills a job for the
-  line that its passes painted, which would put that stretch on both invoices. Rule 1 says that it's
-  billed once. So it goes to the job whose placed pass comes first in the log, and is repeated for
-  the other. In the sample shift, Tuesday is billed for 6 m, and not for all the 115 m that it painted.
 - **Is a row of a plan or of patterns blank if all that it has is in unused columns?** It's taken to
   be, since it would be ignored without those columns, and rule 21 says that they change nothing.
 - **Is the paint of a pass that can't be placed part of "the sprayed length"?** Nobody can tell
@@ -46,6 +42,8 @@
 20. In `report`, every hole in a dashed stretch that's longer than one and a half spaces has a gap or
     is a break, never both.
 21. Blank rows and unused columns never change what's billed or listed.
+22. Where two jobs painted one stretch, the first placed pass in the log is billed. For the other
+    job, it's repeated.
 
 ## Other rules
 - A dashed line is billed for its paint, not its spaces.
