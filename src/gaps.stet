@@ -261,7 +261,6 @@ pub proof fn long_holes_have_a_gap_or_a_break(
   }
 
   stretches_are_apart(painted.stretches)
-  only_its_stretch_breaks_a_hole(painted.stretches, known, at, above, hole)
   if gaps_in(stretch) returns gaps {
     gap_of_a_hole(gaps, stretch, stretch.marks.size, above, hole)
   }

@@ -106,30 +106,5 @@ proof fn gap_of_a_hole(gaps: [Gap], stretch: Stretch, count: Int, above: Int, ho
     gap_of_a_hole(gaps, stretch, count - 1, above, hole)
   } else {
     gap_of_a_hole(gaps[..gaps.size - 1], stretch, count - 1, above, hole)
-    due_gap_is_in_its_hole(gaps[gaps.size - 1], stretch, count - 1)
-  }
-}
-
-proof fn due_gap_is_in_its_hole(gap: Gap, stretch: Stretch, at: Int) {
-  require 1 <= at < stretch.marks.size, is_due(gap, stretch, at)
-  claim not is_due(none, stretch, at)
-  claim stretch.marks[at - 1].span.end <= gap.span.start
-    and gap.span.end <= stretch.marks[at].span.start
-}
-
-proof fn only_its_stretch_breaks_a_hole(
-  line: [Stretch],
-  known: [Pattern],
-  at: Int,
-  above: Int,
-  hole: Span,
-) {
-  require are_apart(line), 0 <= at < line.size
-  require is_hole_below(hole, line[at], above), is_long_for_dashes(hole, line[at])
-  claim (any index in 0..line.size { is_break(hole, line, index, known) })
-    == is_due(none, line[at], above)
-
-  prove every index in 0..line.size {
-    is_break(hole, line, index, known) == (index == at and is_due(none, line[at], above))
   }
 }
