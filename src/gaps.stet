@@ -42,15 +42,7 @@ pub fn gaps_in(stretch: Stretch) -> List<Gap> {
   // All the paint that's owed is listed, and nothing else is.
   claim are_due(result, stretch, stretch.marks.size)
 
-  by_hole = gaps_by_hole(stretch)
-  var gaps = List<Gap>()
-  for at, found in by_hole {
-    invariant are_due(gaps, stretch, at + 1)
-
-    if found is some(gap) { gaps.push(gap) }
-  }
-
-  gaps
+  gaps_by_hole(stretch).filter_map(gap => gap)
 }
 
 // Returns the gap, if there is one, in each hole of a stretch in turn.
