@@ -135,17 +135,22 @@ fn holds(spots: [Spot], gap: Extent) -> Bool {
 // One of the report's gaps, and each millimeter of paint that it lacks.
 data ReportedGap { extent: Extent, lacking: List<Int> }
 
-// A gap's dashes are in step with the upper end of the good mark below it.
-fn reported_gap(row: [Text], coats: Coats) -> ReportedGap {
-  extent = extent_of(row)
-  pattern = pattern_named(extent.line_type) else panic("a gap has a pattern")
-  var good_end = 0
+fn ends_of_good_marks(coats: Coats) -> List<Int> {
+  var ends = List<Int>()
   for stretch in recognize(coats.map(coat => sprays_of(coat)), known) {
     for at, mark in stretch.marks {
-      if stretch.is_good[at] and mark.span.end <= extent.from { good_end = mark.span.end }
+      if stretch.is_good[at] { ends.push(mark.span.end) }
     }
   }
 
+  ends
+}
+
+// A gap's dashes are in step with the upper end of the good mark below it.
+fn reported_gap(row: [Text], good_ends: [Int]) -> ReportedGap {
+  extent = extent_of(row)
+  pattern = pattern_named(extent.line_type) else panic("a gap has a pattern")
+  good_end = good_ends.last_where(end => end <= extent.from) else panic("a good mark comes first")
   lacking = List
     .filled_by(extent.to - extent.from, at => extent.from + at)
     .filter(at => (at - good_end) % pattern.cycle() >= pattern.space)
@@ -208,7 +213,8 @@ test "check prints what the model finds" (coats: Coats, steps: List<Step>) {
 
   expect rows_under(printed, "Paint that differs") == differences(spots)
 
-  reported_gaps = rows_under(reported, "Gaps").map(row => reported_gap(row, coats))
+  good_ends = ends_of_good_marks(coats)
+  reported_gaps = rows_under(reported, "Gaps").map(row => reported_gap(row, good_ends))
   var gaps = List<List<Text>>()
   for hole in spots.chunks_by(spot => spot.is_painted) {
     if hole[0].is_painted { continue }
