@@ -659,7 +659,7 @@ fn accepted_patterns(solid: Length, shapes: [Shape]) -> List<Pattern> {
   patterns.parse(text)
 }
 
-test "rules 8 and 9 hold for any patterns that are accepted" (
+test "rules 6 and 8 hold of flawless coats, for any patterns that are accepted" (
   solid: Length,
   shapes: [Shape; 4],
   coats: List<(Heading, Run)>,
