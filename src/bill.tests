@@ -1,8 +1,9 @@
+import ./fixtures { sample_patterns }
 import ./log { Log }
 import ./samples
 
 fn rows_of(sample: Log) -> List<(Color, Text, Int, Int)> {
-  lines = painted_lines(survey.survey(sample)[0], patterns.parse(samples.patterns))
+  lines = painted_lines(survey.survey(sample)[0], sample_patterns)
   quantities(lines).map(row => (row.color, row.line_type, row.tally.billed, row.tally.repeated))
 }
 

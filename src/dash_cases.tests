@@ -1,30 +1,10 @@
 // The owner's cases for flawed dashes, with all that `report` prints. Paint is in millimeters.
-import ./log { Job, Line, Name, Pass, Road }
-import ./paint { Span }
-import ./patterns { Pattern }
-import ./printout { pass_over, report_of, warning_patterns, zero_marker }
-import ./samples
-
-const lines: List<Line> = [
-  Line { name: "center", color: :yellow },
-  Line { name: "lane", color: :white },
-  Line { name: "edge", color: :white },
-  Line { name: "turn", color: :white },
-]
-
-fn road(name: Name, passes: List<Pass>) -> Road {
-  Road { name, markers: zero_marker, lines, jobs: [Job { name: "J", passes }] }
-}
-
-fn dashes(length: Int, starts: [Int], line: u8 = 0) -> Pass {
-  pass_over(:up, starts.map(start => Span { start, end: start + length }), line)
-}
-
-fn sample_patterns() -> List<Pattern> { patterns.parse(samples.patterns) }
+import ./fixtures { broken_at, marks_at, pass_over, road, warning_patterns }
+import ./printout { report_of }
 
 test "a lone dash that's long enough to be solid is still a dash when the spaces are a little off" {
-  roads = [road("R", [dashes(6000, [0, 9100, 27_300, 45_500, 63_700, 72_800])])]
-  expect report_of(roads, patterns.parse(warning_patterns)) == """
+  roads = [road([pass_over(:up, marks_at([0, 9100, 27_300, 45_500, 63_700, 72_800], 6000))])]
+  expect report_of(roads, warning_patterns) == """
     == R (meters) ==
 
     Quantities
@@ -55,15 +35,18 @@ test "a lone dash that's long enough to be solid is still a dash when the spaces
 
 test "a lone dash joins its line if each missing dash and space is within the tolerance" {
   roads = [
-    road("A", [dashes(3000, [0, 12_100, 24_200, 48_400, 72_600, 84_700, 96_800])]),
-    road("B", [
-      dashes(3000, [0, 12_000, 36_450]),
-      dashes(3000, [0, 12_000, 36_475], line: 1),
-      dashes(3000, [0, 35_250, 47_250], line: 2),
-      dashes(3000, [0, 35_225, 47_225], line: 3),
-    ]),
+    road([pass_over(:up, broken_at([0, 12_100, 24_200, 48_400, 72_600, 84_700, 96_800]))], "A"),
+    road(
+      [
+        pass_over(:up, broken_at([0, 12_000, 36_450])),
+        pass_over(:up, broken_at([0, 12_000, 36_475]), line: 1),
+        pass_over(:up, broken_at([0, 35_250, 47_250]), line: 2),
+        pass_over(:up, broken_at([0, 35_225, 47_225]), line: 3),
+      ],
+      "B",
+    ),
   ]
-  expect report_of(roads, sample_patterns()) == """
+  expect report_of(roads) == """
     == A (meters) ==
 
     Quantities
@@ -139,14 +122,14 @@ test "a lone dash joins its line if each missing dash and space is within the to
 
 test "a second coat's long piece leaves a dash a dash, unless it's long enough to be solid" {
   passes = [
-    dashes(3000, [0, 12_000, 24_000, 36_000, 48_000]),
-    dashes(3200, [1900, 13_900, 25_900, 37_900, 49_900]),
-    dashes(3000, [0, 12_000, 24_000], line: 1),
-    dashes(4975, [24_000], line: 1),
-    dashes(3000, [0, 12_000, 24_000], line: 2),
-    dashes(5000, [24_000], line: 2),
+    pass_over(:up, broken_at([0, 12_000, 24_000, 36_000, 48_000])),
+    pass_over(:up, marks_at([1900, 13_900, 25_900, 37_900, 49_900], 3200)),
+    pass_over(:up, broken_at([0, 12_000, 24_000]), line: 1),
+    pass_over(:up, marks_at([24_000], 4975), line: 1),
+    pass_over(:up, broken_at([0, 12_000, 24_000]), line: 2),
+    pass_over(:up, marks_at([24_000], 5000), line: 2),
   ]
-  expect report_of([road("R", passes)], sample_patterns()) == """
+  expect report_of([road(passes)]) == """
     == R (meters) ==
 
     Quantities
@@ -183,12 +166,12 @@ test "a second coat's long piece leaves a dash a dash, unless it's long enough t
 
 test "a hole with no gap is a break if it's longer than one and a half spaces" {
   passes = [
-    dashes(3000, [0, 12_000, 24_000, 36_000, 60_000, 72_000, 84_000]),
-    dashes(3000, [5000, 17_000, 29_000, 41_000]),
-    dashes(3000, [0, 12_000, 28_500, 40_500], line: 1),
-    dashes(3000, [0, 12_000, 28_525, 40_525], line: 2),
+    pass_over(:up, broken_at([0, 12_000, 24_000, 36_000, 60_000, 72_000, 84_000])),
+    pass_over(:up, broken_at([5000, 17_000, 29_000, 41_000])),
+    pass_over(:up, broken_at([0, 12_000, 28_500, 40_500]), line: 1),
+    pass_over(:up, broken_at([0, 12_000, 28_525, 40_525]), line: 2),
   ]
-  expect report_of([road("R", passes)], sample_patterns()) == """
+  expect report_of([road(passes)]) == """
     == R (meters) ==
 
     Quantities
@@ -224,10 +207,10 @@ test "a hole with no gap is a break if it's longer than one and a half spaces" {
 
 test "a long dash that two coats missed is a break where they're too far out of step for a gap" {
   passes = [
-    dashes(6000, [0, 9000, 18_000, 36_000, 45_000, 54_000]),
-    dashes(6000, [3100, 12_100, 21_100, 39_100, 48_100, 57_100]),
+    pass_over(:up, marks_at([0, 9000, 18_000, 36_000, 45_000, 54_000], 6000)),
+    pass_over(:up, marks_at([3100, 12_100, 21_100, 39_100, 48_100, 57_100], 6000)),
   ]
-  expect report_of([road("R", passes)], patterns.parse(warning_patterns)) == """
+  expect report_of([road(passes)], warning_patterns) == """
     == R (meters) ==
 
     Quantities

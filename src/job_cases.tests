@@ -1,43 +1,24 @@
-// The owner's cases for `--by-job`, with all that each prints. The paint is given in meters.
-import ./log { Heading, Job, Line, Name, Pass, Road }
-import ./patterns
-import ./printout { pass_along, zero_marker }
-import ./samples
+// The owner's cases for `--by-job`, with all that each prints. The paint is given in millimeters.
+import ./fixtures { lost, pass_along, road_with_jobs }
+import ./log { Heading, Job, Name, Pass }
+import ./printout { report_of }
 
+// The numbers of two of the road's lines.
 const center = 0
-const edge = 1
-
-fn road(name: Name, jobs: List<Job>) -> Road {
-  lines: List<Line> = [
-    Line { name: "center", color: :yellow },
-    Line { name: "edge", color: :white },
-  ]
-  Road { name, markers: zero_marker, lines, jobs }
-}
+const edge = 2
 
 fn job(name: Name, passes: List<Pass>) -> Job { Job { name, passes } }
 
 fn on(line: u8, moves: [(Int, Int)], heading: Heading = :up) -> Pass {
-  pass_along(heading, moves.map(((from, to)) => (from * 1000, to * 1000)), line)
-}
-
-fn lost(line: u8, length: Int) -> Pass {
-  pass = on(line, [(0, length)])
-  Pass { ..pass, events: pass.events.filter(event => event is not :marker(_)) }
-}
-
-fn report_of(roads: [Road]) -> Text {
-  printout.report_of(roads, patterns.parse(samples.patterns), by_job: true)
+  pass_along(heading, moves, line)
 }
 
 test "two jobs that meet on one line share its stretch" {
-  roads = [
-    road("Route 9", [
-      job("West", [on(edge, [(0, 30)])]),
-      job("East", [on(edge, [(72, 30)], :down)]),
-    ]),
+  jobs = [
+    job("West", [on(edge, [(0, 30_000)])]),
+    job("East", [on(edge, [(72_000, 30_000)], :down)]),
   ]
-  expect report_of(roads) == """
+  expect report_of([road_with_jobs(jobs, "Route 9")], by_job: true) == """
     == Route 9 (meters) ==
 
     Quantities
@@ -70,12 +51,12 @@ test "two jobs that meet on one line share its stretch" {
 
 test "a job has a row for each color and type, with its own repeats" {
   west = job("West", [
-    on(center, [(0, 3), (12, 15), (24, 27)]),
-    on(edge, [(0, 30)]),
-    on(edge, [(40, 20)], :down),
+    on(center, [(0, 3000), (12_000, 15_000), (24_000, 27_000)]),
+    on(edge, [(0, 30_000)]),
+    on(edge, [(40_000, 20_000)], :down),
   ])
-  roads = [road("Route 9", [west, job("East", [on(center, [(36, 60)])])])]
-  expect report_of(roads) == """
+  roads = [road_with_jobs([west, job("East", [on(center, [(36_000, 60_000)])])], "Route 9")]
+  expect report_of(roads, by_job: true) == """
     == Route 9 (meters) ==
 
     Quantities
@@ -114,11 +95,13 @@ test "a job has a row for each color and type, with its own repeats" {
 }
 
 test "a patch has the type of its stretch" {
-  first =
-    job("Main", [on(edge, [(0, 20), (22, 50)]), on(center, [(0, 3), (12, 15), (36, 39), (48, 51)])])
-  patch = job("Patch", [on(edge, [(20, 22)]), on(center, [(27, 24)], :down)])
-  roads = [road("Route 9", [first, patch])]
-  expect report_of(roads) == """
+  first = job("Main", [
+    on(edge, [(0, 20_000), (22_000, 50_000)]),
+    on(center, [(0, 3000), (12_000, 15_000), (36_000, 39_000), (48_000, 51_000)]),
+  ])
+  patch = job("Patch", [on(edge, [(20_000, 22_000)]), on(center, [(27_000, 24_000)], :down)])
+  roads = [road_with_jobs([first, patch], "Route 9")]
+  expect report_of(roads, by_job: true) == """
     == Route 9 (meters) ==
 
     Quantities
@@ -156,14 +139,12 @@ test "a patch has the type of its stretch" {
 }
 
 test "jobs whose names match are one job" {
-  roads = [
-    road("Route 9", [
-      job("West", [on(edge, [(0, 20)])]),
-      job("East", [on(center, [(40, 60)])]),
-      job("WEST", [on(edge, [(20, 35)])]),
-    ]),
+  jobs = [
+    job("West", [on(edge, [(0, 20_000)])]),
+    job("East", [on(center, [(40_000, 60_000)])]),
+    job("WEST", [on(edge, [(20_000, 35_000)])]),
   ]
-  expect report_of(roads) == """
+  expect report_of([road_with_jobs(jobs, "Route 9")], by_job: true) == """
     == Route 9 (meters) ==
 
     Quantities
@@ -198,15 +179,13 @@ test "jobs whose names match are one job" {
 }
 
 test "a pass that isn't placed still gives its job's place and spelling" {
-  roads = [
-    road("Route 9", [
-      job("West", [lost(edge, 9)]),
-      job("Lost", [lost(center, 8)]),
-      job("East", [on(edge, [(40, 50), (51, 52)])]),
-      job("west", [on(edge, [(0, 10)])]),
-    ]),
+  jobs = [
+    job("West", [lost(on(edge, [(0, 9000)]))]),
+    job("Lost", [lost(on(center, [(0, 8000)]))]),
+    job("East", [on(edge, [(40_000, 50_000), (51_000, 52_000)])]),
+    job("west", [on(edge, [(0, 10_000)])]),
   ]
-  expect report_of(roads) == """
+  expect report_of([road_with_jobs(jobs, "Route 9")], by_job: true) == """
     == Route 9 (meters) ==
 
     Quantities
@@ -248,12 +227,12 @@ test "a pass that isn't placed still gives its job's place and spelling" {
 }
 
 test "a job's roads are added up under its first spelling" {
-  county = job("COUNTY", [on(edge, [(0, 10)]), on(edge, [(15, 5)], :down)])
+  county = job("COUNTY", [on(edge, [(0, 10_000)]), on(edge, [(15_000, 5000)], :down)])
   roads = [
-    road("Route 9", [job("County", [on(edge, [(0, 20)])])]),
-    road("Mill Road", [job("City", [on(center, [(0, 3), (12, 15)])]), county]),
+    road_with_jobs([job("County", [on(edge, [(0, 20_000)])])], "Route 9"),
+    road_with_jobs([job("City", [on(center, [(0, 3000), (12_000, 15_000)])]), county], "Mill Road"),
   ]
-  expect report_of(roads) == """
+  expect report_of(roads, by_job: true) == """
     == Route 9 (meters) ==
 
     Quantities
@@ -326,8 +305,8 @@ test "a job's roads are added up under its first spelling" {
 }
 
 test "a road with no placed paint has no jobs' rows" {
-  roads = [road("Route 9", [job("West", [lost(edge, 9)])])]
-  expect report_of(roads) == """
+  roads = [road_with_jobs([job("West", [lost(on(edge, [(0, 9000)]))])], "Route 9")]
+  expect report_of(roads, by_job: true) == """
     == Route 9 (meters) ==
 
     Quantities: none

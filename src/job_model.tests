@@ -2,9 +2,10 @@
 // model is written from the owner's rules and rule 1 of NOTES.md, and takes types from the
 // Stretches table.
 import ./drawing { known }
+import ./fixtures { center, edge, lane, lost, pass_along, road_with_jobs }
 import ./log { Heading, Job, Line, Pass, Road }
 import ./paint { Span, meters }
-import ./printout { millimeters, pass_along, report_of, rows_under, zero_marker }
+import ./printout { millimeters, report_of, rows_under }
 
 // Spellings that match have the same `job`.
 table Spelling | text: Str     | job: Int {
@@ -16,11 +17,7 @@ table Spelling | text: Str     | job: Int {
   east         | "East"        | 2
 }
 
-const lines: List<Line> = [
-  Line { name: "center", color: :yellow },
-  Line { name: "north", color: :white },
-  Line { name: "south", color: :white },
-]
+const lines: List<Line> = [center, lane, edge]
 
 type LineNumber = u8 where it <= 2
 type Start = Int where -10 <= it <= 40
@@ -49,19 +46,18 @@ fn Trip.spans(self) -> List<Span> {
 
 fn Trip.pass(self) -> Pass {
   pass = pass_along(@heading, @spans().map(span => (Int(span.start), Int(span.end))), @line)
-  Pass { ..pass, events: pass.events.filter(event => not (@is_lost and event is :marker(_))) }
+  if @is_lost { lost(pass) } else { pass }
 }
 
-fn roads_of(work: Work) -> List<Road> {
-  List.filled_by(work.size, at => Road {
-    name: "A{at}",
-    markers: zero_marker,
-    lines,
-    jobs: work[at].map(visit => Job {
-      name: visit.spelling.text,
-      passes: visit.trips.map(trip => trip.pass()),
-    }),
-  })
+fn Visit.job(self) -> Job {
+  Job { name: @spelling.text, passes: @trips.map(trip => trip.pass()) }
+}
+
+fn visited_roads(work: Work) -> List<Road> {
+  List.filled_by(
+    work.size,
+    at => road_with_jobs(work[at].map(visit => visit.job()), "A{at}", lines),
+  )
 }
 
 // A job, a color and a type.
@@ -125,7 +121,7 @@ fn Ledger.expect_in(self, part: Str) {
 }
 
 test "each table by job is what the model finds" (work: Work) {
-  parts = report_of(roads_of(work), known, by_job: true).split_text("\n== ").list()
+  parts = report_of(visited_roads(work), known, by_job: true).split_text("\n== ").list()
   var all_roads = Ledger {}
   for at, visits in work {
     stretches = rows_under(parts[at], "Stretches")
@@ -139,7 +135,8 @@ test "each table by job is what the model finds" (work: Work) {
 }
 
 test "--by-job only adds its tables" (work: Work) {
-  sections = report_of(roads_of(work), known, by_job: true).trim_suffix("\n").split_text("\n\n")
+  sections =
+    report_of(visited_roads(work), known, by_job: true).trim_suffix("\n").split_text("\n\n")
   others = sections.filter(section => not section.starts_with("Quantities by job"))
-  expect others.join("\n\n") + "\n" == report_of(roads_of(work), known)
+  expect others.join("\n\n") + "\n" == report_of(visited_roads(work), known)
 }

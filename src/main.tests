@@ -2,9 +2,9 @@
 import server/scenarios {
   CommandResult, check_all_or_nothing, read_file, read_file_bytes, run_command, write_file,
 }
-import ./log { Assignment, Job, Line, Log, Pass, Road }
+import ./fixtures { broken_from, edge, log_of, marks_at, pass_over, road }
+import ./log { Assignment, Pass, Road }
 import ./paint { Span }
-import ./printout { pass_over, zero_marker }
 
 fn with_tool(scene: fn()) {
   scenarios.run(main, autostart: false, files: [("notes", "mine")], scene)
@@ -40,15 +40,9 @@ test "a wrong command line is refused" with scenarios {
   })
 }
 
-fn log_of(passes: List<Pass>) -> List<u8> {
-  road = Road {
-    name: "A7",
-    markers: Map.of_pairs([(1, 5000)]),
-    lines: [Line { name: "edge", color: :white }],
-    jobs: [Job { name: "Monday", passes }],
-  }
-
-  encoder.encode(Log { roads: [road] })
+// The log of a road that has just an edge line, and its marker at 5 m.
+fn edge_log(passes: [Pass]) -> List<u8> {
+  log_of([road(passes, "A7", [edge], "Monday", Map.of_pairs([(1, 5000)]))])
 }
 
 // A pass that sees a marker, and then paints 2 m with a gun that's half a meter behind.
@@ -63,7 +57,7 @@ fn short_pass(marker: u16) -> Pass {
 
 test "sprays lists what was placed, and apart from it what wasn't" with scenarios {
   with_tool(() => {
-    write_file("log", log_of([short_pass(1), short_pass(2)]))
+    write_file("log", edge_log([short_pass(1), short_pass(2)]))
     expect run_command("sprays log") == CommandResult {
       stdout: """
         == A7 (meters) ==
@@ -90,7 +84,7 @@ test "a log that's missing or wrong prints only the reason" with scenarios {
       stderr: "stripes: notes: byte 0: this isn't a striping log\n",
     }
 
-    write_file("log", log_of([Pass { heading: :up, calibration: 1, events: [:open(3)] }]))
+    write_file("log", edge_log([Pass { heading: :up, calibration: 1, events: [:open(3)] }]))
     reason = "A7, job Monday, pass 1, event 1: a gun opens before it's assigned"
     expect run_command("sprays log")
       == CommandResult { exit_code: 1, stderr: "stripes: log: {reason}\n" }
@@ -138,7 +132,7 @@ test "no other command has --by-job" with scenarios {
 test "the same positions on two roads aren't repeats, and the roads are added up" with scenarios {
   with_tool(() => {
     first = samples.highway(1).roads[0]
-    write_file("log", encoder.encode(Log { roads: [first, Road { ..first, name: "Highway 2" }] }))
+    write_file("log", log_of([first, Road { ..first, name: "Highway 2" }]))
     write_file("patterns", samples.patterns)
     expect run_command("report log -p patterns").stdout.ends_with("""
       == All roads (meters) ==
@@ -156,11 +150,11 @@ test "the same positions on two roads aren't repeats, and the roads are added up
 test "a log with nothing placed bills nothing" with scenarios {
   with_tool(() => {
     write_file("patterns", samples.patterns)
-    write_file("log", encoder.encode(Log { roads: [] }))
+    write_file("log", log_of([]))
     expect run_command("report log -p patterns")
       == CommandResult { stdout: "The log has no roads.\n" }
 
-    write_file("log", log_of([short_pass(2)]))
+    write_file("log", edge_log([short_pass(2)]))
     printed = run_command("report log -p patterns").stdout
     expect printed.contains("Quantities: none\n  0.000 billed + 0.000 repeated = 0.000 sprayed\n")
     expect printed.ends_with("Monday  1     down     no known road marker     2.000\n")
@@ -169,7 +163,7 @@ test "a log with nothing placed bills nothing" with scenarios {
 
 test "wrong patterns print only the reason" with scenarios {
   with_tool(() => {
-    write_file("log", log_of([short_pass(1)]))
+    write_file("log", edge_log([short_pass(1)]))
     write_file("patterns", samples.patterns.replace("3000", "3 m"))
     expect run_command("report log -p patterns") == CommandResult {
       exit_code: 1,
@@ -184,18 +178,16 @@ test "wrong patterns print only the reason" with scenarios {
 
 // Five dashes of 10 feet.
 fn ten_foot_dashes(start: Int, space: Int) -> List<Span> {
-  List
-    .filled_by(5, dash => start + dash * (3048 + space))
-    .map(from => Span { start: from, end: from + 3048 })
+  marks_at(List.filled_by(5, dash => start + dash * (3048 + space)), 3048)
 }
 
 test "no bill is made from patterns that would both fit the same dashes" with scenarios {
   with_tool(() => {
     // Both coats are flawless for the new pattern, and the first also fits `broken`.
     write_file("patterns", samples.patterns + "ten-thirty,dashed,3048,9144,150,40000\n")
-    write_file("log", log_of([
-      pass_over(:up, ten_foot_dashes(0, 9144), line: 0),
-      pass_over(:down, ten_foot_dashes(2100, 9160), line: 0),
+    write_file("log", edge_log([
+      pass_over(:up, ten_foot_dashes(0, 9144)),
+      pass_over(:down, ten_foot_dashes(2100, 9160)),
     ]))
 
     reason = "the same dashes and spaces would fit both broken and ten-thirty"
@@ -238,7 +230,7 @@ test "a wrong plan prints only the reason, even if the fault is on another road"
         "to_m: must be meters, with up to three decimals, within 10,000 km of zero, on line 2",
       ),
     )
-    expect run_check(log_of([short_pass(1)]), rows)
+    expect run_check(edge_log([short_pass(1)]), rows)
       == CommandResult { exit_code: 1, stderr: "stripes: plan.csv: {reason}\n" }
   })
 }
@@ -248,7 +240,7 @@ test "check needs a sound log, and a plan that it can read" with scenarios {
     expect run_check("mine", "")
       == CommandResult { exit_code: 1, stderr: "stripes: log: byte 0: this isn't a striping log\n" }
 
-    write_file("log", log_of([short_pass(1)]))
+    write_file("log", edge_log([short_pass(1)]))
     expect run_command("check log -p patterns --plan log")
       == CommandResult { exit_code: 1, stderr: "stripes: log: the plan isn't UTF-8 text\n" }
     expect run_command("check log -p patterns --plan missing").exit_code == 2
@@ -258,7 +250,7 @@ test "check needs a sound log, and a plan that it can read" with scenarios {
 
 test "rows that aren't in the log keep the plan's order and spelling" with scenarios {
   with_tool(() => {
-    no_roads = encoder.encode(Log { roads: [] })
+    no_roads = log_of([])
     expect run_check(no_roads, "") == CommandResult { stdout: "The log has no roads.\n" }
     expect run_check(no_roads, "a7,Edge,SOLID,5,9\nA7,edge,solid,-1,5\n") == CommandResult {
       stdout: """
@@ -283,27 +275,15 @@ test "the warning needs both a gap and an unplaced pass that sprayed" with scena
       (short_pass(1), "9", false),
       (dry_pass, "9", false),
     )
-    printed = run_check(log_of([short_pass(1), second]), "A7,edge,solid,3.5,{end}").stdout
+    printed = run_check(edge_log([short_pass(1), second]), "A7,edge,solid,3.5,{end}").stdout
     expect printed.contains("Gaps that need another pass: none") == (end == "5.5")
     expect printed.contains("may have painted") == is_warned
   })
 }
 
-fn five_dashes() -> List<u8> {
-  dashes = List.filled_by(5, dash => Span { start: dash * 12_000, end: dash * 12_000 + 3000 })
-  road = Road {
-    name: "R",
-    markers: zero_marker,
-    lines: [Line { name: "center", color: :yellow }],
-    jobs: [Job { name: "J", passes: [pass_over(:up, dashes, line: 0)] }],
-  }
-
-  encoder.encode(Log { roads: [road] })
-}
-
 test "blank rows and unused columns are ignored in the plan and the patterns" with scenarios {
   with_tool(() => {
-    write_file("log", five_dashes())
+    write_file("log", log_of([road([pass_over(:up, broken_from(0))])]))
     write_file("patterns", " \n" + samples.patterns.replace("\n", ",note,note\n") + " \n")
     write_file(
       "plan.csv",
@@ -335,7 +315,7 @@ test "blank rows and unused columns are ignored in the plan and the patterns" wi
 
 test "a message counts the lines of blank rows" with scenarios {
   with_tool(() => {
-    write_file("log", five_dashes())
+    write_file("log", log_of([road([pass_over(:up, broken_from(0))])]))
     write_file("patterns", samples.patterns)
     write_file(
       "plan.csv",

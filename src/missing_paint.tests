@@ -1,10 +1,10 @@
-// Plans flawless lines, takes paint out of them, and checks that the report lists just that paint
-// and bills the rest at the right prices. Nothing here recognizes a pattern or looks for a hole.
-import ./log { Assignment, Color, Event, Heading, Job, Line, Pass, Road }
+// Lays out flawless lines, takes paint out of them, and checks that the report lists just that
+// paint and bills the rest at the right prices. Nothing here recognizes a pattern or finds a hole.
+import ./fixtures { broken_at, marks_at, pass_along, pass_over, road, sample_patterns }
+import ./log { Color, Heading, Line, Pass, Road }
 import ./paint { Span, meters }
 import ./patterns { Pattern }
-import ./printout { millimeters, pass_along, pass_over, rows_under, zero_marker }
-import ./samples
+import ./printout { check_of, millimeters, report_of, rows_under }
 
 // Picks a length from a range, from 0 for the least to 100 for the most.
 type Percent = Int where 0 <= it <= 100
@@ -20,7 +20,7 @@ type Flaw = sputter(Fate, Fate) | outage
 type LineType = solid | broken | dotted
 
 // A second pass, heading the other way, repaints the flaws that are patched.
-data Plan { color: Color, line_type: LineType, heading: Heading, flaws: List<Mishap> }
+data FlawedLine { color: Color, line_type: LineType, heading: Heading, flaws: List<Mishap> }
 data Mishap { flaw: Flaw, is_patched: Bool }
 
 // A row of the gaps or the breaks.
@@ -93,8 +93,8 @@ fn Layout.add_outage(edit self, is_patched: Bool) {
 }
 
 // It takes two dashes to recognize a pattern, so there are two on each side of every flaw.
-fn Plan.lay_out(self) -> Layout {
-  var layout = Layout { pattern: patterns.parse(samples.patterns)[Int(@line_type)] }
+fn FlawedLine.lay_out(self) -> Layout {
+  var layout = Layout { pattern: sample_patterns[Int(@line_type)] }
   for _ in 0..2 { layout.add_dash(:whole) }
   for mishap in @flaws {
     match mishap.flaw {
@@ -108,26 +108,24 @@ fn Plan.lay_out(self) -> Layout {
   layout
 }
 
-type Plans = List<Plan> where 1 <= it.size <= 8
+type FlawedLines = List<FlawedLine> where 1 <= it.size <= 8
 
 // Each line is named by its number.
-fn road_of(name: Str, plans: Plans) -> Road {
+fn flawed_road(name: Str, flawed_lines: FlawedLines) -> Road {
   var lines = List<Line>(), passes = List<Pass>()
-  for number, plan in plans {
-    layout = plan.lay_out()
-    lines.push(Line { name: "{number}", color: plan.color })
-    passes.push(pass_over(plan.heading, layout.first_coat, u8(number)))
+  for number, flawed in flawed_lines {
+    layout = flawed.lay_out()
+    lines.push(Line { name: "{number}", color: flawed.color })
+    passes.push(pass_over(flawed.heading, layout.first_coat, u8(number)))
     if not layout.patches.is_empty() {
       passes.push(
-        pass_over(if plan.heading == :up { :down } else { :up }, layout.patches, u8(number))
+        pass_over(if flawed.heading == :up { :down } else { :up }, layout.patches, u8(number))
       )
     }
   }
 
-  Road { name, markers: zero_marker, lines, jobs: [Job { name: "job", passes }] }
+  road(passes, name, lines)
 }
-
-fn report_of(roads: [Road]) -> Text { printout.report_of(roads, patterns.parse(samples.patterns)) }
 
 fn listed_under(printed: Str, title: Str, line: Int) -> List<Listed> {
   rows_under(printed, title).filter(row => row[0] == "{line}").map(row => {
@@ -136,10 +134,12 @@ fn listed_under(printed: Str, title: Str, line: Int) -> List<Listed> {
   })
 }
 
-test "the paint that's taken out of a line is listed, until it's patched" (plans: Plans) {
-  printed = report_of([road_of("A7", plans)])
-  for number, plan in plans {
-    layout = plan.lay_out()
+test "the paint that's taken out of a line is listed, until it's patched" (
+  flawed_lines: FlawedLines,
+) {
+  printed = report_of([flawed_road("A7", flawed_lines)])
+  for number, flawed in flawed_lines {
+    layout = flawed.lay_out()
     expect listed_under(printed, "Gaps", number) == layout.gaps
     expect listed_under(printed, "Breaks", number) == layout.breaks
   }
@@ -158,10 +158,10 @@ fn Layout.left_out_in(self, from: Int, to: Int) -> Listed? {
 }
 
 test "check lists the ordered part of the paint that's taken out, wherever a row ends" (
-  plan: Plan,
+  flawed: FlawedLine,
   ends: [(Percent, Percent); 2],
 ) {
-  layout = plan.lay_out()
+  layout = flawed.lay_out()
   if layout.gaps.is_empty() { return }
 
   // Each end of the row is in or near one of the gaps.
@@ -171,10 +171,9 @@ test "check lists the ordered part of the paint that's taken out, wherever a row
   })
 
   row = Span.between(cuts[0], cuts[1]) else return
-  printed = printout.check_of(
-    [road_of("A7", [plan])],
-    patterns.parse(samples.patterns),
-    "A7,0,{plan.line_type.name},{meters(row.start)},{meters(row.end)}",
+  printed = check_of(
+    [flawed_road("A7", [flawed])],
+    "A7,0,{flawed.line_type.name},{meters(row.start)},{meters(row.end)}",
   )
 
   for gap in layout.gaps {
@@ -186,13 +185,13 @@ test "check lists the ordered part of the paint that's taken out, wherever a row
 }
 
 // The color, line type, billed length and repeated length of each row, in the report's order.
-fn planned_rows(plans: [Plan]) -> List<Text> {
+fn expected_rows(flawed_lines: [FlawedLine]) -> List<Text> {
   var rows = List<Text>()
   for color in Color.all {
     for line_type in [LineType.broken, :dotted, :solid] {
-      layouts = plans
-        .filter(plan => plan.color == color and plan.line_type == line_type)
-        .map(plan => plan.lay_out())
+      layouts = flawed_lines
+        .filter(flawed => flawed.color == color and flawed.line_type == line_type)
+        .map(flawed => flawed.lay_out())
       sprayed = layouts
         .flat_map(layout => layout.first_coat + layout.patches)
         .sum(span => span.end - span.start)
@@ -213,22 +212,17 @@ fn printed_rows(printed: Str, road: Str) -> List<Text> {
 }
 
 test "each length is in the row for its color and line type, on its road and in all" (
-  one: Plans,
-  other: Plans,
+  one: FlawedLines,
+  other: FlawedLines,
 ) {
-  printed = report_of([road_of("A7", one), road_of("B8", other)])
-  expect printed_rows(printed, "A7") == planned_rows(one)
-  expect printed_rows(printed, "B8") == planned_rows(other)
-  expect printed_rows(printed, "All roads") == planned_rows(one + other)
+  printed = report_of([flawed_road("A7", one), flawed_road("B8", other)])
+  expect printed_rows(printed, "A7") == expected_rows(one)
+  expect printed_rows(printed, "B8") == expected_rows(other)
+  expect printed_rows(printed, "All roads") == expected_rows(one + other)
 }
 
 fn report_on_passes(passes: [Pass]) -> Text {
-  lines: List<Line> = [Line { name: "0", color: :white }]
-  report_of([Road { name: "A7", markers: zero_marker, lines, jobs: [Job { name: "job", passes }] }])
-}
-
-fn report_on_line(ends: [(Int, Int)]) -> Text {
-  report_on_passes([pass_over(:up, ends.map(((start, end)) => Span { start, end }), 0)])
+  report_of([road(passes, lines: [Line { name: "0", color: :white }])])
 }
 
 // `lag` is how far a coat is out of step, up to just under a cycle.
@@ -236,13 +230,13 @@ data Recoat { heading: Heading, lag: Percent }
 type Recoats = List<Recoat> where it.size > 0
 
 test "dashes that every coat missed are listed, however the coats are offset" (coats: Recoats) {
-  pattern = patterns.parse(samples.patterns)[Int(each(LineType.broken, LineType.dotted))]
+  pattern = sample_patterns[Int(each(LineType.broken, LineType.dotted))]
   missed = each(1..=4)
   cycle = pattern.paint + pattern.space
   lags = coats.map(coat => pick(coat.lag, 0, cycle - 1))
   printed = report_on_passes(List.filled_by(coats.size, at => {
     starts = [0, 1, 2 + missed, 3 + missed].map(number => lags[at] + number * cycle)
-    pass_over(coats[at].heading, starts.map(start => Span { start, end: start + pattern.paint }), 0)
+    pass_over(coats[at].heading, marks_at(starts, pattern.paint))
   }))
 
   // What's owed is the dashes that the uppermost coat missed, and that no other coat reached.
@@ -266,36 +260,34 @@ test "dashes that every coat missed are listed, however the coats are offset" (c
 }
 
 test "patching what's listed leaves no new gap where the first coat restarted out of step" {
-  first_coat = broken_dashes(:up, [0, 12, 53, 65, 101, 113])
+  first_coat = pass_over(:up, broken_at([0, 12_000, 53_000, 65_000, 101_000, 113_000]))
   expect listed_under(report_on_passes([first_coat]), "Gaps", 0).map(gap => (gap.from, gap.to))
     == [(24_000, 39_000), (77_000, 92_000)]
 
-  patched = report_on_passes([first_coat, broken_dashes(:down, [24, 36, 77, 89])])
+  patched =
+    report_on_passes([first_coat, pass_over(:down, broken_at([24_000, 36_000, 77_000, 89_000]))])
   expect rows_under(patched, "Gaps").is_empty()
   expect breaks_of(patched) == [(39_000, 53_000)]
-}
-
-// Takes where each dash starts, in meters.
-fn broken_dashes(heading: Heading, starts: [Int]) -> Pass {
-  pass_over(heading, starts.map(start => Span { start: start * 1000, end: (start + 3) * 1000 }), 0)
 }
 
 test "a hole in a solid line is a gap from over the tolerance up to max_gap, and then a break" {
   length = each(50, 51, 20_000, 20_001)
   hole = Listed { from: 5000, to: 5000 + length, length }
-  printed = report_on_line([(0, hole.from), (hole.to, hole.to + 5000)])
+  printed = report_on_passes([pass_along(:up, [(0, hole.from), (hole.to, hole.to + 5000)])])
   expect listed_under(printed, "Gaps", 0) == if length is 51 | 20_000 { [hole] } else { [] }
   expect listed_under(printed, "Breaks", 0) == if length == 20_001 { [hole] } else { [] }
 }
 
 test "a dash whose remains look just like another pattern is read as that, with no gap" {
-  printed = report_on_line([
-    (0, 3000),
-    (12_000, 15_000),
-    (24_000, 24_600),
-    (26_400, 27_000),
-    (36_000, 39_000),
-    (48_000, 51_000),
+  printed = report_on_passes([
+    pass_along(:up, [
+      (0, 3000),
+      (12_000, 15_000),
+      (24_000, 24_600),
+      (26_400, 27_000),
+      (36_000, 39_000),
+      (48_000, 51_000),
+    ]),
   ])
   expect rows_under(printed, "Stretches").map(row => row[2]) == ["broken", "dotted", "broken"]
   expect rows_under(printed, each("Gaps", "Breaks")).is_empty()
@@ -311,8 +303,8 @@ fn breaks_of(printed: Str) -> List<(Int, Int)> {
 
 test "a hole in a solid line is listed on both sides of an old dash that shows through" {
   printed = report_on_passes([
-    broken_dashes(:up, [0, 12, 24, 36, 48, 60, 72, 84, 96]),
-    pass_over(:up, [Span { start: 0, end: 44_000 }, Span { start: 56_000, end: 100_000 }], 0),
+    pass_over(:up, broken_at([0, 12_000, 24_000, 36_000, 48_000, 60_000, 72_000, 84_000, 96_000])),
+    pass_over(:up, [Span { start: 0, end: 44_000 }, Span { start: 56_000, end: 100_000 }]),
   ])
   expect stretches_of(printed) == [
     "solid 0.000 44.000 44.000 12.000",
@@ -324,7 +316,9 @@ test "a hole in a solid line is listed on both sides of an old dash that shows t
 }
 
 test "a hole between specks is a break if it's longer than every pattern's cycle" {
-  printed = report_on_line([(0, 200), (12_200, 12_400), (24_425, 24_625), (63_625, 63_825)])
+  printed = report_on_passes([
+    pass_along(:up, [(0, 200), (12_200, 12_400), (24_425, 24_625), (63_625, 63_825)]),
+  ])
   expect stretches_of(printed) == ["unrecognized 0.000 63.825 0.800 0.000"]
   expect rows_under(printed, "Gaps").is_empty()
   expect breaks_of(printed) == [(12_400, 24_425), (24_625, 63_625)]
@@ -334,27 +328,29 @@ test "all that's bare in a solid line is listed, wherever one old dash lies in t
   below: Percent,
   above: Percent,
 ) {
-  known = patterns.parse(samples.patterns)
-  dashed = known[Int(each(LineType.broken, LineType.dotted))]
+  dashed = sample_patterns[Int(each(LineType.broken, LineType.dotted))]
   cycle = dashed.paint + dashed.space
-  old_dashes = List.filled_by(21, at => Span { start: at * cycle, end: at * cycle + dashed.paint })
+  old_dashes = marks_at(List.filled_by(21, at => at * cycle), dashed.paint)
   showing = old_dashes[10]
   from = showing.start - pick(below, 0, dashed.space)
   to = showing.end + pick(above, 0, dashed.space)
   printed = report_on_passes([
-    pass_over(:up, old_dashes, 0),
-    pass_over(:down, [Span { start: 0, end: from }, Span { start: to, end: 21 * cycle }], 0),
+    pass_over(:up, old_dashes),
+    pass_over(:down, [Span { start: 0, end: from }, Span { start: to, end: 21 * cycle }]),
   ])
 
   listed = listed_under(printed, "Gaps", 0) + listed_under(printed, "Breaks", 0)
   bare = [(from, Int(showing.start)), (Int(showing.end), to)]
   expect listed.map(found => (found.from, found.to))
-    == bare.filter(((start, end)) => end - start > known[Int(LineType.solid)].tolerance)
+    == bare.filter(((start, end)) => end - start > sample_patterns[Int(LineType.solid)].tolerance)
 }
 
 test "a coat's own hole counts only where its known dash makes that end of the mark" {
-  (touch_up, hole) = each((15, (18_000, 34_000)), (31, (15_000, 31_000)))
-  printed = report_on_passes([broken_dashes(:up, [0, 12, 34, 46]), broken_dashes(:up, [touch_up])])
+  (touch_up, hole) = each((15_000, (18_000, 34_000)), (31_000, (15_000, 31_000)))
+  printed = report_on_passes([
+    pass_over(:up, broken_at([0, 12_000, 34_000, 46_000])),
+    pass_over(:up, broken_at([touch_up])),
+  ])
   expect stretches_of(printed) == ["broken 0.000 49.000 15.000 0.000"]
   expect rows_under(printed, "Gaps").is_empty()
   expect breaks_of(printed) == [hole]
@@ -362,9 +358,9 @@ test "a coat's own hole counts only where its known dash makes that end of the m
 
 test "where several coats make one end, the longest of their holes counts, in any order" {
   passes = [
-    broken_dashes(:up, [8, 20, 44, 56]),
-    broken_dashes(:up, [0, 12, 39, 51]),
-    broken_dashes(:up, [8, 20, 39, 51]),
+    pass_over(:up, broken_at([8000, 20_000, 44_000, 56_000])),
+    pass_over(:up, broken_at([0, 12_000, 39_000, 51_000])),
+    pass_over(:up, broken_at([8000, 20_000, 39_000, 51_000])),
   ]
   order = each([0, 1, 2], [0, 2, 1], [1, 0, 2], [1, 2, 0], [2, 0, 1], [2, 1, 0])
   printed = report_on_passes(order.map(at => passes[at]))
@@ -375,8 +371,8 @@ test "where several coats make one end, the longest of their holes counts, in an
 
 test "a coat's own hole lies between dashes of one pattern" {
   printed = report_on_passes([
-    pass_along(:up, [(8000, 11_000), (20_000, 23_000), (47_000, 47_600), (49_400, 50_000)], 0),
-    broken_dashes(:up, [0, 12, 36]),
+    pass_along(:up, [(8000, 11_000), (20_000, 23_000), (47_000, 47_600), (49_400, 50_000)]),
+    pass_over(:up, broken_at([0, 12_000, 36_000])),
   ])
   expect stretches_of(printed)
     == ["broken 0.000 39.000 15.000 0.000", "dotted 47.000 50.000 1.200 0.000"]

@@ -1,12 +1,12 @@
+import ./fixtures { sample_patterns }
 import ./samples
 
 const header = "road,line,type,from_m,to_m\n"
 
-fn plan_of(rows: Str) -> Plan { parse(header + rows, patterns.parse(samples.patterns)) }
+fn plan_of(rows: Str) -> Plan { parse(header + rows, sample_patterns) }
 
 fn file_refusal(text: Str) -> Text {
-  known = patterns.parse(samples.patterns)
-  _ = parse(text, known) catch bad { return bad.message }
+  _ = parse(text, sample_patterns) catch bad { return bad.message }
   "accepted"
 }
 
@@ -25,9 +25,7 @@ test "a line's rows are found in order of position, however they're spelled" {
   expect plan.rows.map(row => row.line_type) == ["Solid", "solid", "dotted"]
 }
 
-test "the sample plan is read" {
-  expect parse(samples.plan, patterns.parse(samples.patterns)).rows.size == 5
-}
+test "the sample plan is read" { expect parse(samples.plan, sample_patterns).rows.size == 5 }
 
 test "a plan may have no rows, but needs its columns" {
   expect plan_of(each("", "\n,,,,\n")).rows.is_empty()

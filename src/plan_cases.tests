@@ -1,28 +1,12 @@
 // The owner's cases for `check`, with all that each prints. The paint is given in millimeters.
-import ./log { Job, Line, Name, Pass, Road }
-import ./patterns
-import ./printout { pass_along, zero_marker }
-import ./samples
-
-const edge = Line { name: "edge", color: :white }
-const center = Line { name: "center", color: :yellow }
-const lane = Line { name: "lane", color: :white }
-
-fn road(name: Name, lines: List<Line>, passes: List<Pass>) -> Road {
-  Road { name, markers: zero_marker, lines, jobs: [Job { name: "Monday", passes }] }
+import ./fixtures {
+  broken_from, center, edge, going, lane, lost, marks_at, pass_along, pass_over, road,
 }
-
-fn dashes(start: Int, count: Size) -> List<(Int, Int)> {
-  List.filled_by(count, dash => (start + dash * 12_000, start + dash * 12_000 + 3000))
-}
-
-fn check_of(roads: [Road], rows: Str) -> Text {
-  printout.check_of(roads, patterns.parse(samples.patterns), rows)
-}
+import ./printout { check_of }
 
 test "paint is cut where the plan changes type and where it ends" {
-  moves = [(30_000, 100_000)] + dashes(109_000, 10) + [(229_000, 320_000)]
-  roads = [road("Route 9", [center], [pass_along(:up, moves, line: 0)])]
+  moves = [(30_000, 100_000)] + going(:up, broken_from(109_000, 10)) + [(229_000, 320_000)]
+  roads = [road([pass_along(:up, moves, line: 0)], "Route 9", [center])]
   rows = """
     Route 9,center,solid,0,134
     Route 9,center,broken,134,229
@@ -60,8 +44,8 @@ test "paint is cut where the plan changes type and where it ends" {
 
 test "a junction isn't a gap, and an unpainted line or row is" {
   moves = [(0, 100_000), (115_000, 200_000), (212_000, 300_000), (350_000, 400_000)]
-  passes: List<Pass> = [pass_along(:up, moves, line: 0), pass_along(:up, dashes(0, 4), line: 2)]
-  roads = [road("Route 9", [edge, center, lane], passes)]
+  passes = [pass_along(:up, moves, line: 0), pass_over(:up, broken_from(0, 4), line: 2)]
+  roads = [road(passes, "Route 9", [edge, center, lane])]
   rows = """
     Route 9,edge,solid,0,100
     Route 9,edge,solid,115,200
@@ -110,12 +94,12 @@ test "a junction isn't a gap, and an unpainted line or row is" {
 }
 
 test "a dashed row's gaps are the report's, or else counted in whole cycles" {
-  flawed = dashes(0, 2) + [(24_000, 25_000)] + dashes(36_000, 2)
-  passes: List<Pass> = [
-    pass_along(:up, flawed + dashes(96_000, 2) + dashes(168_000, 2), line: 0),
-    pass_along(:up, dashes(0, 3) + dashes(42_000, 3), line: 1),
+  flawed = broken_from(0, 2) + marks_at([24_000], 1000) + broken_from(36_000, 2)
+  passes = [
+    pass_over(:up, flawed + broken_from(96_000, 2) + broken_from(168_000, 2), line: 0),
+    pass_over(:up, broken_from(0, 3) + broken_from(42_000, 3), line: 1),
   ]
-  roads = [road("Route 9", [center, lane], passes)]
+  roads = [road(passes, "Route 9", [center, lane])]
   rows = """
     Route 9,center,broken,0,65
     Route 9,center,broken,90,194.85
@@ -151,12 +135,12 @@ test "a dashed row's gaps are the report's, or else counted in whole cycles" {
 }
 
 test "touching rows are one however they're spelled, and unrecognized paint differs" {
-  passes: List<Pass> = [
+  passes = [
     pass_along(:up, [(0, 40_000), (40_075, 72_000)], line: 0),
     pass_along(:down, [(72_000, 52_000)], line: 0),
     pass_along(:up, [(10_000, 11_000), (30_000, 31_500)], line: 1),
   ]
-  roads = [road("Route 9", [edge, center], passes)]
+  roads = [road(passes, "Route 9", [edge, center])]
   rows = """
     route 9,EDGE,Solid,40.04,72.05
     route 9,center,solid,0,20
@@ -196,10 +180,9 @@ test "touching rows are one however they're spelled, and unrecognized paint diff
 
 test "several roads, a lost pass, and rows that aren't in the log" {
   placed = pass_along(:up, [(0, 50_000)], line: 0)
-  lost = Pass { ..placed, events: placed.events.filter(event => event is not :marker(_)) }
   roads = [
-    road("Route 9", [edge], [placed, lost]),
-    road("Mill Lane", [center], [pass_along(:up, dashes(0, 3), line: 0)]),
+    road([placed, lost(placed)], "Route 9", [edge], job: "Monday"),
+    road([pass_over(:up, broken_from(0, 3), line: 0)], "Mill Lane", [center]),
   ]
   rows = """
     Route 12,edge,solid,0,500
@@ -265,17 +248,17 @@ test "several roads, a lost pass, and rows that aren't in the log" {
 }
 
 test "a row that ends or begins in a missing dash has a gap for its part, if over the tolerance" {
-  passes: List<Pass> = [
-    pass_along(:up, dashes(0, 3) + dashes(48_000, 3), line: 0),
-    pass_along(:up, dashes(0, 3) + dashes(60_000, 2), line: 1),
-    pass_along(:up, dashes(0, 3) + dashes(48_000, 3), line: 2),
+  passes = [
+    pass_over(:up, broken_from(0, 3) + broken_from(48_000, 3), line: 0),
+    pass_over(:up, broken_from(0, 3) + broken_from(60_000, 2), line: 1),
+    pass_over(:up, broken_from(0, 3) + broken_from(48_000, 3), line: 2),
   ]
   rows = """
     R,center,broken,0,38
     R,lane,broken,37,75
     R,edge,broken,0,36.15
     """
-  expect check_of([road("R", [center, lane, edge], passes)], rows) == """
+  expect check_of([road(passes, "R", [center, lane, edge])], rows) == """
     == R (meters) ==
 
     Quantities

@@ -3,10 +3,11 @@
 // takes the good marks as given.
 import random
 import ./drawing { known }
-import ./log { Job, Line, Road }
+import ./fixtures { edge, pass_over, road }
+import ./log { Road }
 import ./paint { Span, meters }
 import ./patterns { Pattern }
-import ./printout { check_of, millimeters, pass_over, report_of, rows_under, zero_marker }
+import ./printout { check_of, millimeters, report_of, rows_under }
 import ./stretches { recognize }
 
 type Length = Int where 1 <= it <= 30
@@ -46,15 +47,8 @@ fn sprays_of(coat: [Stroke]) -> List<Span> {
   sprays
 }
 
-fn road_of(coats: Coats) -> Road {
-  Road {
-    name: "A7",
-    markers: zero_marker,
-    lines: [Line { name: "edge", color: :white }],
-    jobs: [
-      Job { name: "job", passes: coats.map(coat => pass_over(:up, sprays_of(coat), line: 0)) },
-    ],
-  }
+fn coated_road(coats: Coats) -> Road {
+  road(coats.map(coat => pass_over(:up, sprays_of(coat))), "A7", [edge])
 }
 
 // A row of the plan, a stretch or a gap.
@@ -193,11 +187,11 @@ fn gap_for(piece: [Spot], hole: [Spot], spots: [Spot], reported: [ReportedGap]) 
 }
 
 test "check prints what the model finds" (coats: Coats, steps: List<Step>) {
-  reported = report_of([road_of(coats)], known)
+  reported = report_of([coated_road(coats)], known)
   rows = rows_of(steps)
   stretches = rows_under(reported, "Stretches").map(row => extent_of(row))
   spots = spots_of(coats.flat_map(coat => sprays_of(coat)), stretches, rows)
-  printed = check_of([road_of(coats)], known, plan_text(rows))
+  printed = check_of([coated_road(coats)], plan_text(rows), known)
 
   billed = rows_under(reported, "Quantities").filter(row => row[0] == "white")
   expect rows_under(printed, "Quantities").filter(row => row[0] == "white") == billed.map(row => {
@@ -244,8 +238,8 @@ test "reordering and splitting rows changes only the Plan tables" (
   }
 
   rng.shuffle(edit changed)
-  expect without_plan_tables(check_of([road_of(coats)], known, plan_text(changed)))
-    == without_plan_tables(check_of([road_of(coats)], known, plan_text(rows)))
+  expect without_plan_tables(check_of([coated_road(coats)], plan_text(changed), known))
+    == without_plan_tables(check_of([coated_road(coats)], plan_text(rows), known))
 }
 
 test "whatever the plan, only a wholly bare row is a gap among flawless coats" (
@@ -260,7 +254,7 @@ test "whatever the plan, only a wholly bare row is a gap among flawless coats" (
   orders = spots_of([], [], rows)
     .chunks_by(spot => spot.planned)
     .map(run => Extent { line_type: run[0].planned, from: run[0].at, to: run[0].at + run.size })
-  for row in rows_under(check_of([road_of(coats)], known, plan_text(rows)), "Gaps") {
+  for row in rows_under(check_of([coated_road(coats)], plan_text(rows), known), "Gaps") {
     gap = extent_of(row)
     expect gap.to <= 0 or gap.from >= end or orders.has(gap)
   }

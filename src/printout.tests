@@ -1,57 +1,18 @@
-// Lets a test log some paint, print a report from the log's bytes, and read its tables back.
+// Lets a test print a report from a log's bytes, and read its tables back.
 import ./decoder
-import ./encoder
-import ./log { Assignment, Event, Heading, Log, Pass, Road }
-import ./paint { Span }
+import ./fixtures { log_of, sample_patterns }
+import ./log { Road }
 import ./patterns { Pattern }
 import ./plan
 import ./report
 import ./survey
 
-// A pass that starts at the zero marker, and paints `spans` on one line.
-pub fn pass_over(heading: Heading, spans: [Span], line: u8 = 1) -> Pass {
-  pass_along(heading, going(heading, spans), line)
+pub fn report_of(roads: [Road], known: [Pattern] = sample_patterns, by_job: Bool = false) -> Text {
+  report.billing(survey.survey(decoder.decode(log_of(roads))), known, by_job)
 }
 
-// Where a gun opens and closes, to paint `spans` while it moves up or down the road.
-pub fn going(way: Heading, spans: [Span]) -> List<(Int, Int)> {
-  spans
-    .sorted_by(next => way.sign * next.start)
-    .map(span => if way == :up { (span.start, span.end) } else { (span.end, span.start) })
-}
-
-// A pass that starts at the zero marker, and paints between each pair of positions in turn. It
-// backs up wherever it has to.
-pub fn pass_along(heading: Heading, moves: [(Int, Int)], line: u8 = 1) -> Pass {
-  var events: List<Event> = [:assign(0, Assignment { line }), :marker(1)], here = 0
-  for (from, to) in moves {
-    events.extend([
-      :roll(i32(heading.sign * (from - here))),
-      :open(0),
-      :roll(i32(heading.sign * (to - from))),
-      :close(0),
-    ])
-    here = to
-  }
-
-  Pass { heading, calibration: 1_000_000, events }
-}
-
-pub const zero_marker = Map<u16, u32>.of_pairs([(1, 0)])
-
-// Unlike the sample's, these dashes are longer than their spaces, and long enough to be solid.
-pub const warning_patterns = """
-  name,kind,paint_mm,space_mm,tolerance_mm,max_gap_mm
-  solid,solid,5000,0,50,20000
-  warning,dashed,6000,3000,150,40000
-  """
-
-pub fn report_of(roads: [Road], known: [Pattern], by_job: Bool = false) -> Text {
-  report.billing(survey.survey(decoder.decode(encoder.encode(Log { roads }))), known, by_job)
-}
-
-pub fn check_of(roads: [Road], known: [Pattern], rows: Str) -> Text {
-  surveyed = survey.survey(decoder.decode(encoder.encode(Log { roads })))
+pub fn check_of(roads: [Road], rows: Str, known: [Pattern] = sample_patterns) -> Text {
+  surveyed = survey.survey(decoder.decode(log_of(roads)))
   report.against_plan(surveyed, known, plan.parse("road,line,type,from_m,to_m\n" + rows, known))
 }
 

@@ -1,9 +1,13 @@
 // Compares the printed report with a model: a truck that moves one pulse at a time along a road
 // which counts the coats on each millimeter. The model is written from FORMAT.md and NOTES.md.
 import ./drawing
-import ./log { Assignment, Event, Heading, Job, Line, Pass, Road }
+import ./fixtures {
+  broken_from, center, edge, going, marks_at, pass_along, pass_over, road, road_with_jobs,
+  with_run_ups,
+}
+import ./log { Assignment, Event, Heading, Job, Line, Pass }
 import ./patterns
-import ./printout { going, millimeters, pass_along, pass_over, rows_under, zero_marker }
+import ./printout { millimeters, report_of, rows_under }
 import ./samples
 
 type Pulses = i32 where -12 <= it <= 12
@@ -209,23 +213,18 @@ fn World.drive(edit self, trip: Trip) -> Pass {
   Pass { heading: trip.heading, calibration: 1_000_000, events: truck.events }
 }
 
-const lines: List<Line> = [
-  Line { name: "edge", color: :white },
-  Line { name: "center", color: :yellow },
-]
+const lines: List<Line> = [edge, center]
 
-fn road_with(markers: Map<u16, u32>, passes: [Pass]) -> Road {
-  Road { name: "A7", markers, lines, jobs: passes.map(pass => Job { name: "job", passes: [pass] }) }
-}
-
-fn report_on(markers: Map<u16, u32>, passes: [Pass], known: [Pattern] = drawing.known) -> Text {
-  printout.report_of([road_with(markers, passes)], known)
+fn report_on(passes: [Pass], known: [Pattern] = drawing.known) -> Text {
+  report_of([road(passes)], known)
 }
 
 fn expect_the_models_report(trips: [Trip]) {
   var world = World {}, passes = List<Pass>()
   for trip in trips { passes.push(world.drive(trip)) }
-  printed = report_on(world.markers, passes)
+  jobs = passes.map(pass => Job { name: "job", passes: [pass] })
+  logged = road_with_jobs(jobs, lines: lines, markers: world.markers)
+  printed = report_of([logged], drawing.known)
 
   billed = world.coats.size
   sprayed = world.coats.values().sum()
@@ -256,8 +255,8 @@ fn expect_the_models_report(trips: [Trip]) {
 
   expect rows_under(printed, "Passes not placed").map(row => row[3..].join(" ")) == world.set_aside
 
-  road = survey.survey(log.Log { roads: [road_with(world.markers, passes)] })[0]
-  for number, coats in bill.coats_by_line(road) {
+  surveyed = survey.survey(log.Log { roads: [logged] })[0]
+  for number, coats in bill.coats_by_line(surveyed) {
     expect coats.map(coat => coat.flat_map(span => millimeters_in(span)).sorted())
       == world.laid.filter(coat => coat.line == number).map(coat => coat.millimeters.sorted())
   }
@@ -343,9 +342,8 @@ test "a line has the same stretches and gaps from either direction" (pieces: Lis
 
   back.push(:marker(1))
 
-  markers = Map<u16, u32>.of_pairs([(1, 0)])
-  up = report_on(markers, [Pass { heading: :up, calibration: 1_000_000, events: out }])
-  down = report_on(markers, [Pass { heading: :down, calibration: 1_000_000, events: back }])
+  up = report_on([Pass { heading: :up, calibration: 1_000_000, events: out }])
+  down = report_on([Pass { heading: :down, calibration: 1_000_000, events: back }])
   section = each("Quantities", "Stretches", "Gaps", "Breaks")
   expect rows_under(up, section) == rows_under(down, section)
 }
@@ -373,7 +371,7 @@ test "each hole is a break, in order, unless it has a gap or a pattern explains 
     painted.extend(spans.flat_map(span => millimeters_in(span)))
   }
 
-  printed = report_on(zero_marker, passes)
+  printed = report_on(passes)
   starts = painted.keys().filter(at => not painted.has(at - 1)).sorted()
   ends = painted.keys().map(at => at + 1).filter(at => not painted.has(at)).sorted()
   by_mark = rows_under(printed, "Stretches").flat_map(row => {
@@ -422,22 +420,16 @@ test "any drive at all is reported, or refused for going too far" (
   }
 
   known = Map<u16, u32>.of_pairs([(0, markers[0]), (1, markers[1])])
-  _ = report_on(known, [Pass { heading, calibration: 1, events }]) catch survey.BadPass(bad) {
+  logged = road([Pass { heading, calibration: 1, events }], markers: known)
+  _ = report_of([logged], drawing.known) catch survey.BadPass(bad) {
     expect bad.cause.fault == :too_far
     return
   }
 }
 
-// Five dashes of the sample's broken pattern, counted from 0, apart from any that's `missed`.
-fn broken_from(start: Int, missed: Int? = none) -> List<Span> {
-  [0, 1, 2, 3, 4]
-    .filter(dash => dash != missed)
-    .map(dash => Span { start: start + dash * 12_000, end: start + dash * 12_000 + 3000 })
-}
-
 // Returns the rows of the stretches, gaps and breaks that the sample patterns give.
 fn findings(passes: [Pass]) -> List<Text> {
-  printed = report_on(zero_marker, passes, patterns.parse(samples.patterns))
+  printed = report_of([road(passes)])
   ["Stretches", "Gaps", "Breaks"].flat_map(
     section => rows_under(printed, section).map(row => "{section}: {row[2..].join(" ")}")
   )
@@ -474,7 +466,7 @@ test "a solid line painted over dashes is solid" {
 }
 
 test "long marks that no pass shows to be dashes are solid" {
-  marks = [0, 12_000, 24_000].map(start => Span { start, end: start + 5100 })
+  marks = marks_at([0, 12_000, 24_000], 5100)
   expect findings([pass_over(:up, marks)]) == [
     "Stretches: solid 0.000 29.100 15.300 0.000",
     "Gaps: solid 5.100 12.000 6.900",
@@ -496,14 +488,6 @@ test "a pass that backs up for a run at each dash lays one coat" {
   passes =
     [0, 6000].map(start => pass_along(:up, with_run_ups(going(:up, broken_from(start)), 1500)))
   expect findings(passes) == ["Stretches: broken 0.000 57.000 30.000 0.000"]
-}
-
-// On reaching each spray, the truck first goes `length` the other way, and paints nothing.
-fn with_run_ups(moves: [(Int, Int)], length: Int) -> List<(Int, Int)> {
-  moves.flat_map(((from, to)) => {
-    behind = from - (to - from).sign() * length
-    [(from, from), (behind, behind), (from, to)]
-  })
 }
 
 test "a pass that repaints each dash before the next has no coat that shows them to be dashes" {
@@ -569,14 +553,14 @@ fn FlawlessCoat.pass(self, pattern: Pattern) -> Pass {
 
 test "flawless coats of one pattern are billed wholly as that pattern" (coats: List<FlawlessCoat>) {
   pattern = each(drawing.wide, drawing.close)
-  printed = report_on(zero_marker, coats.map(coat => coat.pass(pattern)))
+  printed = report_on(coats.map(coat => coat.pass(pattern)))
   expect rows_under(printed, "Quantities").filter(row => row[0] == "yellow").map(row => row[1])
     == if coats.all(coat => coat.runs.is_empty()) { [] } else { [pattern.name] }
 }
 
 test "nobody is sent to paint the spaces of a flawless coat" (coats: List<FlawlessCoat>) {
   pattern = each(drawing.wide, drawing.close)
-  printed = report_on(zero_marker, coats.map(coat => coat.pass(pattern)))
+  printed = report_on(coats.map(coat => coat.pass(pattern)))
   listed = rows_under(printed, "Gaps").map(row => (millimeters(row[3]), millimeters(row[4])))
   for run in coats.flat_map(coat => coat.lay_out(pattern)) {
     expect listed.all(((from, to)) => to <= run[0].start or run[run.size - 1].end <= from)
@@ -609,10 +593,9 @@ test "a pass that repaints is reported as if each coat had its own pass, in any 
   heading: Heading,
 ) {
   pattern = each(drawing.wide, drawing.close)
-  together = report_on(zero_marker, [pass_of(ranked.map(pair => pair.0), heading, pattern)])
+  together = report_on([pass_of(ranked.map(pair => pair.0), heading, pattern)])
   shuffled = ranked.sorted_by(pair => pair.1).map(pair => pair.0)
-  apart =
-    report_on(zero_marker, shuffled.map(stint => pass_over(stint.way, stint.lay_out(pattern))))
+  apart = report_on(shuffled.map(stint => pass_over(stint.way, stint.lay_out(pattern))))
   for section in ["Quantities", "Stretches", "Gaps", "Breaks"] {
     expect rows_under(together, section) == rows_under(apart, section)
   }
@@ -625,7 +608,7 @@ test "flawless coats from one pass are billed as their pattern, with nothing to 
 ) {
   pattern = each(drawing.wide, drawing.close)
   flawless = ([first] + others).map(stint => Stint { ..stint, then: [] })
-  printed = report_on(zero_marker, [pass_of(flawless, heading, pattern)])
+  printed = report_on([pass_of(flawless, heading, pattern)])
   expect rows_under(printed, "Stretches").map(row => row[2]) == [pattern.name]
   expect rows_under(printed, "Gaps").is_empty() and rows_under(printed, "Breaks").is_empty()
 }
@@ -638,7 +621,7 @@ test "a solid line is solid, whatever dashes are under it" (
   pattern = each(drawing.wide, drawing.close)
   end = start + drawing.solid.paint + extra
   passes = coats.map(coat => coat.pass(pattern)) + [pass_over(:up, [Span { start, end }])]
-  expect rows_under(report_on(zero_marker, passes), "Stretches")
+  expect rows_under(report_on(passes), "Stretches")
     .any(row => row[2] == "solid" and millimeters(row[3]) <= start and end <= millimeters(row[4]))
 }
 
@@ -667,7 +650,7 @@ test "rules 6 and 8 hold of flawless coats, for any patterns that are accepted" 
   known = accepted_patterns(solid, shapes)
   pattern = known[each(1..known.size)]
   flawless = coats.map(((heading, run)) => FlawlessCoat { heading, runs: [run] })
-  printed = report_on(zero_marker, flawless.map(coat => coat.pass(pattern)), known)
+  printed = report_on(flawless.map(coat => coat.pass(pattern)), known)
   expect rows_under(printed, "Stretches").all(row => row[2] == pattern.name)
 
   listed = rows_under(printed, "Gaps").map(row => (millimeters(row[3]), millimeters(row[4])))
@@ -723,7 +706,7 @@ test "dashes within the tolerance keep their type when whole ones are missed" (
   dashes = without_missed(whole_line, fates.map(fate => fate.1), pattern)
   if known.any(other => other != pattern and has_two_in_a_row(dashes, other)) { return }
 
-  printed = report_on(zero_marker, [pass_over(heading, dashes)], known)
+  printed = report_on([pass_over(heading, dashes)], known)
   expect rows_under(printed, "Stretches").map(row => row[2]) == [pattern.name]
 }
 
@@ -751,7 +734,7 @@ test "good dashes stay dashes under any coats that laid nothing long enough to b
   }
 
   solid = Pattern { ..drawing.solid, paint: shortest_solid }
-  printed = report_on(zero_marker, passes, [solid, pattern])
+  printed = report_on(passes, [solid, pattern])
   dashes = good.lay_out(pattern)[0]
   expect dashes.all(dash => types_over(dash, printed, "Stretches") == [pattern.name])
 

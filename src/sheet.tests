@@ -1,5 +1,6 @@
 // Clutters the sample plan and patterns with blank rows and unused columns, and reads them back.
 import csv
+import ./fixtures { sample_patterns }
 import ./patterns
 import ./plan
 import ./samples
@@ -57,15 +58,13 @@ fn Clutter.added_to(self, text: Str) -> Text {
 }
 
 test "blank rows and unused columns never change what's read" (clutter: Clutter) {
-  known = patterns.parse(samples.patterns)
-  expect patterns.parse(clutter.added_to(samples.patterns)) == known
-  expect plan.parse(clutter.added_to(samples.plan), known).rows
-    == plan.parse(samples.plan, known).rows
+  expect patterns.parse(clutter.added_to(samples.patterns)) == sample_patterns
+  expect plan.parse(clutter.added_to(samples.plan), sample_patterns).rows
+    == plan.parse(samples.plan, sample_patterns).rows
 }
 
 fn refusal(text: Str) -> Text {
-  known = patterns.parse(samples.patterns)
-  _ = plan.parse(text, known) catch bad { return bad.message }
+  _ = plan.parse(text, sample_patterns) catch bad { return bad.message }
   "accepted"
 }
 

@@ -1,17 +1,16 @@
 // A truck paints real road, and logs it with a wrong calibration. These tests know where the paint
 // really is, and nothing of how the program scales.
-import ./log { Assignment, Calibration, Event, Heading, Job, Line, Log, Pass, Road }
+import ./fixtures { broken_from, road }
+import ./log { Assignment, Calibration, Event, Heading, Log, Pass }
 import ./paint { Span }
-import ./patterns
-import ./printout { millimeters, rows_under }
-import ./samples
+import ./printout { millimeters, report_of, rows_under }
 import ./survey
 
 const true_pulse_mm = 10
 const markers = Map<u16, u32>.of_pairs([(1, 0), (2, 60_000), (3, 200_000)])
 
 // Drives past all three markers, and paints spans that don't overlap.
-fn pass_over(spans: [Span], heading: Heading, calibration: Calibration, setback: i16) -> Pass {
+fn worn_pass(spans: [Span], heading: Heading, calibration: Calibration, setback: i16) -> Pass {
   facing = if heading == :up { 1 } else { -1 }
   var cues: List<(Int, Event)> =
     markers.map((number, position) => (facing * position, Event.marker(number)))
@@ -30,26 +29,11 @@ fn pass_over(spans: [Span], heading: Heading, calibration: Calibration, setback:
   Pass { heading, calibration, events }
 }
 
-fn road_with(passes: [Pass]) -> Road {
-  lines: List<Line> = [Line { name: "center", color: :yellow }]
-  Road { name: "A7", markers, lines, jobs: [Job { name: "job", passes }] }
-}
-
-fn report_on(passes: [Pass]) -> Text {
-  printout.report_of([road_with(passes)], patterns.parse(samples.patterns))
-}
-
-// Five dashes of the sample's broken pattern.
-fn broken_from(start: Int) -> List<Span> {
-  List.filled_by(5, dash => Span {
-    start: start + dash * 12_000,
-    end: start + dash * 12_000 + 3000,
-  })
-}
+fn report_with_markers(passes: [Pass]) -> Text { report_of([road(passes, markers: markers)]) }
 
 test "a setback isn't scaled with the wheel, so a second coat lands on the first" {
-  passes = Heading.all.map(heading => pass_over(broken_from(20_000), heading, 10_150_000, 4000))
-  expect rows_under(report_on(passes), "Stretches").map(row => row.join(" "))
+  passes = Heading.all.map(heading => worn_pass(broken_from(20_000), heading, 10_150_000, 4000))
+  expect rows_under(report_with_markers(passes), "Stretches").map(row => row.join(" "))
     == ["center yellow broken 20.000 71.000 15.000 15.000"]
 }
 
@@ -59,7 +43,7 @@ type SetbackPulses = i16 where -2000 <= it <= 2000
 data Truck { heading: Heading, calibration: WornCalibration, setback: SetbackPulses }
 
 fn Truck.paint(self, spans: [Span]) -> Pass {
-  pass_over(spans, @heading, @calibration, @setback * true_pulse_mm)
+  worn_pass(spans, @heading, @calibration, @setback * true_pulse_mm)
 }
 
 // Where the dashes can begin, if the truck is to be between markers whenever it paints.
@@ -70,8 +54,8 @@ test "a worn wheel's paint is placed within a millimeter of where it really is" 
   start: StartPulses,
 ) {
   dashes = broken_from(start * true_pulse_mm)
-  road = survey.survey(Log { roads: [road_with([truck.paint(dashes)])] })[0]
-  placed = road.placed_sprays().map(spray => spray.span).sorted_by(span => span.start)
+  surveyed = survey.survey(Log { roads: [road([truck.paint(dashes)], markers: markers)] })[0]
+  placed = surveyed.placed_sprays().map(spray => spray.span).sorted_by(span => span.start)
   expect placed.size == dashes.size
   for at, dash in dashes {
     expect (placed[at].start - dash.start).abs() <= 1 and (placed[at].end - dash.end).abs() <= 1
@@ -84,7 +68,7 @@ test "dashes that worn wheels paint again are billed once" (
   start: StartPulses,
 ) {
   dashes = broken_from(start * true_pulse_mm)
-  printed = report_on([first.paint(dashes)] + others.map(truck => truck.paint(dashes)))
+  printed = report_with_markers([first.paint(dashes)] + others.map(truck => truck.paint(dashes)))
   rows = rows_under(printed, "Stretches")
   expect rows.map(row => row[2]) == ["broken"]
   expect rows_under(printed, "Gaps").is_empty()
@@ -103,13 +87,13 @@ test "a wheel that's 3% off or more is set aside, and leaves the bill alone" (
 ) {
   kept = good.paint(broken_from(20_000))
   calibration = each(10_000_000 - error, 10_000_000 + error)
-  printed = report_on([
-    pass_over(broken_from(90_000), other.heading, calibration, other.setback * true_pulse_mm),
+  printed = report_with_markers([
+    worn_pass(broken_from(90_000), other.heading, calibration, other.setback * true_pulse_mm),
     kept,
   ])
   expect rows_under(printed, "Passes not placed").map(row => row[1..6].join(" "))
     == ["1 {other.heading.name} its markers disagree"]
   for section in ["Quantities", "Stretches", "Gaps", "Breaks"] {
-    expect rows_under(printed, section) == rows_under(report_on([kept]), section)
+    expect rows_under(printed, section) == rows_under(report_with_markers([kept]), section)
   }
 }
