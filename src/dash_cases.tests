@@ -1,6 +1,6 @@
 // The owner's cases for flawed dashes, with all that `report` prints. Paint is in millimeters.
-import ./fixtures { broken_at, marks_at, pass_over, road, warning_patterns }
-import ./printout { report_of }
+import ./test_helpers/fixtures { broken_at, marks_at, pass_over, road, warning_patterns }
+import ./test_helpers/printout { report_of }
 
 test "a lone dash that's long enough to be solid is still a dash when the spaces are a little off" {
   roads = [road([pass_over(:up, marks_at([0, 9100, 27_300, 45_500, 63_700, 72_800], 6000))])]

@@ -1,4 +1,4 @@
-import ./drawing { coat_of, draw }
+import ./test_helpers/drawing { coat_of, draw }
 
 // Each row is a coat, but for the last, which shows each gap as `g`, and each break as `b`.
 fn finds(rows: Str) {

@@ -1,4 +1,4 @@
-import ./fixtures { sample_patterns }
+import ./test_helpers/fixtures { sample_patterns }
 import ./log { Color }
 import ./samples
 

@@ -1,11 +1,11 @@
 // Compares what `--by-job` prints with a model that bills each millimeter as it's sprayed. The
 // model is written from the owner's rules and rule 1 of NOTES.md, and takes types from the
 // Stretches table.
-import ./drawing { known }
-import ./fixtures { center, edge, lane, lost, pass_along, road_with_jobs }
+import ./test_helpers/drawing { known }
+import ./test_helpers/fixtures { center, edge, lane, lost, pass_along, road_with_jobs }
 import ./log { Heading, Job, Line, Pass, Road }
 import ./paint { Span, meters }
-import ./printout { millimeters, report_of, rows_under }
+import ./test_helpers/printout { millimeters, report_of, rows_under }
 
 // Spellings that match have the same `job`.
 table Spelling | text: Str     | job: Int {

@@ -2,7 +2,7 @@
 import server/scenarios {
   CommandResult, check_all_or_nothing, read_file, read_file_bytes, run_command, write_file,
 }
-import ./fixtures { broken_from, edge, log_of, marks_at, pass_over, road }
+import ./test_helpers/fixtures { broken_from, edge, log_of, marks_at, pass_over, road }
 import ./log { Assignment, Pass, Road }
 import ./paint { Span }
 

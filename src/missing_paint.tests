@@ -1,10 +1,10 @@
 // Lays out flawless lines, takes paint out of them, and checks that the report lists just that
 // paint and bills the rest at the right prices. Nothing here recognizes a pattern or finds a hole.
-import ./fixtures { broken_at, marks_at, pass_along, pass_over, road, sample_patterns }
+import ./test_helpers/fixtures { broken_at, marks_at, pass_along, pass_over, road, sample_patterns }
 import ./log { Color, Heading, Line, Pass, Road }
 import ./paint { Span, meters }
 import ./patterns { Pattern }
-import ./printout { check_of, millimeters, report_of, rows_under }
+import ./test_helpers/printout { check_of, millimeters, report_of, rows_under }
 
 // Picks a length from a range, from 0 for the least to 100 for the most.
 type Percent = Int where 0 <= it <= 100

@@ -1,4 +1,4 @@
-import ./fixtures { sample_patterns }
+import ./test_helpers/fixtures { sample_patterns }
 import ./samples
 
 const header = "road,line,type,from_m,to_m\n"

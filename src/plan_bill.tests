@@ -1,4 +1,4 @@
-import ./drawing { coat_of, draw, orders_of }
+import ./test_helpers/drawing { coat_of, draw, orders_of }
 
 // The rows are the paint, the plan, and each portion: `a` as planned, `x` wrong or `u` unplanned.
 fn cuts(rows: Str) {

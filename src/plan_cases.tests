@@ -1,8 +1,8 @@
 // The owner's cases for `check`, with all that each prints. The paint is given in millimeters.
-import ./fixtures {
+import ./test_helpers/fixtures {
   broken_from, center, edge, going, lane, lost, marks_at, pass_along, pass_over, road,
 }
-import ./printout { check_of }
+import ./test_helpers/printout { check_of }
 
 test "paint is cut where the plan changes type and where it ends" {
   moves = [(30_000, 100_000)] + going(:up, broken_from(109_000, 10)) + [(229_000, 320_000)]

@@ -1,4 +1,4 @@
-import ./drawing { coat_of, draw, orders_of }
+import ./test_helpers/drawing { coat_of, draw, orders_of }
 
 // The rows are the paint, the plan, and each gap by its type's letter.
 fn finds(to_paint: [Int], rows: Str) {

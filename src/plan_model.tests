@@ -2,12 +2,12 @@
 // from the owner's rules, and takes the stretches and their gaps from what `report` prints. It also
 // takes the good marks as given.
 import random
-import ./drawing { known }
-import ./fixtures { edge, pass_over, road }
+import ./test_helpers/drawing { known }
+import ./test_helpers/fixtures { edge, pass_over, road }
 import ./log { Road }
 import ./paint { Span, meters }
 import ./patterns { Pattern }
-import ./printout { check_of, millimeters, report_of, rows_under }
+import ./test_helpers/printout { check_of, millimeters, report_of, rows_under }
 import ./stretches { recognize }
 
 type Length = Int where 1 <= it <= 30

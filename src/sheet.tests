@@ -1,6 +1,6 @@
 // Clutters the sample plan and patterns with blank rows and unused columns, and reads them back.
 import csv
-import ./fixtures { sample_patterns }
+import ./test_helpers/fixtures { sample_patterns }
 import ./patterns
 import ./plan
 import ./samples

@@ -1,9 +1,9 @@
 // A truck paints real road, and logs it with a wrong calibration. These tests know where the paint
 // really is, and nothing of how the program scales.
-import ./fixtures { broken_from, road }
+import ./test_helpers/fixtures { broken_from, road }
 import ./log { Assignment, Calibration, Event, Heading, Log, Pass }
 import ./paint { Span }
-import ./printout { millimeters, report_of, rows_under }
+import ./test_helpers/printout { millimeters, report_of, rows_under }
 import ./survey
 
 const true_pulse_mm = 10

@@ -1,7 +1,7 @@
 // Lets a test draw a line, with one character for each millimeter and `#` for paint.
-import ./paint { Coat, Span }
-import ./patterns { Pattern }
-import ./plan { Order }
+import ../paint { Coat, Span }
+import ../patterns { Pattern }
+import ../plan { Order }
 
 pub const solid = Pattern {
   name: "solid",

@@ -1,14 +1,19 @@
 // Lets a test print a report from a log's bytes, and read its tables back.
-import ./decoder
-import ./fixtures { log_of, sample_patterns }
-import ./log { Road }
-import ./patterns { Pattern }
-import ./plan
-import ./report
-import ./survey
+import ../decoder
+import ./fixtures { log_of, road, sample_patterns }
+import ../log { Pass, Road }
+import ../patterns { Pattern }
+import ../plan
+import ../report
+import ../survey
 
 pub fn report_of(roads: [Road], known: [Pattern] = sample_patterns, by_job: Bool = false) -> Text {
   report.billing(survey.survey(decoder.decode(log_of(roads))), known, by_job)
+}
+
+// The report on one road that has just these passes.
+pub fn report_on(passes: [Pass], known: [Pattern] = sample_patterns) -> Text {
+  report_of([road(passes)], known)
 }
 
 pub fn check_of(roads: [Road], rows: Str, known: [Pattern] = sample_patterns) -> Text {

@@ -1,9 +1,9 @@
 // The patterns, roads, passes and dashes that tests log. Positions and lengths are millimeters.
-import ./encoder
-import ./log { Assignment, Event, Heading, Job, Line, Log, Name, Pass, Road }
-import ./paint { Span }
-import ./patterns { Pattern }
-import ./samples
+import ../encoder
+import ../log { Assignment, Event, Heading, Job, Line, Log, Name, Pass, Road }
+import ../paint { Span }
+import ../patterns { Pattern }
+import ../samples
 
 pub const sample_patterns: List<Pattern> = patterns.parse(samples.patterns)
 
@@ -42,6 +42,10 @@ pub fn road_with_jobs(
 }
 
 pub fn log_of(roads: [Road]) -> List<u8> { encoder.encode(Log { roads }) }
+
+pub fn millimeters_in(span: Span) -> List<Int> {
+  List.filled_by(span.length(), at => span.start + at)
+}
 
 pub fn marks_at(starts: [Int], length: Int) -> List<Span> {
   starts.map(start => Span { start, end: start + length })
