@@ -1,15 +1,15 @@
 // Lays out flawless lines, takes paint out of them, and checks that the report lists just that
 // paint and bills the rest at the right prices. Nothing here recognizes a pattern or finds a hole.
-import ./test_helpers/fixtures { broken_at, marks_at, pass_along, pass_over, road, sample_patterns }
 import ./log { Color, Heading, Line, Pass, Road }
 import ./paint { Span, meters }
 import ./patterns { Pattern }
-import ./test_helpers/printout { check_of, millimeters, report_of, rows_under }
-
-// Picks a length from a range, from 0 for the least to 100 for the most.
-type Percent = Int where 0 <= it <= 100
-
-fn pick(percent: Percent, least: Int, most: Int) -> Int { least + (most - least) * percent / 100 }
+import ./test_helpers/fixtures { pass_over, road }
+import ./test_helpers/generated {
+  Dash, FlawlessCoat, Length, Percent, Run, SampleType, Shape, Slip, accepted_patterns, pick,
+}
+import ./test_helpers/printout {
+  Listed, check_of, listed_under, millimeters, report_of, report_on, rows_under,
+}
 
 // What becomes of one dash, or of a like length of solid line.
 type Fate = whole | missed | starts_late(Percent) | ends_early(Percent) | holed(Percent)
@@ -17,14 +17,9 @@ type Fate = whole | missed | starts_late(Percent) | ends_early(Percent) | holed(
 // An outage is too long for the pattern to bridge.
 type Flaw = sputter(Fate, Fate) | outage
 
-type LineType = solid | broken | dotted
-
 // A second pass, heading the other way, repaints the flaws that are patched.
-data FlawedLine { color: Color, line_type: LineType, heading: Heading, flaws: List<Mishap> }
+data FlawedLine { color: Color, line_type: SampleType, heading: Heading, flaws: List<Mishap> }
 data Mishap { flaw: Flaw, is_patched: Bool }
-
-// A row of the gaps or the breaks.
-data Listed { from: Int, to: Int, length: Int }
 
 data Layout {
   pattern: Pattern,
@@ -94,7 +89,7 @@ fn Layout.add_outage(edit self, is_patched: Bool) {
 
 // It takes two dashes to recognize a pattern, so there are two on each side of every flaw.
 fn FlawedLine.lay_out(self) -> Layout {
-  var layout = Layout { pattern: sample_patterns[Int(@line_type)] }
+  var layout = Layout { pattern: @line_type.pattern() }
   for _ in 0..2 { layout.add_dash(:whole) }
   for mishap in @flaws {
     match mishap.flaw {
@@ -127,21 +122,14 @@ fn flawed_road(name: Str, flawed_lines: FlawedLines) -> Road {
   road(passes, name, lines)
 }
 
-fn listed_under(printed: Str, title: Str, line: Int) -> List<Listed> {
-  rows_under(printed, title).filter(row => row[0] == "{line}").map(row => {
-    [from, to, length] = row.last_items(3).map(cell => millimeters(cell)) else panic("a short row")
-    Listed { from, to, length }
-  })
-}
-
 test "the paint that's taken out of a line is listed, until it's patched" (
   flawed_lines: FlawedLines,
 ) {
   printed = report_of([flawed_road("A7", flawed_lines)])
   for number, flawed in flawed_lines {
     layout = flawed.lay_out()
-    expect listed_under(printed, "Gaps", number) == layout.gaps
-    expect listed_under(printed, "Breaks", number) == layout.breaks
+    expect listed_under(printed, "Gaps", "{number}") == layout.gaps
+    expect listed_under(printed, "Breaks", "{number}") == layout.breaks
   }
 }
 
@@ -179,7 +167,7 @@ test "check lists the ordered part of the paint that's taken out, wherever a row
   for gap in layout.gaps {
     ordered = layout.left_out_in(max(gap.from, row.start), min(gap.to, row.end)) else continue
     if ordered.length > layout.pattern.tolerance {
-      expect listed_under(printed, "Gaps", 0).has(ordered)
+      expect listed_under(printed, "Gaps").has(ordered)
     }
   }
 }
@@ -188,7 +176,7 @@ test "check lists the ordered part of the paint that's taken out, wherever a row
 fn expected_rows(flawed_lines: [FlawedLine]) -> List<Text> {
   var rows = List<Text>()
   for color in Color.all {
-    for line_type in [LineType.broken, :dotted, :solid] {
+    for line_type in [SampleType.broken, :dotted, :solid] {
       layouts = flawed_lines
         .filter(flawed => flawed.color == color and flawed.line_type == line_type)
         .map(flawed => flawed.lay_out())
@@ -221,160 +209,53 @@ test "each length is in the row for its color and line type, on its road and in 
   expect printed_rows(printed, "All roads") == expected_rows(one + other)
 }
 
-fn report_on_passes(passes: [Pass]) -> Text {
-  report_of([road(passes, lines: [Line { name: "0", color: :white }])])
-}
-
-// `lag` is how far a coat is out of step, up to just under a cycle.
-data Recoat { heading: Heading, lag: Percent }
-type Recoats = List<Recoat> where it.size > 0
-
-test "dashes that every coat missed are listed, however the coats are offset" (coats: Recoats) {
-  pattern = sample_patterns[Int(each(LineType.broken, LineType.dotted))]
-  missed = each(1..=4)
-  cycle = pattern.paint + pattern.space
-  lags = coats.map(coat => pick(coat.lag, 0, cycle - 1))
-  printed = report_on_passes(List.filled_by(coats.size, at => {
-    starts = [0, 1, 2 + missed, 3 + missed].map(number => lags[at] + number * cycle)
-    pass_over(coats[at].heading, marks_at(starts, pattern.paint))
-  }))
-
-  // What's owed is the dashes that the uppermost coat missed, and that no other coat reached.
-  ordered = lags.sorted()
-  from = ordered[ordered.size - 1] + cycle + pattern.paint
-  to = ordered[0] + (2 + missed) * cycle
-  owed = List
-    .filled_by(missed, number => from + pattern.space + number * cycle)
-    .map(start => Span { start, end: start + pattern.paint })
-    .filter(dash => dash.end <= to)
-
-  listed = (listed_under(printed, "Gaps", 0), listed_under(printed, "Breaks", 0))
-  if to - from > pattern.max_gap {
-    expect listed == ([], [Listed { from, to, length: to - from }])
-  } else if owed.last() is some(last) {
-    length = owed.size * pattern.paint
-    expect listed == ([Listed { from: owed[0].start, to: last.end, length }], [])
-  } else {
-    expect listed == ([], [])
+// Leaves out the dashes that are missed, but for any that it takes to keep a hole within max_gap.
+fn without_missed(dashes: [Span], is_missed: [Bool], pattern: Pattern) -> List<Span> {
+  var left = List<Span>()
+  for at, dash in dashes {
+    is_needed = left.last() is some(last)
+      and dashes.get(at + 1) is some(next)
+      and next.start - last.end > pattern.max_gap
+    if is_needed or not is_missed[at] { left.push(dash) }
   }
+
+  left
 }
 
-test "patching what's listed leaves no new gap where the first coat restarted out of step" {
-  first_coat = pass_over(:up, broken_at([0, 12_000, 53_000, 65_000, 101_000, 113_000]))
-  expect listed_under(report_on_passes([first_coat]), "Gaps", 0).map(gap => (gap.from, gap.to))
-    == [(24_000, 39_000), (77_000, 92_000)]
+fn has_two_in_a_row(dashes: [Span], pattern: Pattern) -> Bool {
+  for at in 1..dashes.size {
+    errors = [
+      dashes[at - 1].length() - pattern.paint,
+      dashes[at].start - dashes[at - 1].end - pattern.space,
+      dashes[at].length() - pattern.paint,
+    ]
+    if errors.all(error => error.abs() <= pattern.tolerance) { return true }
+  }
 
-  patched =
-    report_on_passes([first_coat, pass_over(:down, broken_at([24_000, 36_000, 77_000, 89_000]))])
-  expect rows_under(patched, "Gaps").is_empty()
-  expect breaks_of(patched) == [(39_000, 53_000)]
+  false
 }
 
-test "a hole in a solid line is a gap from over the tolerance up to max_gap, and then a break" {
-  length = each(50, 51, 20_000, 20_001)
-  hole = Listed { from: 5000, to: 5000 + length, length }
-  printed = report_on_passes([pass_along(:up, [(0, hole.from), (hole.to, hole.to + 5000)])])
-  expect listed_under(printed, "Gaps", 0) == if length is 51 | 20_000 { [hole] } else { [] }
-  expect listed_under(printed, "Breaks", 0) == if length == 20_001 { [hole] } else { [] }
-}
-
-test "a dash whose remains look just like another pattern is read as that, with no gap" {
-  printed = report_on_passes([
-    pass_along(:up, [
-      (0, 3000),
-      (12_000, 15_000),
-      (24_000, 24_600),
-      (26_400, 27_000),
-      (36_000, 39_000),
-      (48_000, 51_000),
-    ]),
-  ])
-  expect rows_under(printed, "Stretches").map(row => row[2]) == ["broken", "dotted", "broken"]
-  expect rows_under(printed, each("Gaps", "Breaks")).is_empty()
-}
-
-fn stretches_of(printed: Str) -> List<Text> {
-  rows_under(printed, "Stretches").map(row => row[2..].join(" "))
-}
-
-fn breaks_of(printed: Str) -> List<(Int, Int)> {
-  listed_under(printed, "Breaks", 0).map(found => (found.from, found.to))
-}
-
-test "a hole in a solid line is listed on both sides of an old dash that shows through" {
-  printed = report_on_passes([
-    pass_over(:up, broken_at([0, 12_000, 24_000, 36_000, 48_000, 60_000, 72_000, 84_000, 96_000])),
-    pass_over(:up, [Span { start: 0, end: 44_000 }, Span { start: 56_000, end: 100_000 }]),
-  ])
-  expect stretches_of(printed) == [
-    "solid 0.000 44.000 44.000 12.000",
-    "broken 48.000 51.000 3.000 0.000",
-    "solid 56.000 100.000 44.000 12.000",
-  ]
-  expect rows_under(printed, "Gaps").is_empty()
-  expect breaks_of(printed) == [(44_000, 48_000), (51_000, 56_000)]
-}
-
-test "a hole between specks is a break if it's longer than every pattern's cycle" {
-  printed = report_on_passes([
-    pass_along(:up, [(0, 200), (12_200, 12_400), (24_425, 24_625), (63_625, 63_825)]),
-  ])
-  expect stretches_of(printed) == ["unrecognized 0.000 63.825 0.800 0.000"]
-  expect rows_under(printed, "Gaps").is_empty()
-  expect breaks_of(printed) == [(12_400, 24_425), (24_625, 63_625)]
-}
-
-test "all that's bare in a solid line is listed, wherever one old dash lies in the hole" (
-  below: Percent,
-  above: Percent,
+test "dashes within the tolerance keep their type when whole ones are missed" (
+  solid: Length,
+  shapes: [Shape; 2],
+  heading: Heading,
+  below: List<(Dash, Bool)>,
+  pair: [Dash; 2],
+  above: List<(Dash, Bool)>,
 ) {
-  dashed = sample_patterns[Int(each(LineType.broken, LineType.dotted))]
-  cycle = dashed.paint + dashed.space
-  old_dashes = marks_at(List.filled_by(21, at => at * cycle), dashed.paint)
-  showing = old_dashes[10]
-  from = showing.start - pick(below, 0, dashed.space)
-  to = showing.end + pick(above, 0, dashed.space)
-  printed = report_on_passes([
-    pass_over(:up, old_dashes),
-    pass_over(:down, [Span { start: 0, end: from }, Span { start: to, end: 21 * cycle }]),
-  ])
+  known = accepted_patterns(solid, shapes)
+  pattern = known[each(1..known.size)]
+  fates = below + pair.map(dash => (dash, false)) + above
 
-  listed = listed_under(printed, "Gaps", 0) + listed_under(printed, "Breaks", 0)
-  bare = [(from, Int(showing.start)), (Int(showing.end), to)]
-  expect listed.map(found => (found.from, found.to))
-    == bare.filter(((start, end)) => end - start > sample_patterns[Int(LineType.solid)].tolerance)
-}
+  // A worn wheel puts everything off the same way.
+  wear: Slip? = each(none, -1, 1)
+  slips =
+    fates.map(((dash, _)) => Dash { paint: wear else dash.paint, space: wear else dash.space })
+  run = Run { lead: 0, first_two: [slips[0], slips[1]], others: slips[2..] }
+  whole_line = FlawlessCoat { heading, runs: [run] }.lay_out(pattern)[0]
+  dashes = without_missed(whole_line, fates.map(fate => fate.1), pattern)
+  if known.any(other => other != pattern and has_two_in_a_row(dashes, other)) { return }
 
-test "a coat's own hole counts only where its known dash makes that end of the mark" {
-  (touch_up, hole) = each((15_000, (18_000, 34_000)), (31_000, (15_000, 31_000)))
-  printed = report_on_passes([
-    pass_over(:up, broken_at([0, 12_000, 34_000, 46_000])),
-    pass_over(:up, broken_at([touch_up])),
-  ])
-  expect stretches_of(printed) == ["broken 0.000 49.000 15.000 0.000"]
-  expect rows_under(printed, "Gaps").is_empty()
-  expect breaks_of(printed) == [hole]
-}
-
-test "where several coats make one end, the longest of their holes counts, in any order" {
-  passes = [
-    pass_over(:up, broken_at([8000, 20_000, 44_000, 56_000])),
-    pass_over(:up, broken_at([0, 12_000, 39_000, 51_000])),
-    pass_over(:up, broken_at([8000, 20_000, 39_000, 51_000])),
-  ]
-  order = each([0, 1, 2], [0, 2, 1], [1, 0, 2], [1, 2, 0], [2, 0, 1], [2, 1, 0])
-  printed = report_on_passes(order.map(at => passes[at]))
-  expect stretches_of(printed) == ["broken 0.000 59.000 24.000 12.000"]
-  expect listed_under(printed, "Gaps", 0) == [Listed { from: 32_000, to: 35_000, length: 3000 }]
-  expect breaks_of(printed).is_empty()
-}
-
-test "a coat's own hole lies between dashes of one pattern" {
-  printed = report_on_passes([
-    pass_along(:up, [(8000, 11_000), (20_000, 23_000), (47_000, 47_600), (49_400, 50_000)]),
-    pass_over(:up, broken_at([0, 12_000, 36_000])),
-  ])
-  expect stretches_of(printed)
-    == ["broken 0.000 39.000 15.000 0.000", "dotted 47.000 50.000 1.200 0.000"]
-  expect rows_under(printed, each("Gaps", "Breaks")).is_empty()
+  printed = report_on([pass_over(heading, dashes)], known)
+  expect rows_under(printed, "Stretches").map(row => row[2]) == [pattern.name]
 }

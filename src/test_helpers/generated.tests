@@ -1,9 +1,21 @@
 // The paint and the patterns that tests can take as generated parameters.
-import ./fixtures { pass_over }
+import ./fixtures { pass_over, sample_patterns }
 import ../log { Heading, Pass }
 import ../paint { Span }
 import ../patterns { Pattern }
 import ../samples
+
+// Picks a length from a range, from 0 for the least to 100 for the most.
+pub type Percent = Int where 0 <= it <= 100
+
+pub fn pick(percent: Percent, least: Int, most: Int) -> Int {
+  least + (most - least) * percent / 100
+}
+
+// The sample's patterns, in their order.
+pub type SampleType = solid | broken | dotted
+
+pub fn SampleType.pattern(self) -> Pattern { sample_patterns[Int(self)] }
 
 // A mark and the hole after it. Their lengths are near those of the patterns in drawing.tests.
 pub table Stride | paint: Int | bare: Int {

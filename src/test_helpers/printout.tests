@@ -33,3 +33,24 @@ pub fn rows_under(printed: Str, title: Str) -> List<List<Text>> {
 pub fn millimeters(cell: Str) -> Int {
   cell.replace(".", "").to_int() else panic("{cell} isn't a length")
 }
+
+// Returns each row of the stretches, without its line and color.
+pub fn stretches_of(printed: Str) -> List<Text> {
+  rows_under(printed, "Stretches").map(row => row[2..].join(" "))
+}
+
+// A row of the gaps or the breaks.
+pub data Listed { from: Int, to: Int, length: Int }
+
+// Returns the gaps or the breaks of every line, or of just the one that's named.
+pub fn listed_under(printed: Str, title: Str, line: Str? = none) -> List<Listed> {
+  rows_under(printed, title).filter(row => line is none or line == row[0]).map(row => {
+    [from, to, length] = row.last_items(3).map(cell => millimeters(cell)) else panic("a short row")
+    Listed { from, to, length }
+  })
+}
+
+// Returns where each of the gaps or the breaks begins and ends.
+pub fn ends_under(printed: Str, title: Str) -> List<(Int, Int)> {
+  listed_under(printed, title).map(listed => (listed.from, listed.to))
+}

@@ -1,6 +1,42 @@
-// The owner's cases for flawed dashes, with all that `report` prints. Paint is in millimeters.
-import ./test_helpers/fixtures { broken_at, marks_at, pass_over, road, warning_patterns }
-import ./test_helpers/printout { report_of }
+// Cases of lines that lack some of their paint, which is given in millimeters. A case that's about
+// what a second coat does goes in repainting_cases.tests.
+import ./test_helpers/fixtures {
+  broken_at, marks_at, pass_along, pass_over, road, warning_patterns,
+}
+import ./test_helpers/printout {
+  Listed, ends_under, listed_under, report_of, report_on, rows_under, stretches_of,
+}
+
+test "a hole in a solid line is a gap from over the tolerance up to max_gap, and then a break" {
+  length = each(50, 51, 20_000, 20_001)
+  hole = Listed { from: 5000, to: 5000 + length, length }
+  printed = report_on([pass_along(:up, [(0, hole.from), (hole.to, hole.to + 5000)])])
+  expect listed_under(printed, "Gaps") == if length is 51 | 20_000 { [hole] } else { [] }
+  expect listed_under(printed, "Breaks") == if length == 20_001 { [hole] } else { [] }
+}
+
+test "a dash whose remains look just like another pattern is read as that, with no gap" {
+  printed = report_on([
+    pass_along(:up, [
+      (0, 3000),
+      (12_000, 15_000),
+      (24_000, 24_600),
+      (26_400, 27_000),
+      (36_000, 39_000),
+      (48_000, 51_000),
+    ]),
+  ])
+  expect rows_under(printed, "Stretches").map(row => row[2]) == ["broken", "dotted", "broken"]
+  expect rows_under(printed, each("Gaps", "Breaks")).is_empty()
+}
+
+test "a hole between specks is a break if it's longer than every pattern's cycle" {
+  printed =
+    report_on([pass_along(:up, [(0, 200), (12_200, 12_400), (24_425, 24_625), (63_625, 63_825)])])
+  expect stretches_of(printed) == ["unrecognized 0.000 63.825 0.800 0.000"]
+  expect rows_under(printed, "Gaps").is_empty()
+  expect ends_under(printed, "Breaks") == [(12_400, 24_425), (24_625, 63_625)]
+}
 
 test "a lone dash that's long enough to be solid is still a dash when the spaces are a little off" {
   roads = [road([pass_over(:up, marks_at([0, 9100, 27_300, 45_500, 63_700, 72_800], 6000))])]
@@ -120,50 +156,6 @@ test "a lone dash joins its line if each missing dash and space is within the to
     """
 }
 
-test "a second coat's long piece leaves a dash a dash, unless it's long enough to be solid" {
-  passes = [
-    pass_over(:up, broken_at([0, 12_000, 24_000, 36_000, 48_000])),
-    pass_over(:up, marks_at([1900, 13_900, 25_900, 37_900, 49_900], 3200)),
-    pass_over(:up, broken_at([0, 12_000, 24_000]), line: 1),
-    pass_over(:up, marks_at([24_000], 4975), line: 1),
-    pass_over(:up, broken_at([0, 12_000, 24_000]), line: 2),
-    pass_over(:up, marks_at([24_000], 5000), line: 2),
-  ]
-  expect report_of([road(passes)]) == """
-    == R (meters) ==
-
-    Quantities
-      color   type    billed  repeated
-      white   broken  16.975     3.000
-      white   solid    5.000     3.000
-      yellow  broken  25.500     5.500
-      47.475 billed + 11.500 repeated = 58.975 sprayed
-
-    Stretches
-      line    color   type      from      to  billed  repeated
-      center  yellow  broken   0.000  53.100  25.500     5.500
-      lane    white   broken   0.000  28.975  10.975     3.000
-      edge    white   broken   0.000  15.000   6.000     0.000
-      edge    white   solid   24.000  29.000   5.000     3.000
-
-    Gaps that need another pass: none
-
-    Breaks to check against the plan: none
-
-    Passes placed
-      job  pass  heading  by wheel  sprayed
-      J    1     up         15.000   15.000
-      J    2     up         16.000   16.000
-      J    3     up          9.000    9.000
-      J    4     up          4.975    4.975
-      J    5     up          9.000    9.000
-      J    6     up          5.000    5.000
-
-    Passes not placed or billed: none
-
-    """
-}
-
 test "a hole with no gap is a break if it's longer than one and a half spaces" {
   passes = [
     pass_over(:up, broken_at([0, 12_000, 24_000, 36_000, 60_000, 72_000, 84_000])),
@@ -171,7 +163,7 @@ test "a hole with no gap is a break if it's longer than one and a half spaces" {
     pass_over(:up, broken_at([0, 12_000, 28_500, 40_500]), line: 1),
     pass_over(:up, broken_at([0, 12_000, 28_525, 40_525]), line: 2),
   ]
-  expect report_of([road(passes)]) == """
+  expect report_on(passes) == """
     == R (meters) ==
 
     Quantities
@@ -199,39 +191,6 @@ test "a hole with no gap is a break if it's longer than one and a half spaces" {
       J    2     up         12.000   12.000
       J    3     up         12.000   12.000
       J    4     up         12.000   12.000
-
-    Passes not placed or billed: none
-
-    """
-}
-
-test "a long dash that two coats missed is a break where they're too far out of step for a gap" {
-  passes = [
-    pass_over(:up, marks_at([0, 9000, 18_000, 36_000, 45_000, 54_000], 6000)),
-    pass_over(:up, marks_at([3100, 12_100, 21_100, 39_100, 48_100, 57_100], 6000)),
-  ]
-  expect report_of([road(passes)], warning_patterns) == """
-    == R (meters) ==
-
-    Quantities
-      color   type     billed  repeated
-      yellow  warning  54.200    17.800
-      54.200 billed + 17.800 repeated = 72.000 sprayed
-
-    Stretches
-      line    color   type      from      to  billed  repeated
-      center  yellow  warning  0.000  63.100  54.200    17.800
-
-    Gaps that need another pass: none
-
-    Breaks to check against the plan
-      line    color     from      to  length
-      center  yellow  27.100  36.000   8.900
-
-    Passes placed
-      job  pass  heading  by wheel  sprayed
-      J    1     up         36.000   36.000
-      J    2     up         36.000   36.000
 
     Passes not placed or billed: none
 
