@@ -2,8 +2,10 @@
 import server/scenarios {
   CommandResult, check_all_or_nothing, read_file, read_file_bytes, run_command, write_file,
 }
-import ./test_helpers/fixtures { broken_from, edge, log_of, marks_at, pass_over, road }
-import ./log { Assignment, Pass, Road }
+import ./test_helpers/fixtures {
+  broken_from, edge, log_of, lost, marks_at, pass_along, pass_over, road,
+}
+import ./log { Assignment, Heading, Line, Pass, Road }
 import ./paint { Span }
 
 fn with_tool(scene: fn()) {
@@ -75,6 +77,59 @@ test "sprays lists what was placed, and apart from it what wasn't" with scenario
   })
 }
 
+test "sprays allows for setbacks, backing up and new calibrations" with scenarios {
+  with_tool(() => {
+    backing = Pass {
+      heading: :up,
+      calibration: 25_000_000,
+      events: [
+        :assign(0, Assignment { line: 0, setback: 1024 }),
+        :marker(1),
+        :open(0),
+        :roll(240),
+        :calibrate(1),
+        :roll(-1_500_000_000),
+      ],
+    }
+
+    recalibrated = Pass {
+      ..backing,
+      heading: :down,
+      events: [
+        :assign(0, Assignment { line: 1, setback: 1024 }),
+        :marker(1),
+        :roll(320),
+        :open(0),
+        :roll(120),
+        :calibrate(16_777_216),
+        :roll(100),
+      ],
+    }
+
+    passes = [backing, recalibrated, lost(pass_along(:up, [(0, 2500)]))]
+    lines = [Line { name: "curb", color: :red }, Line { name: "bay", color: :blue }]
+    write_file("log", log_of([
+      road(passes, "Route 9", lines, "Monday", Map.of_pairs([(1, 10_000)])),
+    ]))
+    expect run_command("sprays log") == CommandResult {
+      stdout: """
+        == Route 9 (meters) ==
+
+        Sprays
+          job     pass  heading  line  color    from      to  length
+          Monday  1     up       curb  red     8.976  14.976   6.000
+          Monday  1     up       curb  red    13.476  14.976   1.500
+          Monday  2     down     bay   blue   -1.654   3.024   4.678
+
+        Passes not placed or billed
+          job     pass  heading  reason                by wheel
+          Monday  3     up       no known road marker     2.500
+
+        """,
+    }
+  })
+}
+
 test "a log that's missing or wrong prints only the reason" with scenarios {
   with_tool(() => {
     expect run_command("sprays log")
@@ -87,6 +142,87 @@ test "a log that's missing or wrong prints only the reason" with scenarios {
     write_file("log", edge_log([Pass { heading: :up, calibration: 1, events: [:open(3)] }]))
     reason = "A7, job Monday, pass 1, event 1: a gun opens before it's assigned"
     expect run_command("sprays log")
+      == CommandResult { exit_code: 1, stderr: "stripes: log: {reason}\n" }
+  })
+}
+
+// The log of a road whose two markers are 72 m apart.
+fn route_9_log(passes: [Pass]) -> List<u8> {
+  log_of([road(passes, "Route 9", [edge], "Monday", Map.of_pairs([(1, 0), (2, 72_000)]))])
+}
+
+// Paints from one of those markers to the other, at 25 mm a pulse.
+fn marker_to_marker(heading: Heading, pulses: i32 = 2880) -> Pass {
+  (first, last) = if heading == :up { (u16(1), u16(2)) } else { (2, 1) }
+  Pass {
+    heading,
+    calibration: 25_000_000,
+    events: [
+      :assign(0, Assignment { line: 0 }),
+      :marker(first),
+      :open(0),
+      :roll(pulses),
+      :marker(last),
+    ],
+  }
+}
+
+test "a wheel that's a little off is scaled, and one that's far off is set aside" with scenarios {
+  with_tool(() => {
+    passes = [
+      marker_to_marker(:up, 2979),
+      marker_to_marker(:down, 2840),
+      marker_to_marker(:up, 2980),
+    ]
+    write_file("log", route_9_log(passes))
+    write_file("patterns", samples.patterns)
+    expect run_command("report log -p patterns") == CommandResult {
+      stdout: """
+        == Route 9 (meters) ==
+
+        Quantities
+          color  type   billed  repeated
+          white  solid  72.000    72.000
+          72.000 billed + 72.000 repeated = 144.000 sprayed
+
+        Stretches
+          line  color  type    from      to  billed  repeated
+          edge  white  solid  0.000  72.000  72.000    72.000
+
+        Gaps that need another pass: none
+
+        Breaks to check against the plan: none
+
+        Passes placed
+          job     pass  heading  by wheel  sprayed
+          Monday  1     up         74.475   72.000
+          Monday  2     down       71.000   72.000
+
+        Passes not placed or billed
+          job     pass  heading  reason                                          by wheel
+          Monday  3     up       its markers disagree with its wheel or heading    74.500
+
+        """,
+    }
+  })
+}
+
+test "no bill is made from a log with a changed byte or one impossible event" with scenarios {
+  with_tool(() => {
+    sound = marker_to_marker(:up)
+    (log, reason) = each(
+      (
+        route_9_log([sound]).replace("Route 9", "Route 8"),
+        "byte 82: the checksum is wrong, so the log is damaged or cut short",
+      ),
+      (
+        route_9_log([sound, Pass { ..sound, events: [:close(0)] }]),
+        "Route 9, job Monday, pass 2, event 1: a gun closes while it's closed",
+      ),
+    )
+    write_file("log", log)
+    write_file("patterns", samples.patterns)
+    expect run_command("report log -p patterns")
       == CommandResult { exit_code: 1, stderr: "stripes: log: {reason}\n" }
   })
 }
@@ -305,6 +441,40 @@ test "blank rows and unused columns are ignored in the plan and the patterns" wi
         Paint that differs from the plan: none
 
         Gaps that need another pass: none
+
+        Passes not placed or billed: none
+
+        """,
+    }
+  })
+}
+
+test "a row that has text only in an unused column is ignored" with scenarios {
+  with_tool(() => {
+    write_file("log", route_9_log([marker_to_marker(:up)]))
+    write_file("patterns", samples.patterns)
+    write_file(
+      "plan.csv",
+      "road,line,type,from_m,to_m,note\n,,,,,night work only\nRoute 9,edge,solid,0,80,\n",
+    )
+    expect run_command(check_command) == CommandResult {
+      stdout: """
+        == Route 9 (meters) ==
+
+        Quantities
+          color  type   as planned  wrong type  unplanned
+          white  solid      72.000       0.000      0.000
+          72.000 as planned + 0.000 wrong type + 0.000 unplanned = 72.000 billed
+
+        Plan
+          line  color  type    from      to  as planned  wrong type
+          edge  white  solid  0.000  80.000      72.000       0.000
+
+        Paint that differs from the plan: none
+
+        Gaps that need another pass
+          line  color  type     from      to  to paint
+          edge  white  solid  72.000  80.000     8.000
 
         Passes not placed or billed: none
 

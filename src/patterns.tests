@@ -52,4 +52,6 @@ test "dashed patterns have to differ in the dash or the space by more than both 
   expect refusal(first + each("b,dashed,34,90,1,400", "b,dashed,30,86,1,400")) == "accepted"
   expect refusal(first + each("b,dashed,30,90,2,400", "b,dashed,33,87,1,400"))
     .starts_with("the same dashes and spaces would fit both a and b")
+  expect refusal("broken,dashed,3000,9000,150,40000\nskip,dashed,3300,9300,150,40000")
+    .starts_with("the same dashes and spaces would fit both broken and skip")
 }
