@@ -7,31 +7,39 @@ import ./patterns { Pattern }
 import ./stretches { Stretch }
 
 // Bare road that needs another pass. `missing` leaves out any spaces between the dashes to paint.
-// Each of those dashes ends a whole number of cycles above `anchor`.
-pub data Gap { span: Span, missing: Int, anchor: Position }
+pub data Gap { span: Span, missing: Int, lacks: Lacking }
 
-// Returns the paint that a gap of this pattern lacks in a piece of road, or none if there's none.
-pub fn Gap.part_in(self, piece: Span, pattern: Pattern) -> Gap? {
-  claim if result is some(part) { piece.holds(part.span) and @span.holds(part.span) }
+pub type Lacking =
+  | solid_line
+  | dashes(anchor: Position)  // Each dash ends a whole number of cycles above `anchor`.
 
-  (start, end) = (max(@span.start, piece.start), min(@span.end, piece.end))
-  if start >= end { return none }
-
-  first = (start - @anchor).floor_div(pattern.cycle()) + 1
-  last = (end + pattern.paint - @anchor).ceil_div(pattern.cycle()) - 1
-  if first > last { return none }
-
-  gap_of_dashes(pattern, Span { start, end }, @anchor, first, last)
+fn solid_gap(bare: Span) -> Gap {
+  Gap { span: bare, missing: bare.length(), lacks: :solid_line }
 }
 
 // Dash n ends n cycles above `anchor`. The first and the last must each have some part in `bare`.
-fn gap_of_dashes(pattern: Pattern, bare: Span, anchor: Position, first: Int, last: Int) -> Gap {
+fn dashed_gap(pattern: Pattern, bare: Span, anchor: Position, first: Int, last: Int) -> Gap {
   span = Span {
     start: max(bare.start, anchor + first * pattern.cycle() - pattern.paint),
     end: min(bare.end, anchor + last * pattern.cycle()),
   }
 
-  Gap { span, missing: span.length() - (last - first) * pattern.space, anchor }
+  Gap { span, missing: span.length() - (last - first) * pattern.space, lacks: :dashes(anchor) }
+}
+
+// Returns the paint that a gap of this pattern lacks within `bounds`, or none if there's none.
+pub fn Gap.part_in(self, bounds: Span, pattern: Pattern) -> Gap? {
+  claim if result is some(part) { bounds.holds(part.span) and @span.holds(part.span) }
+
+  bare = try @span.overlap(bounds)
+  match @lacks {
+    :solid_line => solid_gap(bare)
+    :dashes(anchor) => {
+      first = (bare.start - anchor).floor_div(pattern.cycle()) + 1
+      last = (bare.end + pattern.paint - anchor).ceil_div(pattern.cycle()) - 1
+      if first <= last { dashed_gap(pattern, bare, anchor, first, last) } else { none }
+    }
+  }
 }
 
 // Returns the gaps inside a stretch, with at most one for each hole between its marks.
@@ -80,7 +88,7 @@ fn gaps_by_hole(stretch: Stretch) -> List<Gap?> {
     hole = Span { start: marks[at - 1].span.end, end: marks[at].span.start }
     if hole.length() <= pattern.tolerance { continue }
     gaps[at - 1] = match pattern.kind {
-      :solid => Gap { span: hole, missing: hole.length(), anchor: hole.start }
+      :solid => solid_gap(hole)
       :dashed => {
         around = opening else panic("a stretch begins with a good mark")
         missing_dashes(pattern, hole, around)
@@ -140,7 +148,7 @@ fn missing_dashes(pattern: Pattern, hole: Span, opening: Opening) -> Gap? {
     is_owed(pattern, extent, opening, first) and is_owed(pattern, extent, opening, last)
   }
 
-  gap_of_dashes(pattern, hole, opening.start, first, last)
+  dashed_gap(pattern, hole, opening.start, first, last)
 }
 
 // Takes all of a line's stretches, and returns its breaks in order of position.

@@ -129,7 +129,7 @@ test "the missing dashes are those that a walk along the pattern finds" (
   expected = bare_parts.last().map(last => Gap {
     span: Span { start: bare_parts[0].start, end: last.end },
     missing: bare_parts.sum(part => part.length()),
-    anchor: 0,
+    lacks: :dashes(0),
   })
 
   expect missing_dashes(pattern, hole, Opening { start: 0, room: after.start }) == expected

@@ -76,7 +76,7 @@ spec fn is_dashed_gap(gap: Gap?, pattern: Pattern, hole: Extent, opening: Openin
       and found.span.start == bare_part(pattern, hole, opening, first).start
       and found.span.end == bare_part(pattern, hole, opening, last).end
       and found.missing == found.span.end - found.span.start - (last - first) * pattern.space
-      and found.anchor == opening.start
+      and found.lacks == :dashes(opening.start)
   }
 }
 
@@ -96,6 +96,7 @@ spec fn is_due(gap: Gap?, stretch: Stretch, at: Int) -> Bool {
     and found.span.start == hole.start
     and found.span.end == hole.end
     and found.missing == hole.end - hole.start
+    and found.lacks == :solid_line
 }
 
 // The gaps are what's due for each hole among the first `count` marks, in order, and no more.

@@ -31,6 +31,12 @@ pub fn Span.length(self) -> Int { @end - @start }
 
 pub fn Span.holds(self, inner: Span) -> Bool { @start <= inner.start and inner.end <= @end }
 
+// Returns the road that's in both spans, if there's any.
+pub fn Span.overlap(self, other: Span) -> Span? {
+  (start, end) = (max(@start, other.start), min(@end, other.end))
+  if start < end { Span { start, end } } else { none }
+}
+
 pub spec fn Span.covers(self, millimeter: Int) -> Bool { @start <= millimeter < @end }
 
 // An unbroken piece of paint. `repeated` is the length of all its coats after the first.

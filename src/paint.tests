@@ -10,6 +10,11 @@ test "a span is the same from either end" {
   expect Span.between(7, 7) is none
 }
 
+test "spans that only touch have no overlap" {
+  expect span(0, 10).overlap(span(4, 20)) == span(4, 10)
+  expect span(0, 10).overlap(span(10, 20)) is none
+}
+
 test "sprays that overlap or touch make one mark" {
   expect merge([]).is_empty()
   expect merge([span(5, 20), span(0, 10)]) == [mark(0, 20, 5)]
