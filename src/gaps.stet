@@ -42,40 +42,41 @@ pub fn Gap.part_in(self, bounds: Span, pattern: Pattern) -> Gap? {
   }
 }
 
-// Returns the gaps inside a stretch, with at most one for each hole between its marks.
-pub fn gaps_in(stretch: Stretch) -> List<Gap> {
-  // A gap lies wholly between two neighboring marks, and never in a good space.
-  claim every gap in result { is_in_a_bad_hole(stretch, gap.span) }
+// A whole run of bare road. `pattern` is that of the stretch that it's inside, so there's none if
+// that's unrecognized, or if the hole is outside every stretch.
+pub data Hole { span: Span, pattern: read Pattern? = none, gap: Gap? = none }
 
-  // All the paint that's owed is listed, and nothing else is.
-  claim are_due(result, stretch, stretch.marks.size)
-
-  gaps_by_hole(stretch).filter_map(gap => gap)
-}
-
-// Returns the gap, if there is one, in each hole of a stretch in turn.
-fn gaps_by_hole(stretch: Stretch) -> List<Gap?> {
+// Returns the hole between each mark of a stretch and the next, in order.
+pub fn holes_in(stretch: Stretch) -> List<Hole> {
   claim result.size == stretch.marks.size - 1
-  claim every at, gap in result { is_due(gap, stretch, at + 1) }
-  claim every found in result {
-    if found is some(gap) { is_in_a_bad_hole(stretch, gap.span) }
+  claim every at, hole in result { hole.is_below(stretch, at + 1) }
+  claim every at, hole in result { is_due(hole.gap, stretch, at + 1) }
+  claim every hole in result {
+    if hole.gap is some(gap) { is_in_a_bad_hole(stretch, gap.span) }
   }
 
   marks = stretch.marks
-  var gaps = List<Gap?>.filled(marks.size - 1, none), opening: Opening? = none
-  pattern = stretch.pattern else return gaps
+  var holes = List<Hole>(), opening: Opening? = none
+  holes.reserve(marks.size - 1)
   spec var below = 0
   spec var above = 0
   for at in 1..marks.size {
+    invariant holes.size == at - 1
+
     // Each hole so far has its gap, if one is due.
-    invariant every index, gap in gaps {
-      if index + 1 < at { is_due(gap, stretch, index + 1) } else { gap is none }
-    }
+    invariant every index, hole in holes { is_due(hole.gap, stretch, index + 1) }
 
     invariant if opening is some(found) {
-      pattern.kind == :dashed
+      stretch.pattern is some(pattern)
+        and pattern.kind == :dashed
         and are_around(stretch, below, at - 1, above)
         and found == opening_of(pattern, stretch, below, above)
+    }
+
+    span = Span { start: marks[at - 1].span.end, end: marks[at].span.start }
+    pattern = stretch.pattern else {
+      holes.push(Hole { span })
+      continue
     }
 
     if pattern.kind == :dashed and stretch.is_good[at - 1] {
@@ -85,18 +86,21 @@ fn gaps_by_hole(stretch: Stretch) -> List<Gap?> {
       spec above = at + flawed_count
     }
 
-    hole = Span { start: marks[at - 1].span.end, end: marks[at].span.start }
-    if hole.length() <= pattern.tolerance { continue }
-    gaps[at - 1] = match pattern.kind {
-      :solid => solid_gap(hole)
-      :dashed => {
-        around = opening else panic("a stretch begins with a good mark")
-        missing_dashes(pattern, hole, around)
-      }
-    }
+    holes.push(Hole { span, pattern, gap: gap_in(span, pattern, opening) })
   }
 
-  gaps
+  holes
+}
+
+// A hole between dashes comes with the opening that it's in.
+fn gap_in(hole: Span, pattern: Pattern, opening: Opening?) -> Gap? {
+  if hole.length() <= pattern.tolerance { return none }
+
+  match pattern.kind {
+    :solid => solid_gap(hole)
+    :dashed =>
+      missing_dashes(pattern, hole, opening else panic("a stretch begins with a good mark"))
+  }
 }
 
 // The room for missing dashes above a good mark, which ends at `start`.
@@ -151,6 +155,19 @@ fn missing_dashes(pattern: Pattern, hole: Span, opening: Opening) -> Gap? {
   dashed_gap(pattern, hole, opening.start, first, last)
 }
 
+// Returns the gaps inside a stretch, with at most one for each hole between its marks.
+pub fn gaps_in(stretch: Stretch) -> List<Gap> {
+  // A gap lies wholly between two neighboring marks, and never in a good space.
+  claim every gap in result { is_in_a_bad_hole(stretch, gap.span) }
+
+  // All the paint that's owed is listed, and nothing else is.
+  claim are_due(result, stretch, stretch.marks.size)
+
+  holes = holes_in(stretch)
+  proof gaps_of_holes_are_due(holes, stretch)
+  holes.filter_map(hole => hole.gap)
+}
+
 // Takes all of a line's stretches, and returns its breaks in order of position.
 pub fn breaks_in(line: [Stretch], known: [Pattern]) -> List<Span> {
   // Every hole that's a break is listed, and nothing else is.
@@ -173,24 +190,18 @@ pub fn breaks_in(line: [Stretch], known: [Pattern]) -> List<Span> {
   breaks
 }
 
-// A hole that has no gap is a break if it's too long to pass for a space.
 fn breaks_inside(stretch: Stretch, known: [Pattern]) -> List<Span> {
   claim every span: Span { result.has(span) == is_break_inside(span, stretch, known) }
 
-  gaps = gaps_by_hole(stretch)
-  var breaks = List<Span>()
-  for at in 1..stretch.marks.size {
-    hole = Span { start: stretch.marks[at - 1].span.end, end: stretch.marks[at].span.start }
-    is_too_long = if stretch.pattern is some(own) {
-      own.kind == :dashed and 2 * hole.length() > 3 * own.space
-    } else {
-      known.all(pattern => hole.length() > pattern.cycle())
-    }
+  holes_in(stretch).filter_map(hole => if hole.is_break(known) { hole.span } else { none })
+}
 
-    if is_too_long and gaps[at - 1] is none { breaks.push(hole) }
-  }
+// Inside a stretch, a hole that has no gap is a break if it's too long for a space.
+fn Hole.is_break(self, known: [Pattern]) -> Bool {
+  if @gap is not none { return false }
 
-  breaks
+  own = @pattern else return known.all(pattern => @span.length() > pattern.cycle())
+  own.kind == :dashed and 2 * @span.length() > 3 * own.space
 }
 
 // Returns the bare road between two neighboring stretches, if it's more than either one allows.

@@ -155,6 +155,10 @@ spec fn is_hole_below(span: Span, stretch: Stretch, at: Int) -> Bool {
   hole_below(stretch, at) == Extent { start: span.start, end: span.end }
 }
 
+pub spec fn Hole.is_below(self, stretch: Stretch, at: Int) -> Bool {
+  is_hole_below(@span, stretch, at) and @pattern == stretch.pattern
+}
+
 pub spec fn is_bare(span: Span, sprays: [Span]) -> Bool {
   every millimeter: Int {
     if span.covers(millimeter) { not paint.is_sprayed(sprays, millimeter) }

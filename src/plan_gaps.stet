@@ -2,9 +2,8 @@
 part proofs/plan_gaps
 
 import ./bill { PaintedLine }
-import ./gaps { Gap, are_apart, end_of, has_marks_apart, start_of }
+import ./gaps { Hole, are_apart, end_of, has_marks_apart, start_of }
 import ./paint { Position, Span, farthest }
-import ./patterns { Pattern }
 import ./plan { Order }
 import ./stretches { Stretch }
 
@@ -43,7 +42,7 @@ pub fn gaps_on(line: [Stretch], orders: [Order]) -> List<PlannedGap> {
   }
 
   var found = List<PlannedGap>()
-  for hole in holes_in(line) {
+  for hole in holes_on(line) {
     first = orders.partition_point(order => order.span.end <= hole.span.start)
     for order in orders[first..] {
       if order.span.start >= hole.span.end { break }
@@ -54,92 +53,54 @@ pub fn gaps_on(line: [Stretch], orders: [Order]) -> List<PlannedGap> {
   found
 }
 
-// A whole run of bare road.
-data Hole { span: Span, reported: Reported }
-
-// What the report makes of a hole.
-type Reported =
-  | gap(Pattern, Gap)
-  | space    // It's inside a dashed stretch, and has no gap.
-  | nothing  // This includes a break.
-
 // Returns all of a line's bare road, including what's before its first paint and after its last.
-fn holes_in(line: [Stretch]) -> List<Hole> {
+fn holes_on(line: [Stretch]) -> List<Hole> {
   claim if are_apart(line) {
-    every hole in result, stretch in line { hole.is_true_to(stretch) }
+    every hole in result, stretch in line { is_true_to(hole, stretch) }
   }
 
   var holes = List<Hole>(), start: Position = -farthest
   for at, stretch in line {
     invariant start == if at == 0 { -farthest } else { end_of(line[at - 1]) }
     invariant if are_apart(line) {
-      every hole in holes, other in line { hole.is_true_to(other) }
+      every hole in holes, other in line { is_true_to(hole, other) }
     }
 
-    holes.push(Hole { span: Span { start, end: stretch.span().start }, reported: :nothing })
-    holes.append(holes_inside(stretch))
+    holes.push(Hole { span: Span { start, end: stretch.span().start } })
+    holes.append(gaps.holes_in(stretch))
     start = stretch.span().end
   }
 
-  holes.push(Hole { span: Span { start, end: farthest }, reported: :nothing })
+  holes.push(Hole { span: Span { start, end: farthest } })
   holes
 }
 
-fn holes_inside(stretch: Stretch) -> List<Hole> {
-  claim if has_marks_apart(stretch) {
-    every hole in result {
-      hole.is_true_to(stretch)
-        and start_of(stretch) <= hole.span.start
-        and hole.span.end <= end_of(stretch)
-    }
-  }
+// The hole is inside a dashed stretch and lacks no dash, even if it's long enough to be a break.
+fn passes_for_a_space(hole: Hole) -> Bool { hole.pattern?.kind == :dashed and hole.gap is none }
 
-  listed = gaps.gaps_in(stretch)
-  var holes = List<Hole>()
-  for at in 1..stretch.marks.size {
-    span = Span { start: stretch.marks[at - 1].span.end, end: stretch.marks[at].span.start }
-    holes.push(Hole { span, reported: reported_in(span, stretch.pattern, listed) })
-  }
-
-  holes
-}
-
-// Takes a hole inside a stretch, with that stretch's pattern and gaps.
-fn reported_in(hole: Span, painted: Pattern?, listed: [Gap]) -> Reported {
-  pattern = painted else return :nothing
-  next = listed.partition_point(gap => gap.span.start < hole.start)
-  if listed.get(next) is some(gap) and hole.holds(gap.span) { return :gap(pattern, gap) }
-
-  if pattern.kind == :dashed { :space } else { :nothing }
-}
-
-// Judges the piece of a hole that's in an order. The first rule that applies decides.
+// Judges the part of a hole that's in an order. The first rule that applies decides.
 fn gap_in(hole: Hole, order: Order) -> PlannedGap? {
   pattern = order.pattern
-  piece = Span {
-    start: max(hole.span.start, order.span.start),
-    end: min(hole.span.end, order.span.end),
-  }
-
-  is_whole_row = piece == order.span
-  if hole.reported is :gap(painted, gap)
-      and painted == pattern
-      and gap.part_in(piece, pattern) is some(part)
+  bare = try hole.span.overlap(order.span)
+  if hole.gap is some(gap)
+      and hole.pattern == pattern
+      and gap.part_in(bare, pattern) is some(part)
       and part.missing > pattern.tolerance {
     return PlannedGap { line_type: pattern.name, span: part.span, missing: part.missing }
   }
 
-  if hole.reported is :space and not is_whole_row { return none }
+  is_whole_order = bare == order.span
+  if passes_for_a_space(hole) and not is_whole_order { return none }
 
   missing = match pattern.kind {
-    :solid => if piece.length() > pattern.tolerance { piece.length() } else { 0 }
+    :solid => if bare.length() > pattern.tolerance { bare.length() } else { 0 }
     :dashed => {
-      room = piece.length() + pattern.tolerance + if is_whole_row { pattern.space } else { 0 }
-      min(room / pattern.cycle() * pattern.paint, piece.length())
+      room = bare.length() + pattern.tolerance + if is_whole_order { pattern.space } else { 0 }
+      min(room / pattern.cycle() * pattern.paint, bare.length())
     }
   }
 
-  if missing > 0 { PlannedGap { line_type: pattern.name, span: piece, missing } } else { none }
+  if missing > 0 { PlannedGap { line_type: pattern.name, span: bare, missing } } else { none }
 }
 
 // Nobody is sent to paint what wasn't ordered or is already painted, or a good space unless it has

@@ -152,9 +152,9 @@ fn reported_gap(row: [Text], good_ends: [Int]) -> ReportedGap {
   ReportedGap { extent, lacking }
 }
 
-fn gap_for(piece: [Spot], hole: [Spot], spots: [Spot], reported: [ReportedGap]) -> List<Text>? {
-  pattern = try pattern_named(piece[0].planned)
-  (from, to) = (piece[0].at, piece[0].at + piece.size)
+fn gap_for(bare: [Spot], hole: [Spot], spots: [Spot], reported: [ReportedGap]) -> List<Text>? {
+  pattern = try pattern_named(bare[0].planned)
+  (from, to) = (bare[0].at, bare[0].at + bare.size)
   is_whole_row =
     not spots.any(spot => (spot.at == from - 1 or spot.at == to) and spot.planned == pattern.name)
   for gap in reported {
@@ -165,17 +165,17 @@ fn gap_for(piece: [Spot], hole: [Spot], spots: [Spot], reported: [ReportedGap]) 
   }
 
   is_in_dashes =
-    piece[0].stretch is some(around) and pattern_named(around.line_type)?.kind == :dashed
+    bare[0].stretch is some(around) and pattern_named(around.line_type)?.kind == :dashed
   if is_in_dashes and not reported.any(gap => holds(hole, gap.extent)) and not is_whole_row {
     return none
   }
 
   if pattern.kind == :solid {
-    if piece.size <= pattern.tolerance { return none }
-    return cells([pattern.name], [from, to, piece.size])
+    if bare.size <= pattern.tolerance { return none }
+    return cells([pattern.name], [from, to, bare.size])
   }
 
-  var left = piece.size + pattern.tolerance, to_paint = 0
+  var left = bare.size + pattern.tolerance, to_paint = 0
   if is_whole_row { left += pattern.space }
   while left >= pattern.paint + pattern.space {
     left -= pattern.paint + pattern.space
@@ -183,7 +183,7 @@ fn gap_for(piece: [Spot], hole: [Spot], spots: [Spot], reported: [ReportedGap]) 
   }
 
   if to_paint == 0 { return none }
-  cells([pattern.name], [from, to, min(to_paint, piece.size)])
+  cells([pattern.name], [from, to, min(to_paint, bare.size)])
 }
 
 test "check prints what the model finds" (coats: Coats, steps: List<Step>) {
@@ -212,8 +212,8 @@ test "check prints what the model finds" (coats: Coats, steps: List<Step>) {
   var gaps = List<List<Text>>()
   for hole in spots.chunks_by(spot => spot.is_painted) {
     if hole[0].is_painted { continue }
-    for piece in hole.chunks_by(spot => spot.planned) {
-      if gap_for(piece, hole, spots, reported_gaps) is some(gap) { gaps.push(gap) }
+    for bare in hole.chunks_by(spot => spot.planned) {
+      if gap_for(bare, hole, spots, reported_gaps) is some(gap) { gaps.push(gap) }
     }
   }
 

@@ -108,3 +108,11 @@ proof fn gap_of_a_hole(gaps: [Gap], stretch: Stretch, count: Int, above: Int, ho
     gap_of_a_hole(gaps[..gaps.size - 1], stretch, count - 1, above, hole)
   }
 }
+
+// If each hole has the gap that's due for it, the list of their gaps is the one that's due.
+proof fn gaps_of_holes_are_due(holes: [Hole], stretch: Stretch) {
+  require every at, hole in holes { is_due(hole.gap, stretch, at + 1) }
+  claim are_due(holes.filter_map(hole => hole.gap), stretch, holes.size + 1)
+
+  if holes.size > 0 { gaps_of_holes_are_due(holes[..holes.size - 1], stretch) }
+}

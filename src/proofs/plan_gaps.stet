@@ -5,6 +5,7 @@ spec fn misses_marks(span: Span, stretch: Stretch) -> Bool {
   every mark in stretch.marks { span.end <= mark.span.start or mark.span.end <= span.start }
 }
 
-spec fn Hole.is_true_to(self, stretch: Stretch) -> Bool {
-  misses_marks(@span, stretch) and (misses_spaces(@span, stretch) or @reported is :space)
+spec fn is_true_to(hole: Hole, stretch: Stretch) -> Bool {
+  misses_marks(hole.span, stretch)
+    and (misses_spaces(hole.span, stretch) or passes_for_a_space(hole))
 }
