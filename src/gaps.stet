@@ -107,15 +107,15 @@ fn gap_in(hole: Span, pattern: Pattern, opening: Opening?) -> Gap? {
 data Opening { start: Position, room: Int }
 
 // Takes the indexes of two good marks. Coats that are out of step each hide part of the other's
-// hole, so there's as much room as both of them skipped. But if more than a space is hidden, one
-// coat painted where the other missed.
+// hole, so there's as much room as the shorter of their own holes. But if more than a space is
+// hidden, one coat painted where the other missed.
 fn opening_between(pattern: Pattern, stretch: Stretch, lower: Size, upper: Size) -> Opening {
   start = stretch.marks[lower].span.end
   between = stretch.marks[upper].span.start - start
-  skipped = min(stretch.skips[lower].above, stretch.skips[upper].below)
+  shorter = min(stretch.coat_holes[lower].above, stretch.coat_holes[upper].below)
   Opening {
     start,
-    room: if between < skipped <= between + pattern.space { skipped } else { between },
+    room: if between < shorter <= between + pattern.space { shorter } else { between },
   }
 }
 

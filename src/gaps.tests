@@ -83,7 +83,7 @@ test "a dash that every coat missed is a gap, however little space the coats lea
     """)
 }
 
-test "a long space isn't a gap unless the coats on both sides skipped a dash there" {
+test "a long space isn't a gap unless the coats on both sides missed a dash there" {
   // Both coats restart out of step.
   finds("""
     ####........####.............####........####..

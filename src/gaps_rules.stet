@@ -37,13 +37,13 @@ spec fn are_around(stretch: Stretch, below: Int, at: Int, above: Int) -> Bool {
     and every between in below + 1..above { not stretch.is_good[between] }
 }
 
-// The room reaches to the next good mark, or up to a space more if the coats on both sides skipped
-// that far.
+// The room reaches to the next good mark, or up to a space more if the coats' own holes on both
+// sides are that long.
 spec fn opening_of(pattern: Pattern, stretch: Stretch, below: Int, above: Int) -> Opening {
   (some(lower), some(upper)) = (stretch.marks.get(below), stretch.marks.get(above))
     else return Opening { start: 0, room: 0 }
   between = upper.span.start - lower.span.end
-  hidden = min(stretch.skips[below].above - between, stretch.skips[above].below - between)
+  hidden = min(stretch.coat_holes[below].above - between, stretch.coat_holes[above].below - between)
   Opening {
     start: lower.span.end,
     room: between + if 0 <= hidden <= pattern.space { hidden } else { 0 },

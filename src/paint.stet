@@ -39,7 +39,7 @@ pub fn Span.overlap(self, other: Span) -> Span? {
 
 pub spec fn Span.covers(self, millimeter: Int) -> Bool { @start <= millimeter < @end }
 
-// An unbroken piece of paint. `repeated` is the length of all its coats after the first.
+// Unbroken paint on the road. `repeated` is the length of all its layers after the first.
 pub data Mark { span: Span, repeated: Int }
 
 // The sprays that one pass laid on one line while it worked its way in one direction.
@@ -53,7 +53,7 @@ pub spec fn is_marked(marks: [Mark], millimeter: Int) -> Bool {
   any mark in marks { mark.span.covers(millimeter) }
 }
 
-// The length of the sprays that lie inside a span, with all their coats.
+// The length of the sprays that lie inside a span, with all their layers.
 pub spec fn sprayed_in(span: Span, sprays: [Span]) -> Int {
   sprays.sum(spray => if span.start <= spray.start and spray.end <= span.end {
     spray.length()
@@ -72,7 +72,7 @@ pub fn merge(sprays: [Span]) -> List<Mark> {
     is_marked(result, millimeter) == is_sprayed(sprays, millimeter)
   }
 
-  // Every millimeter of spray is either a first coat or a repeat.
+  // Every millimeter of spray is either a first layer or a repeat.
   claim result.sum(mark => mark.span.length() + mark.repeated)
     == sprays.sum(spray => spray.length())
   claim every mark in result { mark.repeated >= 0 }
@@ -102,7 +102,7 @@ pub fn merge(sprays: [Span]) -> List<Mark> {
     }
 
     spec before = marks
-    add_coat(edit marks, spray)
+    add_spray(edit marks, spray)
     spec newest = marks[marks.size - 1].span
 
     // A new mark holds no earlier spray.
@@ -118,7 +118,7 @@ pub fn merge(sprays: [Span]) -> List<Mark> {
 }
 
 // Adds a spray that starts no earlier than any of the marks, so it can only meet the last of them.
-fn add_coat(edit marks: List<Mark>, spray: Span) {
+fn add_spray(edit marks: List<Mark>, spray: Span) {
   proved require every mark in marks { mark.span.start <= spray.start }
   claim every millimeter: Int {
     is_marked(marks, millimeter) == (is_marked(old marks, millimeter) or spray.covers(millimeter))

@@ -22,24 +22,24 @@ test "sprays that overlap or touch make one mark" {
   expect merge([span(0, 10), span(11, 20)]) == [mark(0, 10, 0), mark(11, 20, 0)]
 }
 
-test "a third coat is repeated again" {
+test "a third layer is repeated again" {
   expect merge([span(0, 100), span(20, 30), span(20, 30)]) == [mark(0, 100, 20)]
 }
 
 type Spot = Int where 0 <= it < 40
 
-test "the marks agree with a count of each millimeter's coats" (ends: List<(Spot, Spot)>) {
-  var coats = [0; 40]
+test "the marks agree with a count of each millimeter's layers" (ends: List<(Spot, Spot)>) {
+  var layers = [0; 40]
   for (one, other) in ends {
-    for at in min(one, other)..max(one, other) { coats[at] += 1 }
+    for at in min(one, other)..max(one, other) { layers[at] += 1 }
   }
 
   marks = merge(ends.filter_map(((one, other)) => Span.between(one, other)))
-  for at, count in coats {
+  for at, count in layers {
     expect marks.count(found => found.span.start <= at < found.span.end) == min(count, 1)
   }
 
   for found in marks {
-    expect found.repeated == coats[found.span.start..found.span.end].sum(count => count - 1)
+    expect found.repeated == layers[found.span.start..found.span.end].sum(count => count - 1)
   }
 }

@@ -4,12 +4,17 @@ import ./patterns { Pattern }
 
 // Neighboring marks, in order. A mark is good if it fits the pattern, or took it from a known dash.
 // If there's a pattern, the first and the last marks are good.
-pub data Stretch { pattern: Pattern?, marks: List<Mark>, is_good: List<Bool>, skips: List<Skips> }
-  where marks.size > 0, is_good.size == marks.size, skips.size == marks.size
+pub data Stretch {
+  pattern: Pattern?,
+  marks: List<Mark>,
+  is_good: List<Bool>,
+  coat_holes: List<CoatHoles>,
+} where marks.size > 0, is_good.size == marks.size, coat_holes.size == marks.size
 
-// If a known dash makes an end of a mark, this is how far it is from there to the next known dash
-// of its own coat, whatever other coats laid in between. Otherwise it's 0.
-pub data Skips { below: Int = 0, above: Int = 0 }
+// The length of a coat's own hole on each side of a mark. If a known dash makes that end of the
+// mark, it reaches to the next known dash of the same coat, whatever other coats laid in between.
+// Otherwise it's 0.
+pub data CoatHoles { below: Int = 0, above: Int = 0 }
 
 pub fn Stretch.line_type(self) -> Str {
   if @pattern is some(pattern) { pattern.name } else { patterns.unrecognized }
@@ -90,7 +95,7 @@ pub fn recognize(coats: [Coat], known: [Pattern]) -> List<Stretch> {
         at => label is some(index)
           and (dash_labels[first + at] == index or known[index].fits(spans[first + at])),
       ),
-      skips: inside[first..end].map(pieces => pieces.skips),
+      coat_holes: inside[first..end].map(pieces => pieces.coat_holes),
     })
 
     first = end
@@ -106,7 +111,12 @@ fn max_gap(label: Label, known: [Pattern]) -> Int {
 }
 
 // What the coats, each taken alone, laid inside one mark.
-data Pieces { longest: Int = 0, known_dashes: KnownDashes = :absent, skips: Skips = Skips {} }
+data Pieces {
+  longest: Int = 0,
+  known_dashes: KnownDashes = :absent,
+  coat_holes: CoatHoles = CoatHoles {},
+}
+
 type KnownDashes = absent | all_of(pattern: Size) | mixed
 
 fn Pieces.add_known_dash(edit self, pattern: Size) {
@@ -143,7 +153,7 @@ fn read_coats(marks: [Span], coats: [Coat], known: [Pattern]) -> List<Pieces> {
       inside[mark].add_known_dash(pattern)
       dash = KnownDash { span: piece, pattern, mark }
       if previous is some(lower) and lower.pattern == pattern {
-        add_skip(edit inside, marks, lower, dash)
+        add_coat_hole(edit inside, marks, lower, dash)
       }
 
       previous = dash
@@ -157,25 +167,27 @@ fn read_coats(marks: [Span], coats: [Coat], known: [Pattern]) -> List<Pieces> {
 data KnownDash { span: Span, pattern: Size, mark: Size }
 
 // Takes two known dashes of one coat that have no other between them.
-fn add_skip(edit inside: [Pieces], marks: [Span], lower: KnownDash, upper: KnownDash) {
+fn add_coat_hole(edit inside: [Pieces], marks: [Span], lower: KnownDash, upper: KnownDash) {
   // A coat's hole counts only at the ends that its two dashes make.
   claim every at, pieces in inside {
-    if pieces.skips.above != (old inside)[at].skips.above { marks.get(at)?.end == lower.span.end }
+    if pieces.coat_holes.above != (old inside)[at].coat_holes.above {
+      marks.get(at)?.end == lower.span.end
+    }
   }
 
   claim every at, pieces in inside {
-    if pieces.skips.below != (old inside)[at].skips.below {
+    if pieces.coat_holes.below != (old inside)[at].coat_holes.below {
       marks.get(at)?.start == upper.span.start
     }
   }
 
-  skip = upper.span.start - lower.span.end
+  length = upper.span.start - lower.span.end
   if lower.span.end == marks[lower.mark].end {
-    inside[lower.mark].skips.above = max(inside[lower.mark].skips.above, skip)
+    inside[lower.mark].coat_holes.above = max(inside[lower.mark].coat_holes.above, length)
   }
 
   if upper.span.start == marks[upper.mark].start {
-    inside[upper.mark].skips.below = max(inside[upper.mark].skips.below, skip)
+    inside[upper.mark].coat_holes.below = max(inside[upper.mark].coat_holes.below, length)
   }
 }
 

@@ -33,15 +33,15 @@ spec fn begins_at(start: Int, pass: Pass, road: Road) -> Bool {
   }
 }
 
-spec fn coats_in(sprays: [Spray], line: Int, millimeter: Int) -> Int {
+spec fn layers_in(sprays: [Spray], line: Int, millimeter: Int) -> Int {
   sprays.count(spray => spray.line == line and spray.span.covers(millimeter))
 }
 
 // Each millimeter of each line has a spray for every time that an open gun went over it.
 spec fn are_where_the_guns_went(placed: [Spray], start: Int, pass: Pass) -> Bool {
   every line: Int, millimeter: Position {
-    coats_in(placed, line, millimeter)
-      == travel.coats(pass, pass.events.size, spot_at(start, pass.heading, line, millimeter))
+    layers_in(placed, line, millimeter)
+      == travel.layers(pass, pass.events.size, spot_at(start, pass.heading, line, millimeter))
   }
 }
 

@@ -76,11 +76,11 @@ pub spec fn Nozzle.sweeps(self, from: Int, to: Int, spot: Spot) -> Bool {
 }
 
 // How often an open gun went over a spot, in the first `count` events.
-pub spec fn coats(pass: Pass, count: Int, spot: Spot) -> Int {
+pub spec fn layers(pass: Pass, count: Int, spot: Spot) -> Int {
   if count <= 0 { return 0 }
 
   before = state(pass, count - 1)
-  coats(pass, count - 1, spot)
+  layers(pass, count - 1, spot)
     + before.guns.count(gun => gun.sweeps(before.offset(), state(pass, count).offset(), spot))
 }
 

@@ -1,5 +1,5 @@
 // Compares the printed report with a model: a truck that moves one pulse at a time along a road
-// which counts the coats on each millimeter. The model is written from FORMAT.md and NOTES.md.
+// which counts the layers on each millimeter. The model is written from FORMAT.md and NOTES.md.
 import ./bill
 import ./test_helpers/drawing
 import ./test_helpers/fixtures { center, edge, millimeters_in, road_with_jobs }
@@ -37,10 +37,10 @@ type Step =
 
 data Trip { start: Start, heading: Heading, steps: List<Step> }
 
-// What's really on the road. `coats` is by line and millimeter, and `laid` has each coat in turn.
+// What's really on the road. `layers` is by line and millimeter, and `coats` has each coat in turn.
 data World {
-  coats: Map<(u8, Int), Int> = Map(),
-  laid: List<Laid> = [],
+  layers: Map<(u8, Int), Int> = Map(),
+  coats: List<Laid> = [],
   markers: Map<u16, u32> = Map(),
   set_aside: List<Text> = [],
 }
@@ -160,7 +160,7 @@ fn World.add_paint(edit self, truck: ModelTruck) {
     (from, to) = (truck.on_road(trusted, dab.from), truck.on_road(trusted, dab.to))
     for at in min(from, to)..max(from, to) {
       millimeter = at - truck.facing * dab.gun.setback
-      @coats.increment((dab.gun.line, millimeter))
+      @layers.increment((dab.gun.line, millimeter))
       by_leg.get_or_insert((dab.gun.line, dab.leg), []).push(millimeter)
     }
   }
@@ -177,7 +177,7 @@ fn World.add_paint(edit self, truck: ModelTruck) {
     }
   }
 
-  @laid.append(coats)
+  @coats.append(coats)
 }
 
 // Makes a trip, and returns what the truck logged.
@@ -220,30 +220,30 @@ fn expect_the_models_report(trips: [Trip]) {
   logged = road_with_jobs(jobs, lines: lines, markers: world.markers)
   printed = report_of([logged], drawing.known)
 
-  billed = world.coats.size
-  sprayed = world.coats.values().sum()
+  billed = world.layers.size
+  sprayed = world.layers.values().sum()
   expect printed.contains(
     " {meters(billed)} billed + {meters(sprayed - billed)} repeated = {meters(sprayed)} sprayed\n"
   )
 
   for number, line in lines {
-    coats = world.coats.filter_map(((on, _), count) => if on == number { count } else { none })
+    layers = world.layers.filter_map(((on, _), count) => if on == number { count } else { none })
     rows = rows_under(printed, "Quantities").filter(row => row[0] == line.color.name)
-    expect rows.sum(row => millimeters(row[2])) == coats.size
-    expect rows.sum(row => millimeters(row[3])) == coats.sum() - coats.size
+    expect rows.sum(row => millimeters(row[2])) == layers.size
+    expect rows.sum(row => millimeters(row[3])) == layers.sum() - layers.size
 
     for row in rows_under(printed, "Stretches").filter(row => row[0] == line.name) {
-      inside = range_of(row[3], row[4]).filter_map(at => world.coats.get((u8(number), at)))
+      inside = range_of(row[3], row[4]).filter_map(at => world.layers.get((u8(number), at)))
       expect millimeters(row[5]) == inside.size
         and millimeters(row[6]) == inside.sum() - inside.size
     }
 
     for row in rows_under(printed, "Gaps").filter(row => row[0] == line.name) {
-      expect not range_of(row[3], row[4]).any(at => world.coats.has((u8(number), at)))
+      expect not range_of(row[3], row[4]).any(at => world.layers.has((u8(number), at)))
     }
 
     for row in rows_under(printed, "Breaks").filter(row => row[0] == line.name) {
-      expect not range_of(row[2], row[3]).any(at => world.coats.has((u8(number), at)))
+      expect not range_of(row[2], row[3]).any(at => world.layers.has((u8(number), at)))
     }
   }
 
@@ -252,11 +252,11 @@ fn expect_the_models_report(trips: [Trip]) {
   surveyed = survey.survey(log.Log { roads: [logged] })[0]
   for number, coats in bill.coats_by_line(surveyed) {
     expect coats.map(coat => coat.flat_map(span => millimeters_in(span)).sorted())
-      == world.laid.filter(coat => coat.line == number).map(coat => coat.millimeters.sorted())
+      == world.coats.filter(coat => coat.line == number).map(coat => coat.millimeters.sorted())
   }
 }
 
-test "the report agrees with a count of each millimeter's coats" (trips: List<Trip>) {
+test "the report agrees with a count of each millimeter's layers" (trips: List<Trip>) {
   expect_the_models_report(trips)
 }
 

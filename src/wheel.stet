@@ -27,7 +27,7 @@ pub data Sighting { marker: u16, offset: Offset }
 pub data Track { strokes: List<Stroke> = [], sightings: List<Sighting> = [] }
 
 // How many of the strokes painted a spot.
-pub spec fn coats_in(strokes: [Stroke], spot: Spot) -> Int {
+pub spec fn layers_in(strokes: [Stroke], spot: Spot) -> Int {
   strokes.count(
     stroke => spot.is_under(stroke.line, stroke.setback, stroke.span.start, stroke.span.end)
   )
@@ -41,7 +41,7 @@ spec fn Track.seen(self) -> [(u16, Int)] {
 // gun went over it, with that gun's setback.
 pub spec fn Track.follows(self, pass: Pass) -> Bool {
   @seen() == travel.sightings(pass, pass.events.size) and every spot: Spot {
-    coats_in(@strokes, spot) == travel.coats(pass, pass.events.size, spot)
+    layers_in(@strokes, spot) == travel.layers(pass, pass.events.size, spot)
   }
 }
 
@@ -91,7 +91,7 @@ type Truck {
 
 // Records what an open gun has sprayed so far, and starts its next stroke here.
 fn Truck.end_stroke(edit self, gun: Gun) {
-  claim every spot: Spot { @coats(spot) == (old self).coats(spot) }
+  claim every spot: Spot { @layers(spot) == (old self).layers(spot) }
 
   :open(assignment, since) = @guns[gun] else return
   here = @odometer.offset()
@@ -107,14 +107,14 @@ fn Truck.end_stroke(edit self, gun: Gun) {
 }
 
 fn Truck.end_strokes(edit self) {
-  claim every spot: Spot { @coats(spot) == (old self).coats(spot) }
+  claim every spot: Spot { @layers(spot) == (old self).layers(spot) }
 
   claim every gun in 0..gun_count { @guns[gun] == (old @guns)[gun].restarted(@odometer.offset()) }
   claim @state() == (old self).state()
   claim @track.sightings == old @track.sightings
 
   for gun in 0..gun_count {
-    invariant every spot: Spot { @coats(spot) == (old self).coats(spot) }
+    invariant every spot: Spot { @layers(spot) == (old self).layers(spot) }
 
     @end_stroke(u8(gun))
   }
@@ -181,7 +181,7 @@ pub fn follow(pass: Pass, line_count: Size) -> Track {
       and truck.has_not_turned()
       and truck.line_count == line_count
 
-    invariant every spot: Spot { truck.coats(spot) == travel.coats(pass, at, spot) }
+    invariant every spot: Spot { truck.layers(spot) == travel.layers(pass, at, spot) }
 
     spec before = truck
     truck.apply(event) catch fault { fail BadEvent { event: at + 1, fault } }

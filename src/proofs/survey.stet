@@ -6,7 +6,7 @@ proof fn moved_where_the_guns_went(start: Position, track: Track, pass: Pass, pl
   claim are_where_the_guns_went(placed, start, pass)
 
   prove every line: Int, millimeter: Position {
-    coats_in(placed, line, millimeter)
-      == wheel.coats_in(track.strokes, spot_at(start, pass.heading, line, millimeter))
+    layers_in(placed, line, millimeter)
+      == wheel.layers_in(track.strokes, spot_at(start, pass.heading, line, millimeter))
   }
 }

@@ -20,8 +20,8 @@ spec fn Truck.state(self) -> State {
 spec fn Truck.here(self) -> Int { @odometer.offset() }
 
 // Counts the strokes that are recorded, and those that open guns have yet to end.
-spec fn Truck.coats(self, spot: Spot) -> Int {
-  coats_in(@track.strokes, spot) + unfinished(@guns[..], @here(), spot)
+spec fn Truck.layers(self, spot: Spot) -> Int {
+  layers_in(@track.strokes, spot) + unfinished(@guns[..], @here(), spot)
 }
 
 spec fn unfinished(guns: [GunState], here: Int, spot: Spot) -> Int {
@@ -48,8 +48,8 @@ spec fn Truck.comes_after(self, before: Truck, event: Event) -> Bool {
     and @track.seen()
       == before.track.seen() + (if event is :marker(number) { [(number, @here())] } else { [] })
     and every spot: Spot {
-      @coats(spot)
-        == before.coats(spot)
+      @layers(spot)
+        == before.layers(spot)
           + before.state().guns.count(gun => gun.sweeps(before.here(), @here(), spot))
     }
 }
