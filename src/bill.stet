@@ -4,6 +4,7 @@ import ./log { Color, Heading, Line }
 import ./paint { Coat, Mark, Span }
 import ./patterns { Pattern }
 import ./placing { Spray }
+import ./recognizing
 import ./stretches { Stretch }
 import ./survey { SurveyedRoad }
 
@@ -117,7 +118,7 @@ fn paint_line(line: Line, coats: [Coat], known: [Pattern]) -> PaintedLine {
   claim result.sprayed() == length_of(coats)
   claim result.line == line and result.is_painted_once_by(spans_in(coats))
 
-  found = stretches.recognize(coats, known)
+  found = recognizing.recognize(coats, known)
   proof sum_by_stretch(found)
   PaintedLine { line, stretches: found }
 }

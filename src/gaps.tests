@@ -1,10 +1,11 @@
+import ./recognizing { recognize }
 import ./test_helpers/drawing { coat_of, draw }
 
 // Each row is a coat, but for the last, which shows each gap as `g`, and each break as `b`.
 fn finds(rows: Str) {
   var pictures = rows.lines()
   expected = pictures.pop() else panic("there are rows")
-  found = stretches.recognize(pictures.map(coat_of), drawing.known)
+  found = recognize(pictures.map(coat_of), drawing.known)
   var spans = found.flat_map(stretch => gaps_in(stretch)).map(gap => (gap.span, u8('g')))
   for span in breaks_in(found, drawing.known) { spans.push((span, 'b')) }
 
@@ -63,7 +64,7 @@ test "a hole beside a dashed stretch of one mark is a break, unless the other si
 
 test "a hole between specks has to be longer than the shortest solid mark too" {
   known = [drawing.close, drawing.solid]
-  found = stretches.recognize([coat_of("#........#.........#")], known)
+  found = recognize([coat_of("#........#.........#")], known)
   expect breaks_in(found, known) == [Span { start: 10, end: 19 }]
 }
 

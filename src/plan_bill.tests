@@ -1,9 +1,10 @@
+import ./recognizing { recognize }
 import ./test_helpers/drawing { coat_of, draw, orders_of }
 
 // The rows are the paint, the plan, and each portion: `a` as planned, `x` wrong or `u` unplanned.
 fn cuts(rows: Str) {
   [painted, planned, expected] = rows.lines() else panic("there are three rows")
-  portions = stretches.recognize([coat_of(painted)], drawing.known)
+  portions = recognize([coat_of(painted)], drawing.known)
     .flat_map(stretch => portions_of(stretch, orders_of(planned)))
   expect draw(painted, portions.map(portion => (portion.span, "axu".bytes[Int(portion.verdict)])))
     == expected

@@ -1,9 +1,10 @@
+import ./recognizing { recognize }
 import ./test_helpers/drawing { coat_of, draw, orders_of }
 
 // The rows are the paint, the plan, and each gap by its type's letter.
 fn finds(to_paint: [Int], rows: Str) {
   [painted, planned, expected] = rows.lines() else panic("there are three rows")
-  found = gaps_on(stretches.recognize([coat_of(painted)], drawing.known), orders_of(planned))
+  found = gaps_on(recognize([coat_of(painted)], drawing.known), orders_of(planned))
   expect draw(painted, found.map(row => (row.span, row.line_type.bytes[0]))) == expected
   expect found.map(row => row.missing) == to_paint
 }

@@ -8,7 +8,7 @@ import ./log { Road }
 import ./paint { Span, meters }
 import ./patterns { Pattern }
 import ./test_helpers/printout { check_of, millimeters, report_of, rows_under }
-import ./stretches { recognize }
+import ./recognizing { recognize }
 
 type Length = Int where 1 <= it <= 30
 type Few = Int where 1 <= it <= 4

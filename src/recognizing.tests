@@ -1,3 +1,4 @@
+import ./paint { Span }
 import ./test_helpers/drawing { coat_of, draw }
 
 // Each row is a coat, but for the last, which shows each stretch by its line type's first letter.
@@ -183,7 +184,7 @@ test "a line with one coat is judged by its lengths and spaces alone" (
   }
 
   found = recognize([coat], drawing.known)
-  labels = label_rest(unlabeled(coat), coat, drawing.known)
+  labels = label_rest(labeling.unlabeled(coat), coat, drawing.known)
   expect found.flat_map(stretch => stretch.marks.map(_ => stretch.pattern))
     == labels.map(label => label.map(index => drawing.known[index]))
   for stretch in found {
