@@ -18,12 +18,12 @@ pub spec fn sprayed_on(marks: [Mark]) -> Int {
 }
 
 pub spec fn PaintedLine.sprayed(self) -> Int {
-  @stretches.sum(stretch => sprayed_on(stretch.marks))
+  @stretches.sum(stretch => sprayed_on(stretch.paint()))
 }
 
 // The line's marks don't overlap, cover just what the sprays do, and each has its own repeats.
 pub spec fn PaintedLine.is_painted_once_by(self, sprays: [Span]) -> Bool {
-  marks = @stretches.flat_map(stretch => stretch.marks)
+  marks = stretches.paint_on(@stretches)
   (every i in 0..marks.size, j in 0..i { marks[j].span.end < marks[i].span.start })
     and every millimeter: Int {
       paint.is_marked(marks, millimeter) == paint.is_sprayed(sprays, millimeter)
@@ -124,17 +124,16 @@ fn paint_line(line: Line, coats: [Coat], known: [Pattern]) -> PaintedLine {
 }
 
 proof fn sum_by_stretch(found: [Stretch]) {
-  claim found.sum(stretch => sprayed_on(stretch.marks))
-    == sprayed_on(found.flat_map(stretch => stretch.marks))
+  claim found.sum(stretch => sprayed_on(stretch.paint())) == sprayed_on(stretches.paint_on(found))
 }
 
-pub fn tally(marks: [Mark]) -> Tally {
-  claim result.billed == marks.sum(mark => mark.span.length())
-  claim result.billed + result.repeated == sprayed_on(marks)
+pub fn tally(stretch: Stretch) -> Tally {
+  claim result.billed == stretch.marks.sum(mark => mark.paint.span.length())
+  claim result.billed + result.repeated == sprayed_on(stretch.paint())
 
   Tally {
-    billed: marks.sum(mark => mark.span.length()),
-    repeated: marks.sum(mark => mark.repeated),
+    billed: stretch.marks.sum(mark => mark.paint.span.length()),
+    repeated: stretch.marks.sum(mark => mark.paint.repeated),
   }
 }
 
@@ -157,7 +156,7 @@ pub spec fn Price.applies_to(self, line: Line, stretch: Stretch) -> Bool {
 
 pub spec fn Price.billed_on(self, painted: PaintedLine) -> Int {
   painted.stretches.sum(stretch => if @applies_to(painted.line, stretch) {
-    stretch.marks.sum(mark => mark.span.length())
+    stretch.marks.sum(mark => mark.paint.span.length())
   } else {
     0
   })
@@ -165,7 +164,7 @@ pub spec fn Price.billed_on(self, painted: PaintedLine) -> Int {
 
 spec fn Price.repeated_on(self, painted: PaintedLine) -> Int {
   painted.stretches.sum(stretch => if @applies_to(painted.line, stretch) {
-    stretch.marks.sum(mark => mark.repeated)
+    stretch.marks.sum(mark => mark.paint.repeated)
   } else {
     0
   })
@@ -189,7 +188,7 @@ spec fn has_no_price_twice(rows: [Quantity]) -> Bool {
 pub fn quantities(lines: [PaintedLine]) -> List<Quantity> {
   // The marks are what's billed, and the rest of the spray is repeated.
   claim result.sum(row => row.tally.billed) == lines.sum(
-    line => line.stretches.sum(stretch => stretch.marks.sum(mark => mark.span.length()))
+    line => line.stretches.sum(stretch => stretch.marks.sum(mark => mark.paint.span.length()))
   )
   claim result.sum(row => row.tally.billed + row.tally.repeated)
     == lines.sum(line => line.sprayed())
@@ -208,7 +207,7 @@ pub fn quantities(lines: [PaintedLine]) -> List<Quantity> {
   for at, painted in lines {
     invariant has_no_price_twice(rows)
     invariant rows.sum(row => row.tally.billed) == lines[..at].sum(
-      line => line.stretches.sum(stretch => stretch.marks.sum(mark => mark.span.length()))
+      line => line.stretches.sum(stretch => stretch.marks.sum(mark => mark.paint.span.length()))
     )
     invariant rows.sum(row => row.tally.billed + row.tally.repeated)
       == lines[..at].sum(line => line.sprayed())
@@ -246,7 +245,7 @@ fn add_line(edit rows: List<Quantity>, painted: PaintedLine) {
   claim has_no_price_twice(rows)
   claim rows.sum(row => row.tally.billed)
     == (old rows).sum(row => row.tally.billed)
-      + painted.stretches.sum(stretch => stretch.marks.sum(mark => mark.span.length()))
+      + painted.stretches.sum(stretch => stretch.marks.sum(mark => mark.paint.span.length()))
   claim rows.sum(row => row.tally.billed + row.tally.repeated)
     == (old rows).sum(row => row.tally.billed + row.tally.repeated) + painted.sprayed()
   claim every price: Price {
@@ -261,7 +260,7 @@ fn add_line(edit rows: List<Quantity>, painted: PaintedLine) {
     add_to_row(edit rows, Quantity {
       color: painted.line.color,
       line_type: stretch.line_type(),
-      tally: tally(stretch.marks),
+      tally: tally(stretch),
     })
   }
 }

@@ -4,7 +4,7 @@ part gaps_rules, proofs/gaps
 import ./bill { PaintedLine }
 import ./paint { Mark, Position, Span }
 import ./patterns { Pattern }
-import ./stretches { Stretch }
+import ./stretches { JudgedMark, Stretch }
 
 // Bare road that needs another pass. `missing` leaves out any spaces between the dashes to paint.
 pub data Gap { span: Span, missing: Int, lacks: Lacking }
@@ -73,15 +73,16 @@ pub fn holes_in(stretch: Stretch) -> List<Hole> {
         and found == opening_of(pattern, stretch, below, above)
     }
 
-    span = Span { start: marks[at - 1].span.end, end: marks[at].span.start }
+    span = Span { start: marks[at - 1].paint.span.end, end: marks[at].paint.span.start }
     pattern = stretch.pattern else {
       holes.push(Hole { span })
       continue
     }
 
-    if pattern.kind == :dashed and stretch.is_good[at - 1] {
-      flawed_count = stretch.is_good[at..].find(true) else panic("a stretch ends with a good mark")
-      opening = opening_between(pattern, stretch, at - 1, at + flawed_count)
+    if pattern.kind == :dashed and marks[at - 1].is_good {
+      flawed_count =
+        marks[at..].find_where(mark => mark.is_good) else panic("a stretch ends with a good mark")
+      opening = opening_between(pattern, marks[at - 1], marks[at + flawed_count])
       spec below = at - 1
       spec above = at + flawed_count
     }
@@ -106,16 +107,16 @@ fn gap_in(hole: Span, pattern: Pattern, opening: Opening?) -> Gap? {
 // The room for missing dashes above a good mark, which ends at `start`.
 data Opening { start: Position, room: Int }
 
-// Takes the indexes of two good marks. Coats that are out of step each hide part of the other's
-// hole, so there's as much room as the shorter of their own holes. But if more than a space is
-// hidden, one coat painted where the other missed.
-fn opening_between(pattern: Pattern, stretch: Stretch, lower: Size, upper: Size) -> Opening {
-  start = stretch.marks[lower].span.end
-  between = stretch.marks[upper].span.start - start
-  shorter = min(stretch.coat_holes[lower].above, stretch.coat_holes[upper].below)
+// Takes two good marks. Coats that are out of step each hide part of the other's hole, so there's
+// as much room as the shorter of their own holes. But if more than a space is hidden, one coat
+// painted where the other missed.
+fn opening_between(pattern: Pattern, lower: JudgedMark, upper: JudgedMark) -> Opening {
+  start = lower.paint.span.end
+  between = upper.paint.span.start - start
+  coat_hole = min(lower.coat_holes.above, upper.coat_holes.below)
   Opening {
     start,
-    room: if between < shorter <= between + pattern.space { shorter } else { between },
+    room: if between < coat_hole <= between + pattern.space { coat_hole } else { between },
   }
 }
 
@@ -207,8 +208,8 @@ fn Hole.is_break(self, known: [Pattern]) -> Bool {
 // Returns the bare road between two neighboring stretches, if it's more than either one allows.
 fn break_between(before: Stretch, after: Stretch) -> Span? {
   // A break is the whole hole, and is left out only if one of the stretches allows that hole.
-  spec start = before.marks[before.marks.size - 1].span.end
-  spec end = after.marks[0].span.start
+  spec start = before.marks[before.marks.size - 1].paint.span.end
+  spec end = after.marks[0].paint.span.start
   claim (result is none) == (allows_hole(before, end - start) or allows_hole(after, end - start))
   claim if result is some(span) { span.start == start and span.end == end }
 

@@ -4,8 +4,8 @@ part of gaps
 spec fn is_in_a_bad_hole(stretch: Stretch, span: Span) -> Bool {
   marks = stretch.marks
   any at in 1..marks.size {
-    marks[at - 1].span.end <= span.start
-      and span.end <= marks[at].span.start
+    marks[at - 1].paint.span.end <= span.start
+      and span.end <= marks[at].paint.span.start
       and not is_good_space(stretch, at)
   }
 }
@@ -13,10 +13,10 @@ spec fn is_in_a_bad_hole(stretch: Stretch, span: Span) -> Bool {
 // The hole below a mark is between two good marks, and no longer than the pattern's space may be.
 pub spec fn is_good_space(stretch: Stretch, at: Int) -> Bool {
   1 <= at < stretch.marks.size
-    and stretch.is_good[at - 1]
-    and stretch.is_good[at]
+    and stretch.marks[at - 1].is_good
+    and stretch.marks[at].is_good
     and stretch.pattern is some(pattern)
-    and stretch.marks[at].span.start - stretch.marks[at - 1].span.end
+    and stretch.marks[at].paint.span.start - stretch.marks[at - 1].paint.span.end
       <= pattern.space + pattern.tolerance
 }
 
@@ -26,15 +26,15 @@ spec data Extent { start: Int, end: Int }
 spec fn hole_below(stretch: Stretch, at: Int) -> Extent {
   (some(lower), some(upper)) = (stretch.marks.get(at - 1), stretch.marks.get(at))
     else return Extent { start: 0, end: 0 }
-  Extent { start: lower.span.end, end: upper.span.start }
+  Extent { start: lower.paint.span.end, end: upper.paint.span.start }
 }
 
 // `below` and `above` are the nearest good marks on either side of the hole below mark `at`.
 spec fn are_around(stretch: Stretch, below: Int, at: Int, above: Int) -> Bool {
   0 <= below < at <= above < stretch.marks.size
-    and stretch.is_good[below]
-    and stretch.is_good[above]
-    and every between in below + 1..above { not stretch.is_good[between] }
+    and stretch.marks[below].is_good
+    and stretch.marks[above].is_good
+    and every between in below + 1..above { not stretch.marks[between].is_good }
 }
 
 // The room reaches to the next good mark, or up to a space more if the coats' own holes on both
@@ -42,10 +42,13 @@ spec fn are_around(stretch: Stretch, below: Int, at: Int, above: Int) -> Bool {
 spec fn opening_of(pattern: Pattern, stretch: Stretch, below: Int, above: Int) -> Opening {
   (some(lower), some(upper)) = (stretch.marks.get(below), stretch.marks.get(above))
     else return Opening { start: 0, room: 0 }
-  between = upper.span.start - lower.span.end
-  hidden = min(stretch.coat_holes[below].above - between, stretch.coat_holes[above].below - between)
+  between = upper.paint.span.start - lower.paint.span.end
+  hidden = min(
+    stretch.marks[below].coat_holes.above - between,
+    stretch.marks[above].coat_holes.below - between,
+  )
   Opening {
-    start: lower.span.end,
+    start: lower.paint.span.end,
     room: between + if 0 <= hidden <= pattern.space { hidden } else { 0 },
   }
 }
@@ -123,8 +126,8 @@ spec fn is_break(span: Span, line: [Stretch], at: Int, known: [Pattern]) -> Bool
 }
 
 spec fn is_break_between(span: Span, before: Stretch, after: Stretch) -> Bool {
-  span.start == before.marks[before.marks.size - 1].span.end
-    and span.end == after.marks[0].span.start
+  span.start == before.marks[before.marks.size - 1].paint.span.end
+    and span.end == after.marks[0].paint.span.start
     and not allows_hole(before, span.end - span.start)
     and not allows_hole(after, span.end - span.start)
 }

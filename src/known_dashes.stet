@@ -5,7 +5,7 @@ import ./paint { Coat, Span }
 import ./patterns { Pattern }
 import ./stretches { CoatHoles }
 
-// What the coats, each taken alone, laid inside one mark.
+// A piece is unbroken paint from one coat. This sums up the pieces that make one mark.
 pub data Pieces {
   longest: Int = 0,
   known_dashes: KnownDashes = :absent,
@@ -19,12 +19,19 @@ fn Pieces.add_known_dash(edit self, pattern: Size) {
   @known_dashes = if agrees { :all_of(pattern) } else { :mixed }
 }
 
-// A piece that's too long for the known dash overrules it, unless it's too short to be solid.
-pub fn Pieces.label(self, known: [Pattern], shortest_solid: Int?) -> Label {
+// Returns the pattern that the mark takes from its known dashes, if they decide it.
+pub fn Pieces.label(self, known: [Pattern]) -> Label {
   :all_of(index) = @known_dashes else return none
-  if shortest_solid is some(length) and @longest < length { return index }
+  if is_too_long(@longest, known[index], known) { none } else { index }
+}
 
-  if @longest <= known[index].paint + known[index].tolerance { index } else { none }
+// A piece overrules a known dash only if it's too long for that pattern, and not too short to be
+// solid.
+fn is_too_long(length: Int, dashed: Pattern, known: [Pattern]) -> Bool {
+  if length <= dashed.paint + dashed.tolerance { return false }
+
+  solid = patterns.find_solid(known) else return true
+  length >= known[solid].paint
 }
 
 // Returns the pieces inside each of the marks that all the coats leave together.

@@ -91,7 +91,7 @@ fn label_dashes_in_step(edit labels: [Label], marks: [Span], known: [Pattern]) {
 }
 
 fn label_solids(edit labels: [Label], marks: [Span], known: [Pattern]) {
-  solid = known.find_where(pattern => pattern.kind == :solid) else return
+  solid = patterns.find_solid(known) else return
   for at, mark in marks {
     if labels[at] is none and known[solid].fits(mark) { labels[at] = solid }
   }

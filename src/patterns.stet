@@ -43,6 +43,9 @@ pub fn Pattern.fits(self, mark: Span) -> Bool {
   }
 }
 
+// Returns the index of the solid pattern. There's at most one.
+pub fn find_solid(known: [Pattern]) -> Size? { known.find_where(pattern => pattern.kind == :solid) }
+
 // Returns true if some run of dashes would be flawless for both patterns.
 fn Pattern.overlaps(self, other: Pattern) -> Bool {
   // Patterns that can be told apart aren't refused.

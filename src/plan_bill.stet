@@ -53,7 +53,9 @@ spec fn Verdict.count(self, start: Int, end: Int, painted: Pattern?, orders: [Or
 }
 
 spec fn Verdict.count_in(self, stretch: Stretch, orders: [Order]) -> Int {
-  stretch.marks.sum(mark => @count(mark.span.start, mark.span.end, stretch.pattern, orders))
+  stretch.marks.sum(
+    mark => @count(mark.paint.span.start, mark.paint.span.end, stretch.pattern, orders)
+  )
 }
 
 spec fn Verdict.count_on(self, line: PlannedLine, price: Price) -> Int {
@@ -97,7 +99,7 @@ spec fn Verdict.billed_in(self, portions: [Portion]) -> Int {
 
 // Returns a portion for each zone in which the stretch has paint, in order of position.
 pub fn portions_of(stretch: Stretch, orders: [Order]) -> List<Portion> {
-  claim result.sum(portion => portion.billed) == stretch.marks.sum(mark => mark.span.length())
+  claim result.sum(portion => portion.billed) == stretch.marks.sum(mark => mark.paint.span.length())
   claim if plan.are_in_order(orders) {
     every verdict: Verdict {
       verdict.billed_in(result) == verdict.count_in(stretch, orders)
@@ -105,7 +107,9 @@ pub fn portions_of(stretch: Stretch, orders: [Order]) -> List<Portion> {
   }
 
   var portions = List<Portion>()
-  for mark in stretch.marks { add_mark(edit portions, mark.span, stretch.pattern, orders) }
+  for mark in stretch.marks {
+    add_mark(edit portions, mark.paint.span, stretch.pattern, orders)
+  }
 
   portions
 }
@@ -198,7 +202,9 @@ pub fn quantities(lines: [PlannedLine]) -> List<Quantity> {
 
   // No paint is left out, and no color and line type has two rows.
   claim result.sum(row => row.billed) == lines.sum(
-    line => line.painted.stretches.sum(stretch => stretch.marks.sum(mark => mark.span.length()))
+    line => line.painted.stretches.sum(
+      stretch => stretch.marks.sum(mark => mark.paint.span.length())
+    )
   )
   claim every i in 0..result.size, j in 0..i { result[i].price() != result[j].price() }
 

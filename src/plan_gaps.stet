@@ -26,7 +26,8 @@ spec fn PlannedGap.is_all_of_one(self, orders: [Order]) -> Bool {
 spec fn misses_spaces(span: Span, stretch: Stretch) -> Bool {
   every at in 1..stretch.marks.size {
     if stretch.pattern?.kind == :dashed and gaps.is_good_space(stretch, at) {
-      span.end <= stretch.marks[at - 1].span.end or stretch.marks[at].span.start <= span.start
+      span.end <= stretch.marks[at - 1].paint.span.end
+        or stretch.marks[at].paint.span.start <= span.start
     }
   }
 }

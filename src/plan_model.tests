@@ -130,14 +130,9 @@ fn holds(spots: [Spot], gap: Extent) -> Bool {
 data ReportedGap { extent: Extent, lacking: List<Int> }
 
 fn ends_of_good_marks(coats: Coats) -> List<Int> {
-  var ends = List<Int>()
-  for stretch in recognize(coats.map(coat => sprays_of(coat)), known) {
-    for at, mark in stretch.marks {
-      if stretch.is_good[at] { ends.push(mark.span.end) }
-    }
-  }
-
-  ends
+  recognize(coats.map(coat => sprays_of(coat)), known)
+    .flat_map(stretch => stretch.marks.filter(mark => mark.is_good))
+    .map(mark => mark.paint.span.end)
 }
 
 // A gap's dashes are in step with the upper end of the good mark below it.

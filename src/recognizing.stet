@@ -1,30 +1,32 @@
 // Divides the marks of one line into stretches, each of which has one pattern or none.
 import ./known_dashes { read_coats }
 import ./labeling { Label, label_rest }
-import ./paint { Coat }
+import ./paint { Coat, Mark }
 import ./patterns { Pattern }
-import ./stretches { Stretch }
+import ./stretches { JudgedMark, Stretch }
 
 // Both have the same pattern, which bridges the hole between them.
 spec fn should_be_joined(before: Stretch, after: Stretch) -> Bool {
   before.pattern is some(pattern)
     and after.pattern == pattern
-    and after.marks[0].span.start - before.marks[before.marks.size - 1].span.end <= pattern.max_gap
+    and after.marks[0].paint.span.start - before.marks[before.marks.size - 1].paint.span.end
+      <= pattern.max_gap
+}
+
+spec fn is_good_if_a_whole_dash(mark: JudgedMark, painted: Pattern?) -> Bool {
+  pattern = painted else return true
+  is_whole = (mark.paint.span.length() - pattern.paint).abs() <= pattern.tolerance
+  mark.is_good or pattern.kind != :dashed or not is_whole
 }
 
 spec fn knows_its_whole_dashes(stretch: Stretch) -> Bool {
-  pattern = stretch.pattern else return true
-  every at, mark in stretch.marks {
-    if pattern.kind == :dashed and (mark.span.length() - pattern.paint).abs() <= pattern.tolerance {
-      stretch.is_good[at]
-    }
-  }
+  every mark in stretch.marks { is_good_if_a_whole_dash(mark, stretch.pattern) }
 }
 
 // Takes all of a line's coats, in any order.
 pub fn recognize(coats: [Coat], known: [Pattern]) -> List<Stretch> {
   // Each mark is in exactly one stretch.
-  claim result.flat_map(stretch => stretch.marks) == paint.merge(coats.flat_map(coat => coat))
+  claim stretches.paint_on(result) == paint.merge(coats.flat_map(coat => coat))
 
   // A hole that a pattern bridges stays inside its stretch, where gaps are looked for.
   claim if patterns.are_distinct(known) {
@@ -35,49 +37,96 @@ pub fn recognize(coats: [Coat], known: [Pattern]) -> List<Stretch> {
   claim every stretch in result { knows_its_whole_dashes(stretch) }
 
   marks = paint.merge(coats.flat_map(coat => coat))
+  into_stretches(label_marks(marks, coats, known), known)
+}
+
+data LabeledMark { label: Label, mark: JudgedMark }
+
+spec fn LabeledMark.is_well_judged(self, known: [Pattern]) -> Bool {
+  index = @label else return true
+  is_good_if_a_whole_dash(@mark, known.get(index))
+}
+
+// Known dashes label the marks that hold them. The others go by their lengths and spaces.
+fn label_marks(marks: [Mark], coats: [Coat], known: [Pattern]) -> List<LabeledMark> {
+  claim result.map(labeled => labeled.mark.paint) == marks
+  claim every labeled in result { labeled.is_well_judged(known) }
+
   spans = marks.map(mark => mark.span)
   inside = read_coats(spans, coats, known)
-  shortest_solid: Int? = known.first_where(pattern => pattern.kind == :solid)?.paint
-  dash_labels = inside.map(pieces => pieces.label(known, shortest_solid))
-  labels = label_rest(dash_labels, spans, known)
-  var stretches = List<Stretch>(), first = 0
-  while first < marks.size {
-    invariant stretches.flat_map(stretch => stretch.marks) == marks[..first]
-    invariant every stretch in stretches { knows_its_whole_dashes(stretch) }
+  labels = label_rest(inside.map(pieces => pieces.label(known)), spans, known)
+  List.filled_by(marks.size, at => {
+    label = labels[at]
+    is_good =
+      label is some(index) and (known[index].fits(spans[at]) or inside[at].label(known) == index)
+    LabeledMark {
+      label,
+      mark: JudgedMark { paint: marks[at], is_good, coat_holes: inside[at].coat_holes },
+    }
+  })
+}
+
+fn into_stretches(line: [LabeledMark], known: [Pattern]) -> List<Stretch> {
+  proved require every labeled in line { labeled.is_well_judged(known) }
+  claim stretches.paint_on(result) == line.map(labeled => labeled.mark.paint)
+  claim every stretch in result { knows_its_whole_dashes(stretch) }
+  claim if patterns.are_distinct(known) {
+    every at in 1..result.size { not should_be_joined(result[at - 1], result[at]) }
+  }
+
+  var found = List<Stretch>(), first = 0
+  while first < line.size {
+    invariant stretches.paint_on(found) == line[..first].map(labeled => labeled.mark.paint)
+    invariant every stretch in found { knows_its_whole_dashes(stretch) }
 
     invariant if patterns.are_distinct(known)
-        and first < marks.size
-        and stretches.last() is some(last)
-        and labels.get(first) is some(some(index))
+        and found.last() is some(last)
+        and line.get(first) is some(next)
+        and next.label is some(index)
         and known.get(index) is some(pattern)
         and last.pattern == pattern {
-      marks[first].span.start - last.marks[last.marks.size - 1].span.end > pattern.max_gap
+      next.mark.paint.span.start - last.marks[last.marks.size - 1].paint.span.end > pattern.max_gap
     }
 
-    label = labels[first]
-    longest_hole = max_gap(label, known)
-    var end = first + 1
-    while end < marks.size
-        and labels[end] == label
-        and spans[end].start - spans[end - 1].end <= longest_hole {
-      end += 1
-    }
-
-    stretches.push(Stretch {
-      pattern: label.map(index => known[index]),
-      marks: marks[first..end],
-      is_good: List.filled_by(
-        end - first,
-        at => label is some(index)
-          and (dash_labels[first + at] == index or known[index].fits(spans[first + at])),
-      ),
-      coat_holes: inside[first..end].map(pieces => pieces.coat_holes),
-    })
-
+    end = end_of_stretch(line, first, known)
+    found.push(stretch_of(line[first..end], known))
     first = end
   }
 
-  stretches
+  found
+}
+
+// Takes neighboring marks that have one label.
+fn stretch_of(marks: [LabeledMark], known: [Pattern]) -> Stretch {
+  proved require marks.size > 0
+  proved require every labeled in marks {
+    labeled.label == marks[0].label and labeled.is_well_judged(known)
+  }
+
+  claim knows_its_whole_dashes(result)
+
+  Stretch {
+    pattern: marks[0].label.map(index => known[index]),
+    marks: marks.map(labeled => labeled.mark),
+  }
+}
+
+// Returns the index after the last mark of the stretch that begins at `first`. It ends where the
+// label changes, or at a hole that's too long to bridge.
+fn end_of_stretch(line: [LabeledMark], first: Size, known: [Pattern]) -> Size {
+  claim first < result <= line.size
+  claim every at in first..result { line[at].label == line[first].label }
+
+  label = line[first].label
+  longest_hole = max_gap(label, known)
+  var end = first + 1
+  while end < line.size
+      and line[end].label == label
+      and line[end].mark.paint.span.start - line[end - 1].mark.paint.span.end <= longest_hole {
+    end += 1
+  }
+
+  end
 }
 
 // Unrecognized marks stay together across any hole that some pattern would bridge.

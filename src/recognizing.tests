@@ -188,7 +188,8 @@ test "a line with one coat is judged by its lengths and spaces alone" (
   expect found.flat_map(stretch => stretch.marks.map(_ => stretch.pattern))
     == labels.map(label => label.map(index => drawing.known[index]))
   for stretch in found {
-    expect stretch.is_good
-      == stretch.marks.map(mark => stretch.pattern is some(pattern) and pattern.fits(mark.span))
+    for mark in stretch.marks {
+      expect mark.is_good == (stretch.pattern is some(pattern) and pattern.fits(mark.paint.span))
+    }
   }
 }

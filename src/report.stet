@@ -87,7 +87,7 @@ fn stretches_section(lines: [PaintedLine]) -> Text {
   var rows = List<List<Text>>()
   for painted in lines {
     for stretch in painted.stretches {
-      tally = bill.tally(stretch.marks)
+      tally = bill.tally(stretch)
       lengths = [meters(tally.billed), meters(tally.repeated)]
       rows.push(line_cells(painted) + [stretch.line_type()] + span_cells(stretch.span()) + lengths)
     }

@@ -2,14 +2,11 @@
 import ./paint { Mark, Span }
 import ./patterns { Pattern }
 
-// Neighboring marks, in order. A mark is good if it fits the pattern, or took it from a known dash.
-// If there's a pattern, the first and the last marks are good.
-pub data Stretch {
-  pattern: Pattern?,
-  marks: List<Mark>,
-  is_good: List<Bool>,
-  coat_holes: List<CoatHoles>,
-} where marks.size > 0, is_good.size == marks.size, coat_holes.size == marks.size
+// Neighboring marks, in order. If there's a pattern, the first and the last marks are good.
+pub data Stretch { pattern: Pattern?, marks: List<JudgedMark> } where marks.size > 0
+
+// A mark is good if it fits its stretch's pattern, or took that pattern from a known dash.
+pub data JudgedMark { paint: Mark, is_good: Bool, coat_holes: CoatHoles }
 
 // The length of a coat's own hole on each side of a mark. If a known dash makes that end of the
 // mark, it reaches to the next known dash of the same coat, whatever other coats laid in between.
@@ -21,5 +18,9 @@ pub fn Stretch.line_type(self) -> Str {
 }
 
 pub fn Stretch.span(self) -> Span {
-  Span { start: @marks[0].span.start, end: @marks[@marks.size - 1].span.end }
+  Span { start: @marks[0].paint.span.start, end: @marks[@marks.size - 1].paint.span.end }
 }
+
+pub spec fn Stretch.paint(self) -> [Mark] { @marks.map(mark => mark.paint) }
+
+pub spec fn paint_on(line: [Stretch]) -> [Mark] { line.flat_map(stretch => stretch.paint()) }

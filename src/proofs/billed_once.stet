@@ -53,19 +53,19 @@ proof fn same_below(sprays: [Spray], line: Int, marks: [Mark], end: Int) {
 }
 
 pub spec fn marked_on(painted: PaintedLine) -> Int {
-  painted.stretches.sum(stretch => stretch.marks.sum(mark => mark.span.length()))
+  painted.stretches.sum(stretch => stretch.marks.sum(mark => mark.paint.span.length()))
 }
 
 proof fn all_are_below(found: [Stretch]) {
-  claim marked_below(found.flat_map(stretch => stretch.marks), farthest)
-    == found.sum(stretch => stretch.marks.sum(mark => mark.span.length()))
+  claim marked_below(stretches.paint_on(found), farthest)
+    == found.sum(stretch => stretch.marks.sum(mark => mark.paint.span.length()))
 }
 
 proof fn same_on_line(sprays: [Spray], line: Int, painted: PaintedLine) {
   require painted.is_painted_once_by(bill.spans_on(sprays, line))
   claim first_below(sprays, sprays.size, line, farthest) == marked_on(painted)
 
-  same_below(sprays, line, painted.stretches.flat_map(stretch => stretch.marks), farthest)
+  same_below(sprays, line, stretches.paint_on(painted.stretches), farthest)
   all_are_below(painted.stretches)
 }
 

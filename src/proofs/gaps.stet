@@ -4,11 +4,11 @@ part of gaps
 proof fn marks_of_a_stretch(line: [Stretch], at: Int) {
   require 0 <= at < line.size
 
-  spec marks = line.flat_map(found => found.marks)
-  spec first = line[..at].flat_map(found => found.marks).size
-  claim line[..at + 1].flat_map(found => found.marks).size == first + line[at].marks.size
+  spec marks = stretches.paint_on(line)
+  spec first = stretches.paint_on(line[..at]).size
+  claim stretches.paint_on(line[..at + 1]).size == first + line[at].marks.size
   claim first + line[at].marks.size <= marks.size
-  claim every index, mark in line[at].marks { marks.get(first + index) == mark }
+  claim every index, mark in line[at].paint() { marks.get(first + index) == mark }
 }
 
 proof fn hole_is_unmarked(marks: [Mark], above: Int) {
@@ -29,7 +29,7 @@ spec fn is_between(lower: Mark, millimeter: Int, upper: Mark) -> Bool {
 proof fn holes_are_bare(painted: PaintedLine, sprays: [Span], at: Size) {
   require painted.is_painted_once_by(sprays), at < painted.stretches.size
 
-  spec own = painted.stretches[at].marks
+  spec own = painted.stretches[at].paint()
   claim every above in 1..own.size {
     every millimeter: Int {
       if is_between(own[above - 1], millimeter, own[above]) {
@@ -40,14 +40,14 @@ proof fn holes_are_bare(painted: PaintedLine, sprays: [Span], at: Size) {
 
   claim if painted.stretches.get(at + 1) is some(next) {
     every millimeter: Int {
-      if is_between(own[own.size - 1], millimeter, next.marks[0]) {
+      if is_between(own[own.size - 1], millimeter, next.marks[0].paint) {
         not paint.is_sprayed(sprays, millimeter)
       }
     }
   }
 
-  marks = painted.stretches.flat_map(found => found.marks)
-  first = painted.stretches[..at].flat_map(found => found.marks).size
+  marks = stretches.paint_on(painted.stretches)
+  first = stretches.paint_on(painted.stretches[..at]).size
   marks_of_a_stretch(painted.stretches, at)
   prove every above in 1..own.size {
     every millimeter: Int {
@@ -65,12 +65,12 @@ proof fn holes_are_bare(painted: PaintedLine, sprays: [Span], at: Size) {
   }
 }
 
-pub spec fn start_of(stretch: Stretch) -> Int { stretch.marks[0].span.start }
-pub spec fn end_of(stretch: Stretch) -> Int { stretch.marks[stretch.marks.size - 1].span.end }
+pub spec fn start_of(stretch: Stretch) -> Int { stretch.marks[0].paint.span.start }
+pub spec fn end_of(stretch: Stretch) -> Int { stretch.marks[stretch.marks.size - 1].paint.span.end }
 
 pub spec fn has_marks_apart(stretch: Stretch) -> Bool {
   every i in 0..stretch.marks.size, j in 0..i {
-    stretch.marks[j].span.end < stretch.marks[i].span.start
+    stretch.marks[j].paint.span.end < stretch.marks[i].paint.span.start
   }
 }
 
@@ -80,7 +80,7 @@ pub spec fn are_apart(line: [Stretch]) -> Bool {
 }
 
 pub proof fn stretches_are_apart(line: [Stretch]) {
-  spec marks = line.flat_map(found => found.marks)
+  spec marks = stretches.paint_on(line)
 
   require every i in 0..marks.size, j in 0..i { marks[j].span.end < marks[i].span.start }
 

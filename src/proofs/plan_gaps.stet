@@ -2,7 +2,9 @@
 part of plan_gaps
 
 spec fn misses_marks(span: Span, stretch: Stretch) -> Bool {
-  every mark in stretch.marks { span.end <= mark.span.start or mark.span.end <= span.start }
+  every mark in stretch.marks {
+    span.end <= mark.paint.span.start or mark.paint.span.end <= span.start
+  }
 }
 
 spec fn is_true_to(hole: Hole, stretch: Stretch) -> Bool {
