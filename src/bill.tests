@@ -1,9 +1,11 @@
-import ./test_helpers/fixtures { sample_patterns }
 import ./log { Log }
+import ./road_paint
 import ./samples
+import ./survey
+import ./test_helpers/fixtures { sample_patterns }
 
 fn rows_of(sample: Log) -> List<(Color, Text, Int, Int)> {
-  lines = painted_lines(survey.survey(sample)[0], sample_patterns)
+  lines = road_paint.painted_lines(survey.survey(sample)[0], sample_patterns)
   quantities(lines).map(row => (row.color, row.line_type, row.tally.billed, row.tally.repeated))
 }
 

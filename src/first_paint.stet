@@ -1,9 +1,9 @@
 // Finds how much of each spray was the first paint on its part of the line.
 part proofs/first_paint, proofs/billed_once
 
-import ./bill { PaintedLine }
 import ./paint { Mark, Position, farthest }
 import ./placing { Spray }
+import ./road_paint { PaintedLine }
 import ./stretches { Stretch }
 
 spec fn paints(spray: Spray, line: Int, millimeter: Int) -> Bool {

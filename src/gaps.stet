@@ -1,9 +1,9 @@
 // Finds the bare road that should have been painted.
 part gaps_rules, proofs/gaps
 
-import ./bill { PaintedLine }
 import ./paint { Mark, Position, Span }
 import ./patterns { Pattern }
+import ./road_paint { PaintedLine }
 import ./stretches { JudgedMark, Stretch }
 
 // Bare road that needs another pass. `missing` leaves out any spaces between the dashes to paint.
@@ -226,7 +226,7 @@ fn usual_hole(stretch: Stretch) -> Int {
 }
 
 // Nobody is sent back to paint what's already painted: no gap in a stretch, and no break at all,
-// has a millimeter that any of the line's sprays covered. `bill.painted_lines` makes such lines.
+// has a millimeter that the line's sprays covered. `road_paint.painted_lines` makes such lines.
 pub proof fn only_bare_road_is_listed(
   painted: PaintedLine,
   sprays: [Span],

@@ -2,10 +2,11 @@
 part proofs/job_bill
 
 import unicode
-import ./bill { PaintedLine, Quantity, Tally }
+import ./bill { Quantity, Tally }
 import ./first_paint
 import ./log { Name }
 import ./placing { Spray }
+import ./road_paint { PaintedLine }
 import ./survey { SurveyedPass, SurveyedRoad }
 
 pub data JobBill { job: Name, rows: List<Quantity> }
@@ -33,7 +34,7 @@ spec fn JobBill.is_for_pass(self, road: SurveyedRoad, at: Int) -> Bool {
 // in the order. A stretch is billed once even if two jobs painted it, so it goes to the first pass.
 pub fn by_pass(road: SurveyedRoad, lines: [PaintedLine]) -> List<JobBill> {
   proved require every at, painted in lines {
-    painted.is_painted_once_by(bill.spans_on(survey.placed_by(road.passes), at))
+    painted.is_painted_once_by(road_paint.spans_on(survey.placed_by(road.passes), at))
   }
 
   // A pass is billed for what it was the first to paint, and the rest of its spray is repeated.

@@ -1,11 +1,12 @@
-import ./test_helpers/fixtures { sample_patterns }
 import ./log { Color }
+import ./road_paint
 import ./samples
+import ./test_helpers/fixtures { sample_patterns }
 
 // Tuesday's patch closes a hole of 6 m and overlaps 9, and its center line is all a second coat.
 test "where two jobs of the sample shift painted, only the first is billed" {
   road = survey.survey(samples.shift())[0]
-  jobs = by_job(by_pass(road, bill.painted_lines(road, sample_patterns)))
+  jobs = by_job(by_pass(road, road_paint.painted_lines(road, sample_patterns)))
   expect jobs == [
     JobBill {
       job: "Monday",

@@ -1,6 +1,6 @@
 // The owner's cases for `--by-job`, with all that each prints. The paint is given in millimeters.
-import ./test_helpers/fixtures { lost, pass_along, road_with_jobs }
 import ./log { Heading, Job, Name, Pass }
+import ./test_helpers/fixtures { lost, pass_along, road_with_jobs }
 import ./test_helpers/printout { report_of }
 
 // The numbers of two of the road's lines.

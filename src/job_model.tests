@@ -1,10 +1,10 @@
 // Compares what `--by-job` prints with a model that bills each millimeter as it's sprayed. The
 // model is written from the owner's rules and rule 1 of NOTES.md, and takes types from the
 // Stretches table.
-import ./test_helpers/drawing { known }
-import ./test_helpers/fixtures { center, edge, lane, lost, pass_along, road_with_jobs }
 import ./log { Heading, Job, Line, Pass, Road }
 import ./paint { Span, meters }
+import ./test_helpers/drawing { known }
+import ./test_helpers/fixtures { center, edge, lane, lost, pass_along, road_with_jobs }
 import ./test_helpers/printout { millimeters, report_of, rows_under }
 
 // Spellings that match have the same `job`.

@@ -2,11 +2,11 @@
 import server/scenarios {
   CommandResult, check_all_or_nothing, read_file, read_file_bytes, run_command, write_file,
 }
+import ./log { Assignment, Heading, Line, Pass, Road }
+import ./paint { Span }
 import ./test_helpers/fixtures {
   broken_from, edge, log_of, lost, marks_at, pass_along, pass_over, road,
 }
-import ./log { Assignment, Heading, Line, Pass, Road }
-import ./paint { Span }
 
 fn with_tool(scene: fn()) {
   scenarios.run(main, autostart: false, files: [("notes", "mine")], scene)

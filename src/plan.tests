@@ -1,5 +1,5 @@
-import ./test_helpers/fixtures { sample_patterns }
 import ./samples
+import ./test_helpers/fixtures { sample_patterns }
 
 const header = "road,line,type,from_m,to_m\n"
 

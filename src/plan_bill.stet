@@ -1,11 +1,12 @@
 // Cuts a line's billed paint at the ends of the plan's rows, and says which parts were ordered.
 part proofs/plan_bill
 
-import ./bill { PaintedLine, Price }
+import ./bill { Price }
 import ./log { Color }
 import ./paint { Position, Span }
 import ./patterns { Pattern }
 import ./plan { Order, Plan }
+import ./road_paint { PaintedLine }
 import ./stretches { Stretch }
 import ./survey { SurveyedRoad }
 
@@ -17,7 +18,7 @@ pub fn planned_lines(road: SurveyedRoad, known: [Pattern], work: Plan) -> List<P
   claim result.size == road.lines.size
   claim every at, line in result {
     line.painted.line == road.lines[at]
-      and line.painted.is_painted_once_by(bill.spans_on(road.placed_sprays(), at))
+      and line.painted.is_painted_once_by(road_paint.spans_on(road.placed_sprays(), at))
   }
 
   claim every line in result {
@@ -27,7 +28,7 @@ pub fn planned_lines(road: SurveyedRoad, known: [Pattern], work: Plan) -> List<P
   }
 
   var lines = List<PlannedLine>()
-  for painted in take bill.painted_lines(road, known) {
+  for painted in take road_paint.painted_lines(road, known) {
     rows = work.orders_on(plan.key_of(road.name, painted.line.name))
     lines.push(PlannedLine { painted, orders: plan.joined(rows), rows })
   }

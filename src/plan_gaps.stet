@@ -1,10 +1,10 @@
 // Finds the bare road that the plan says should have been painted.
 part proofs/plan_gaps
 
-import ./bill { PaintedLine }
 import ./gaps { Hole, are_apart, end_of, has_marks_apart, start_of }
 import ./paint { Position, Span, farthest }
 import ./plan { Order }
+import ./road_paint { PaintedLine }
 import ./stretches { Stretch }
 
 // `missing` is the length to paint.

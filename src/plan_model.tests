@@ -2,13 +2,13 @@
 // from the owner's rules, and takes the stretches and their gaps from what `report` prints. It also
 // takes the good marks as given.
 import random
-import ./test_helpers/drawing { known }
-import ./test_helpers/fixtures { edge, pass_over, road }
 import ./log { Road }
 import ./paint { Span, meters }
 import ./patterns { Pattern }
-import ./test_helpers/printout { check_of, millimeters, report_of, rows_under }
 import ./recognizing { recognize }
+import ./test_helpers/drawing { known }
+import ./test_helpers/fixtures { edge, pass_over, road }
+import ./test_helpers/printout { check_of, millimeters, report_of, rows_under }
 
 type Length = Int where 1 <= it <= 30
 type Few = Int where 1 <= it <= 4

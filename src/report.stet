@@ -2,7 +2,7 @@
 part plan_report
 
 import unicode { Align }
-import ./bill { PaintedLine, Quantity }
+import ./bill { Quantity }
 import ./gaps
 import ./job_bill { JobBill }
 import ./paint { Span, meters }
@@ -10,6 +10,7 @@ import ./patterns { Pattern }
 import ./plan { Plan }
 import ./plan_bill { PlannedLine }
 import ./plan_gaps
+import ./road_paint { PaintedLine }
 import ./survey { SurveyedPass, SurveyedRoad }
 
 // A table whose first columns are words, and whose others are numbers.
@@ -154,7 +155,7 @@ pub fn billing(roads: [SurveyedRoad], known: [Pattern], by_job: Bool) -> Text {
   var sections = List<Text>(), all_lines = List<PaintedLine>(), all_sprayed = 0
   var all_pass_bills = List<JobBill>()
   for road in roads {
-    lines = bill.painted_lines(road, known)
+    lines = road_paint.painted_lines(road, known)
     sprayed = survey.total_length(road.placed_sprays())
     sections.append([title(road.name), quantities_section(lines, sprayed)])
     if by_job {

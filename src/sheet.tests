@@ -1,9 +1,9 @@
 // Clutters the sample plan and patterns with blank rows and unused columns, and reads them back.
 import csv
-import ./test_helpers/fixtures { sample_patterns }
 import ./patterns
 import ./plan
 import ./samples
+import ./test_helpers/fixtures { sample_patterns }
 
 table Blank | text: Str {
   empty     | ""

@@ -1,12 +1,12 @@
 // Compares the printed report with a model: a truck that moves one pulse at a time along a road
 // which counts the layers on each millimeter. The model is written from FORMAT.md and NOTES.md.
-import ./bill
-import ./test_helpers/drawing
-import ./test_helpers/fixtures { center, edge, millimeters_in, road_with_jobs }
 import ./log { Assignment, Event, Heading, Job, Line, Pass }
 import ./paint { Span, meters }
-import ./test_helpers/printout { millimeters, report_of, rows_under }
+import ./road_paint
 import ./survey
+import ./test_helpers/drawing
+import ./test_helpers/fixtures { center, edge, millimeters_in, road_with_jobs }
+import ./test_helpers/printout { millimeters, report_of, rows_under }
 
 type Pulses = i32 where -12 <= it <= 12
 type PulseMillimeters = Int where 1 <= it <= 3
@@ -250,7 +250,7 @@ fn expect_the_models_report(trips: [Trip]) {
   expect rows_under(printed, "Passes not placed").map(row => row[3..].join(" ")) == world.set_aside
 
   surveyed = survey.survey(log.Log { roads: [logged] })[0]
-  for number, coats in bill.coats_by_line(surveyed) {
+  for number, coats in road_paint.coats_by_line(surveyed) {
     expect coats.map(coat => coat.flat_map(span => millimeters_in(span)).sorted())
       == world.coats.filter(coat => coat.line == number).map(coat => coat.millimeters.sorted())
   }

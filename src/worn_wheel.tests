@@ -1,10 +1,10 @@
 // A truck paints real road, and logs it with a wrong calibration. These tests know where the paint
 // really is, and nothing of how the program scales.
-import ./test_helpers/fixtures { broken_from, road }
 import ./log { Assignment, Calibration, Event, Heading, Log, Pass }
 import ./paint { Span }
-import ./test_helpers/printout { millimeters, report_of, rows_under }
 import ./survey
+import ./test_helpers/fixtures { broken_from, road }
+import ./test_helpers/printout { millimeters, report_of, rows_under }
 
 const true_pulse_mm = 10
 const markers = Map<u16, u32>.of_pairs([(1, 0), (2, 60_000), (3, 200_000)])

@@ -62,7 +62,7 @@ proof fn all_are_below(found: [Stretch]) {
 }
 
 proof fn same_on_line(sprays: [Spray], line: Int, painted: PaintedLine) {
-  require painted.is_painted_once_by(bill.spans_on(sprays, line))
+  require painted.is_painted_once_by(road_paint.spans_on(sprays, line))
   claim first_below(sprays, sprays.size, line, farthest) == marked_on(painted)
 
   same_below(sprays, line, stretches.paint_on(painted.stretches), farthest)
@@ -97,7 +97,7 @@ proof fn total_by_line(sprays: [Spray], size: Int, lines: Int) {
 }
 
 proof fn same_on_lines(sprays: [Spray], lines: [PaintedLine]) {
-  require every at, painted in lines { painted.is_painted_once_by(bill.spans_on(sprays, at)) }
+  require every at, painted in lines { painted.is_painted_once_by(road_paint.spans_on(sprays, at)) }
   claim first_on_lines(sprays, sprays.size, lines.size) == lines.sum(painted => marked_on(painted))
 
   if lines.last() is some(last) {
@@ -108,7 +108,7 @@ proof fn same_on_lines(sprays: [Spray], lines: [PaintedLine]) {
 
 pub proof fn is_as_long_as_the_marks(sprays: [Spray], lines: [PaintedLine]) {
   require every spray in sprays { spray.line < lines.size }
-  require every at, painted in lines { painted.is_painted_once_by(bill.spans_on(sprays, at)) }
+  require every at, painted in lines { painted.is_painted_once_by(road_paint.spans_on(sprays, at)) }
   claim total(sprays, sprays.size) == lines.sum(painted => marked_on(painted))
 
   total_by_line(sprays, sprays.size, lines.size)

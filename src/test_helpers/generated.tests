@@ -1,9 +1,9 @@
 // The paint and the patterns that tests can take as generated parameters.
-import ./fixtures { pass_over, sample_patterns }
 import ../log { Heading, Pass }
 import ../paint { Span }
 import ../patterns { Pattern }
 import ../samples
+import ./fixtures { pass_over, sample_patterns }
 
 // Picks a length from a range, from 0 for the least to 100 for the most.
 pub type Percent = Int where 0 <= it <= 100

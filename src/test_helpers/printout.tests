@@ -1,11 +1,11 @@
 // Lets a test print a report from a log's bytes, and read its tables back.
 import ../decoder
-import ./fixtures { log_of, road, sample_patterns }
 import ../log { Pass, Road }
 import ../patterns { Pattern }
 import ../plan
 import ../report
 import ../survey
+import ./fixtures { log_of, road, sample_patterns }
 
 pub fn report_of(roads: [Road], known: [Pattern] = sample_patterns, by_job: Bool = false) -> Text {
   report.billing(survey.survey(decoder.decode(log_of(roads))), known, by_job)
