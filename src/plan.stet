@@ -8,10 +8,10 @@ import ./paint { Meters, Span }
 import ./patterns { Pattern }
 import ./sheet
 
-// What a row asks for on its line.
+// A pattern that's asked for on part of a line, by one row or by several that were joined.
 pub data Order { pattern: Pattern, span: Span }
 
-// The names are spelled as they are in the file.
+// A row of the file, with the names spelled as they are there.
 pub data Row { road: Name, line: Name, line_type: Name, key: LineKey, order: Order }
 
 // The same for every spelling of a road and a line.
@@ -59,26 +59,26 @@ pub fn Plan.orders_on(self, line: LineKey) -> List<Order> {
   orders
 }
 
-// Takes a line's rows in order of position, and makes one order of those of one type that touch.
-pub fn joined(rows: [Order]) -> List<Order> {
-  proved require are_in_order(rows)
-  claim are_joined(result) and ask_the_same(result, rows)
+// Takes a line's orders by position, and makes one of any that touch and have the same pattern.
+pub fn joined(orders: [Order]) -> List<Order> {
+  proved require are_in_order(orders)
+  claim are_joined(result) and ask_the_same(result, orders)
 
-  var orders = List<Order>()
-  for at, row in rows {
-    invariant ask_the_same(orders, rows[..at])
-    invariant every order in orders, later in rows[at..] { order.span.end <= later.span.start }
+  var so_far = List<Order>()
+  for at, order in orders {
+    invariant ask_the_same(so_far, orders[..at])
+    invariant every done in so_far, later in orders[at..] { done.span.end <= later.span.start }
 
-    if orders.last() is some(last)
-        and last.span.end == row.span.start
-        and last.pattern == row.pattern {
-      orders[orders.size - 1].span = Span { start: last.span.start, end: row.span.end }
+    if so_far.last() is some(last)
+        and last.span.end == order.span.start
+        and last.pattern == order.pattern {
+      so_far[so_far.size - 1].span = Span { start: last.span.start, end: order.span.end }
     } else {
-      orders.push(row)
+      so_far.push(order)
     }
   }
 
-  orders
+  so_far
 }
 
 const max_millimeters = 10_000_000_000

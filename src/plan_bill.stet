@@ -1,7 +1,7 @@
 // Cuts a line's billed paint at the ends of the plan's rows, and says which parts were ordered.
 part proofs/plan_bill
 
-import ./bill { Price }
+import ./bill { Price, Quantity }
 import ./log { Color }
 import ./paint { Position, Span }
 import ./patterns { Pattern }
@@ -10,8 +10,11 @@ import ./road_paint { PaintedLine }
 import ./stretches { Stretch }
 import ./survey { SurveyedRoad }
 
-// Only the Plan table goes by `rows`. In `orders`, touching rows of one type are joined.
-pub data PlannedLine { painted: PaintedLine, rows: List<Order>, orders: List<Order> }
+pub data PlannedLine {
+  painted: PaintedLine,
+  orders: List<Order>,  // one for each of the line's rows, which only the Plan table goes by
+  joined: List<Order>,  // the same, but those of one type that touch are one
+}
 
 pub fn planned_lines(road: SurveyedRoad, known: [Pattern], work: Plan) -> List<PlannedLine> {
   // Each line has its own sprays, and its own rows of the plan.
@@ -22,15 +25,15 @@ pub fn planned_lines(road: SurveyedRoad, known: [Pattern], work: Plan) -> List<P
   }
 
   claim every line in result {
-    plan.are_orders_on(plan.key_of(road.name, line.painted.line.name), line.rows, work.rows)
-      and plan.are_joined(line.orders)
-      and plan.ask_the_same(line.orders, line.rows)
+    plan.are_orders_on(plan.key_of(road.name, line.painted.line.name), line.orders, work.rows)
+      and plan.are_joined(line.joined)
+      and plan.ask_the_same(line.joined, line.orders)
   }
 
   var lines = List<PlannedLine>()
   for painted in take road_paint.painted_lines(road, known) {
-    rows = work.orders_on(plan.key_of(road.name, painted.line.name))
-    lines.push(PlannedLine { painted, orders: plan.joined(rows), rows })
+    orders = work.orders_on(plan.key_of(road.name, painted.line.name))
+    lines.push(PlannedLine { painted, joined: plan.joined(orders), orders })
   }
 
   lines
@@ -61,7 +64,7 @@ spec fn Verdict.count_in(self, stretch: Stretch, orders: [Order]) -> Int {
 
 spec fn Verdict.count_on(self, line: PlannedLine, price: Price) -> Int {
   line.painted.stretches.sum(stretch => if price.applies_to(line.painted.line, stretch) {
-    @count_in(stretch, line.orders)
+    @count_in(stretch, line.joined)
   } else {
     0
   })
@@ -176,11 +179,11 @@ fn Split.add(edit self, portion: Portion) {
   }
 }
 
-// Returns the paint in each of the line's rows.
-pub fn PlannedLine.paint_by_row(self) -> List<Split> {
-  var splits = List.filled(@rows.size, Split {})
+// Returns the paint in each of the line's `orders`.
+pub fn PlannedLine.paint_by_order(self) -> List<Split> {
+  var splits = List.filled(@orders.size, Split {})
   for stretch in @painted.stretches {
-    for portion in portions_of(stretch, @rows) {
+    for portion in portions_of(stretch, @orders) {
       if portion.zone.order is some(at) { splits[at].add(portion) }
     }
   }
@@ -188,13 +191,13 @@ pub fn PlannedLine.paint_by_row(self) -> List<Split> {
   splits
 }
 
-// `billed` is the report's own figure.
-pub data Quantity { color: Color, line_type: Text, billed: Int, split: Split }
+// One of the report's quantities, with its billed length split by verdict.
+pub data SplitQuantity { color: Color, line_type: Text, billed: Int, split: Split }
 
-spec fn Quantity.price(self) -> Price { Price { color: @color, line_type: @line_type } }
+spec fn SplitQuantity.price(self) -> Price { Price { color: @color, line_type: @line_type } }
 
 // Splits each row of the report's quantities.
-pub fn quantities(lines: [PlannedLine]) -> List<Quantity> {
+pub fn quantities(lines: [PlannedLine]) -> List<SplitQuantity> {
   // The three lengths add up to what the report bills for that color and line type.
   claim every row in result {
     row.split.total() == row.billed
@@ -210,7 +213,7 @@ pub fn quantities(lines: [PlannedLine]) -> List<Quantity> {
   claim every i in 0..result.size, j in 0..i { result[i].price() != result[j].price() }
 
   // Each of them counts just the millimeters that get its verdict.
-  claim if lines.all(line => plan.are_in_order(line.orders)) {
+  claim if lines.all(line => plan.are_in_order(line.joined)) {
     every row in result, verdict: Verdict {
       row.split.of(verdict) == lines.sum(line => verdict.count_on(line, row.price()))
     }
@@ -223,7 +226,7 @@ pub fn quantities(lines: [PlannedLine]) -> List<Quantity> {
     price_of(billed[at]).billed_in(billed) == billed[at].tally.billed
   }
 
-  billed.map(row => Quantity {
+  billed.map(row => SplitQuantity {
     color: row.color,
     line_type: row.line_type,
     billed: row.tally.billed,
@@ -234,7 +237,7 @@ pub fn quantities(lines: [PlannedLine]) -> List<Quantity> {
 fn split_of(lines: [PlannedLine], color: Color, line_type: Text) -> Split {
   spec price = Price { color, line_type }
   claim result.total() == lines.sum(line => price.billed_on(line.painted))
-  claim if lines.all(line => plan.are_in_order(line.orders)) {
+  claim if lines.all(line => plan.are_in_order(line.joined)) {
     every verdict: Verdict {
       result.of(verdict) == lines.sum(line => verdict.count_on(line, price))
     }
@@ -249,7 +252,7 @@ fn split_of(lines: [PlannedLine], color: Color, line_type: Text) -> Split {
 fn Split.add_line(edit self, line: PlannedLine, color: Color, line_type: Text) {
   spec price = Price { color, line_type }
   claim @total() == (old self).total() + price.billed_on(line.painted)
-  claim if plan.are_in_order(line.orders) {
+  claim if plan.are_in_order(line.joined) {
     every verdict: Verdict {
       @of(verdict) == (old self).of(verdict) + verdict.count_on(line, price)
     }
@@ -257,7 +260,7 @@ fn Split.add_line(edit self, line: PlannedLine, color: Color, line_type: Text) {
 
   for stretch in line.painted.stretches {
     if line.painted.line.color == color and stretch.line_type() == line_type {
-      @add_all(portions_of(stretch, line.orders))
+      @add_all(portions_of(stretch, line.joined))
     }
   }
 }

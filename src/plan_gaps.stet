@@ -32,13 +32,13 @@ spec fn misses_spaces(span: Span, stretch: Stretch) -> Bool {
   }
 }
 
-// Takes all of a line's stretches and its joined rows, and returns its gaps in order of position.
+// Takes all of a line's stretches and its joined orders, and returns its gaps by position.
 pub fn gaps_on(line: [Stretch], orders: [Order]) -> List<PlannedGap> {
-  claim every row in result { row.is_ordered_by(orders) }
+  claim every gap in result { gap.is_ordered_by(orders) }
   claim if are_apart(line) {
-    every row in result, stretch in line {
-      misses_marks(row.span, stretch)
-        and (misses_spaces(row.span, stretch) or row.is_all_of_one(orders))
+    every gap in result, stretch in line {
+      misses_marks(gap.span, stretch)
+        and (misses_spaces(gap.span, stretch) or gap.is_all_of_one(orders))
     }
   }
 
@@ -113,12 +113,12 @@ pub proof fn only_ordered_bare_road_is_listed(
 ) {
   require painted.is_painted_once_by(sprays)
   claim if gaps_on(painted.stretches, orders) returns listed {
-    every row in listed { row.is_ordered_by(orders) and gaps.is_bare(row.span, sprays) }
+    every gap in listed { gap.is_ordered_by(orders) and gaps.is_bare(gap.span, sprays) }
   }
 
   claim if gaps_on(painted.stretches, orders) returns listed {
-    every row in listed, stretch in painted.stretches {
-      misses_spaces(row.span, stretch) or row.is_all_of_one(orders)
+    every gap in listed, stretch in painted.stretches {
+      misses_spaces(gap.span, stretch) or gap.is_all_of_one(orders)
     }
   }
 

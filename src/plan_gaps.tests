@@ -5,8 +5,8 @@ import ./test_helpers/drawing { coat_of, draw, orders_of }
 fn finds(to_paint: [Int], rows: Str) {
   [painted, planned, expected] = rows.lines() else panic("there are three rows")
   found = gaps_on(recognize([coat_of(painted)], drawing.known), orders_of(planned))
-  expect draw(painted, found.map(row => (row.span, row.line_type.bytes[0]))) == expected
-  expect found.map(row => row.missing) == to_paint
+  expect draw(painted, found.map(gap => (gap.span, gap.line_type.bytes[0]))) == expected
+  expect found.map(gap => gap.missing) == to_paint
 }
 
 test "a solid row's bare road is a gap if it's over the tolerance, but a junction isn't" {

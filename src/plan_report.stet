@@ -20,10 +20,10 @@ fn split_quantities_section(lines: [PlannedLine]) -> Text {
 fn plan_section(lines: [PlannedLine]) -> Text {
   var rows = List<List<Text>>()
   for line in lines {
-    for at, split in line.paint_by_row() {
-      row = line.rows[at]
+    for at, split in line.paint_by_order() {
+      order = line.orders[at]
       lengths = [meters(split.as_planned), meters(split.wrong_type)]
-      rows.push(line_cells(line.painted) + [row.pattern.name] + span_cells(row.span) + lengths)
+      rows.push(line_cells(line.painted) + [order.pattern.name] + span_cells(order.span) + lengths)
     }
   }
 
@@ -34,10 +34,10 @@ fn differences_section(lines: [PlannedLine]) -> Text {
   var rows = List<List<Text>>()
   for line in lines {
     for stretch in line.painted.stretches {
-      for portion in plan_bill.portions_of(stretch, line.orders) {
+      for portion in plan_bill.portions_of(stretch, line.joined) {
         if portion.verdict == :as_planned { continue }
         planned: Str = if portion.zone.order is some(at) {
-          line.orders[at].pattern.name
+          line.joined[at].pattern.name
         } else {
           "-"
         }
@@ -59,7 +59,7 @@ fn differences_section(lines: [PlannedLine]) -> Text {
 fn planned_gaps_section(road: SurveyedRoad, lines: [PlannedLine]) -> Text {
   var rows = List<List<Text>>()
   for line in lines {
-    for found in plan_gaps.gaps_on(line.painted.stretches, line.orders) {
+    for found in plan_gaps.gaps_on(line.painted.stretches, line.joined) {
       words = line_cells(line.painted) + [found.line_type]
       rows.push(words + span_cells(found.span) + [meters(found.missing)])
     }

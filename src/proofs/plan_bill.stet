@@ -22,6 +22,4 @@ proof fn count_a_run(
   if from < to { count_a_run(verdict, start, from, to - 1, painted, orders) }
 }
 
-spec fn price_of(row: bill.Quantity) -> Price {
-  Price { color: row.color, line_type: row.line_type }
-}
+spec fn price_of(row: Quantity) -> Price { Price { color: row.color, line_type: row.line_type } }

@@ -43,13 +43,13 @@ pub fn coat_of(picture: Str) -> Coat {
 
 // In a picture of a plan, a pattern's first letter orders it.
 pub fn orders_of(picture: Str) -> List<Order> {
-  var rows = List<Order>()
+  var orders = List<Order>()
   for at, letter in picture.bytes {
     pattern = known.first_where(found => found.name.bytes[0] == letter) else continue
-    rows.push(Order { pattern, span: Span { start: at, end: at + 1 } })
+    orders.push(Order { pattern, span: Span { start: at, end: at + 1 } })
   }
 
-  plan.joined(rows)
+  plan.joined(orders)
 }
 
 // Draws each span with its letter, on a row as long as the picture.
