@@ -1,6 +1,6 @@
 // Adds up painted lines by color and line type.
 import ./log { Color, Line }
-import ./patterns { Pattern }
+import ./patterns
 import ./road_paint { PaintedLine }
 import ./stretches { Stretch }
 
@@ -8,7 +8,7 @@ pub data Tally { billed: Int = 0, repeated: Int = 0 }
 pub data Quantity { color: Color, line_type: Text, tally: Tally }
 
 pub fn tally(stretch: Stretch) -> Tally {
-  claim result.billed == stretch.marks.sum(mark => mark.paint.span.length())
+  claim result.billed == stretch.billed()
   claim result.billed + result.repeated == road_paint.sprayed_on(stretch.paint())
 
   Tally {
@@ -36,7 +36,7 @@ pub spec fn Price.applies_to(self, line: Line, stretch: Stretch) -> Bool {
 
 pub spec fn Price.billed_on(self, painted: PaintedLine) -> Int {
   painted.stretches.sum(stretch => if @applies_to(painted.line, stretch) {
-    stretch.marks.sum(mark => mark.paint.span.length())
+    stretch.billed()
   } else {
     0
   })
@@ -67,9 +67,7 @@ spec fn has_no_price_twice(rows: [Quantity]) -> Bool {
 // Returns a row for each color and line type that was painted.
 pub fn quantities(lines: [PaintedLine]) -> List<Quantity> {
   // The marks are what's billed, and the rest of the spray is repeated.
-  claim result.sum(row => row.tally.billed) == lines.sum(
-    line => line.stretches.sum(stretch => stretch.marks.sum(mark => mark.paint.span.length()))
-  )
+  claim result.sum(row => row.tally.billed) == lines.sum(line => line.billed())
   claim result.sum(row => row.tally.billed + row.tally.repeated)
     == lines.sum(line => line.sprayed())
 
@@ -86,9 +84,7 @@ pub fn quantities(lines: [PaintedLine]) -> List<Quantity> {
   var rows = List<Quantity>()
   for at, painted in lines {
     invariant has_no_price_twice(rows)
-    invariant rows.sum(row => row.tally.billed) == lines[..at].sum(
-      line => line.stretches.sum(stretch => stretch.marks.sum(mark => mark.paint.span.length()))
-    )
+    invariant rows.sum(row => row.tally.billed) == lines[..at].sum(line => line.billed())
     invariant rows.sum(row => row.tally.billed + row.tally.repeated)
       == lines[..at].sum(line => line.sprayed())
     invariant every price: Price {
@@ -124,8 +120,7 @@ fn add_line(edit rows: List<Quantity>, painted: PaintedLine) {
   proved require has_no_price_twice(rows)
   claim has_no_price_twice(rows)
   claim rows.sum(row => row.tally.billed)
-    == (old rows).sum(row => row.tally.billed)
-      + painted.stretches.sum(stretch => stretch.marks.sum(mark => mark.paint.span.length()))
+    == (old rows).sum(row => row.tally.billed) + painted.billed()
   claim rows.sum(row => row.tally.billed + row.tally.repeated)
     == (old rows).sum(row => row.tally.billed + row.tally.repeated) + painted.sprayed()
   claim every price: Price {

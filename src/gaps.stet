@@ -1,10 +1,10 @@
 // Finds the bare road that should have been painted.
 part gaps_rules, proofs/gaps
 
-import ./paint { Mark, Position, Span }
+import ./paint { Mark, Position, Span, is_bare }
 import ./patterns { Pattern }
 import ./road_paint { PaintedLine }
-import ./stretches { JudgedMark, Stretch }
+import ./stretches { JudgedMark, Stretch, end_of, start_of }
 
 // Bare road that needs another pass. `missing` leaves out any spaces between the dashes to paint.
 pub data Gap { span: Span, missing: Int, lacks: Lacking }
@@ -208,8 +208,8 @@ fn Hole.is_break(self, known: [Pattern]) -> Bool {
 // Returns the bare road between two neighboring stretches, if it's more than either one allows.
 fn break_between(before: Stretch, after: Stretch) -> Span? {
   // A break is the whole hole, and is left out only if one of the stretches allows that hole.
-  spec start = before.marks[before.marks.size - 1].paint.span.end
-  spec end = after.marks[0].paint.span.start
+  spec start = end_of(before)
+  spec end = start_of(after)
   claim (result is none) == (allows_hole(before, end - start) or allows_hole(after, end - start))
   claim if result is some(span) { span.start == start and span.end == end }
 
@@ -272,7 +272,8 @@ pub proof fn long_holes_have_a_gap_or_a_break(
     breaks.has(hole) != any gap in gaps { hole.holds(gap.span) }
   }
 
-  stretches_are_apart(painted.stretches)
+  stretches.follow_their_marks(painted.stretches)
+  break_of_a_long_hole(painted.stretches, known, at, above, hole)
   if gaps_in(stretch) returns gaps {
     gap_of_a_hole(gaps, stretch, stretch.marks.size, above, hole)
   }

@@ -126,8 +126,8 @@ spec fn is_break(span: Span, line: [Stretch], at: Int, known: [Pattern]) -> Bool
 }
 
 spec fn is_break_between(span: Span, before: Stretch, after: Stretch) -> Bool {
-  span.start == before.marks[before.marks.size - 1].paint.span.end
-    and span.end == after.marks[0].paint.span.start
+  span.start == end_of(before)
+    and span.end == start_of(after)
     and not allows_hole(before, span.end - span.start)
     and not allows_hole(after, span.end - span.start)
 }
@@ -160,10 +160,4 @@ spec fn is_hole_below(span: Span, stretch: Stretch, at: Int) -> Bool {
 
 pub spec fn Hole.is_below(self, stretch: Stretch, at: Int) -> Bool {
   is_hole_below(@span, stretch, at) and @pattern == stretch.pattern
-}
-
-pub spec fn is_bare(span: Span, sprays: [Span]) -> Bool {
-  every millimeter: Int {
-    if span.covers(millimeter) { not paint.is_sprayed(sprays, millimeter) }
-  }
 }

@@ -49,6 +49,17 @@ pub spec fn is_sprayed(sprays: [Span], millimeter: Int) -> Bool {
   any spray in sprays { spray.covers(millimeter) }
 }
 
+pub spec fn is_bare(span: Span, sprays: [Span]) -> Bool {
+  every millimeter: Int {
+    if span.covers(millimeter) { not is_sprayed(sprays, millimeter) }
+  }
+}
+
+// The marks are in order, with bare road between them, so no millimeter is in two.
+pub spec fn are_apart(marks: [Mark]) -> Bool {
+  every i in 0..marks.size, j in 0..i { marks[j].span.end < marks[i].span.start }
+}
+
 pub spec fn is_marked(marks: [Mark], millimeter: Int) -> Bool {
   any mark in marks { mark.span.covers(millimeter) }
 }
@@ -64,8 +75,7 @@ pub spec fn sprayed_in(span: Span, sprays: [Span]) -> Int {
 
 // Merges the sprays on one line, given in any order, into the marks that they left on the road.
 pub fn merge(sprays: [Span]) -> List<Mark> {
-  // The marks are in order, with bare road between them, so no millimeter is in two.
-  claim every i in 0..result.size, j in 0..i { result[j].span.end < result[i].span.start }
+  claim are_apart(result)
 
   // A millimeter is in a mark if it was sprayed, and not otherwise.
   claim every millimeter: Int {

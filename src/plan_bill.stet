@@ -103,7 +103,7 @@ spec fn Verdict.billed_in(self, portions: [Portion]) -> Int {
 
 // Returns a portion for each zone in which the stretch has paint, in order of position.
 pub fn portions_of(stretch: Stretch, orders: [Order]) -> List<Portion> {
-  claim result.sum(portion => portion.billed) == stretch.marks.sum(mark => mark.paint.span.length())
+  claim result.sum(portion => portion.billed) == stretch.billed()
   claim if plan.are_in_order(orders) {
     every verdict: Verdict {
       verdict.billed_in(result) == verdict.count_in(stretch, orders)
@@ -205,11 +205,7 @@ pub fn quantities(lines: [PlannedLine]) -> List<SplitQuantity> {
   }
 
   // No paint is left out, and no color and line type has two rows.
-  claim result.sum(row => row.billed) == lines.sum(
-    line => line.painted.stretches.sum(
-      stretch => stretch.marks.sum(mark => mark.paint.span.length())
-    )
-  )
+  claim result.sum(row => row.billed) == lines.sum(line => line.painted.billed())
   claim every i in 0..result.size, j in 0..i { result[i].price() != result[j].price() }
 
   // Each of them counts just the millimeters that get its verdict.

@@ -1,11 +1,11 @@
 // Finds the bare road that the plan says should have been painted.
 part proofs/plan_gaps
 
-import ./gaps { Hole, are_apart, end_of, has_marks_apart, start_of }
-import ./paint { Position, Span, farthest }
+import ./gaps { Hole }
+import ./paint { Position, Span, farthest, is_bare }
 import ./plan { Order }
 import ./road_paint { PaintedLine }
-import ./stretches { Stretch }
+import ./stretches { Stretch, are_in_sequence, end_of }
 
 // `missing` is the length to paint.
 pub data PlannedGap { line_type: Text, span: Span, missing: Int }
@@ -35,7 +35,7 @@ spec fn misses_spaces(span: Span, stretch: Stretch) -> Bool {
 // Takes all of a line's stretches and its joined orders, and returns its gaps by position.
 pub fn gaps_on(line: [Stretch], orders: [Order]) -> List<PlannedGap> {
   claim every gap in result { gap.is_ordered_by(orders) }
-  claim if are_apart(line) {
+  claim if are_in_sequence(line) {
     every gap in result, stretch in line {
       misses_marks(gap.span, stretch)
         and (misses_spaces(gap.span, stretch) or gap.is_all_of_one(orders))
@@ -56,14 +56,14 @@ pub fn gaps_on(line: [Stretch], orders: [Order]) -> List<PlannedGap> {
 
 // Returns all of a line's bare road, including what's before its first paint and after its last.
 fn holes_on(line: [Stretch]) -> List<Hole> {
-  claim if are_apart(line) {
+  claim if are_in_sequence(line) {
     every hole in result, stretch in line { is_true_to(hole, stretch) }
   }
 
   var holes = List<Hole>(), start: Position = -farthest
   for at, stretch in line {
     invariant start == if at == 0 { -farthest } else { end_of(line[at - 1]) }
-    invariant if are_apart(line) {
+    invariant if are_in_sequence(line) {
       every hole in holes, other in line { is_true_to(hole, other) }
     }
 
@@ -113,7 +113,7 @@ pub proof fn only_ordered_bare_road_is_listed(
 ) {
   require painted.is_painted_once_by(sprays)
   claim if gaps_on(painted.stretches, orders) returns listed {
-    every gap in listed { gap.is_ordered_by(orders) and gaps.is_bare(gap.span, sprays) }
+    every gap in listed { gap.is_ordered_by(orders) and is_bare(gap.span, sprays) }
   }
 
   claim if gaps_on(painted.stretches, orders) returns listed {
@@ -122,5 +122,5 @@ pub proof fn only_ordered_bare_road_is_listed(
     }
   }
 
-  gaps.stretches_are_apart(painted.stretches)
+  stretches.follow_their_marks(painted.stretches)
 }

@@ -3,14 +3,13 @@ import ./known_dashes { read_coats }
 import ./labeling { Label, label_rest }
 import ./paint { Coat, Mark }
 import ./patterns { Pattern }
-import ./stretches { JudgedMark, Stretch }
+import ./stretches { JudgedMark, Stretch, end_of, start_of }
 
 // Both have the same pattern, which bridges the hole between them.
 spec fn should_be_joined(before: Stretch, after: Stretch) -> Bool {
   before.pattern is some(pattern)
     and after.pattern == pattern
-    and after.marks[0].paint.span.start - before.marks[before.marks.size - 1].paint.span.end
-      <= pattern.max_gap
+    and start_of(after) - end_of(before) <= pattern.max_gap
 }
 
 spec fn is_good_if_a_whole_dash(mark: JudgedMark, painted: Pattern?) -> Bool {
@@ -85,7 +84,7 @@ fn into_stretches(line: [LabeledMark], known: [Pattern]) -> List<Stretch> {
         and next.label is some(index)
         and known.get(index) is some(pattern)
         and last.pattern == pattern {
-      next.mark.paint.span.start - last.marks[last.marks.size - 1].paint.span.end > pattern.max_gap
+      next.mark.paint.span.start - end_of(last) > pattern.max_gap
     }
 
     end = end_of_stretch(line, first, known)

@@ -10,6 +10,8 @@ import ./survey { SurveyedRoad }
 
 pub data PaintedLine { line: Line, stretches: List<Stretch> }
 
+pub spec fn PaintedLine.billed(self) -> Int { @stretches.sum(stretch => stretch.billed()) }
+
 pub spec fn sprayed_on(marks: [Mark]) -> Int {
   marks.sum(mark => mark.span.length() + mark.repeated)
 }
@@ -21,7 +23,7 @@ pub spec fn PaintedLine.sprayed(self) -> Int {
 // The line's marks don't overlap, cover just what the sprays do, and each has its own repeats.
 pub spec fn PaintedLine.is_painted_once_by(self, sprays: [Span]) -> Bool {
   marks = stretches.paint_on(@stretches)
-  (every i in 0..marks.size, j in 0..i { marks[j].span.end < marks[i].span.start })
+  paint.are_apart(marks)
     and every millimeter: Int {
       paint.is_marked(marks, millimeter) == paint.is_sprayed(sprays, millimeter)
     }

@@ -1,4 +1,6 @@
 // The parts of a painted line that each have one line type.
+part proofs/stretches
+
 import ./paint { Mark, Span }
 import ./patterns { Pattern }
 
@@ -21,6 +23,17 @@ pub fn Stretch.span(self) -> Span {
   Span { start: @marks[0].paint.span.start, end: @marks[@marks.size - 1].paint.span.end }
 }
 
+pub spec fn start_of(stretch: Stretch) -> Int { stretch.marks[0].paint.span.start }
+pub spec fn end_of(stretch: Stretch) -> Int { stretch.marks[stretch.marks.size - 1].paint.span.end }
+
+pub spec fn Stretch.billed(self) -> Int { @marks.sum(mark => mark.paint.span.length()) }
+
 pub spec fn Stretch.paint(self) -> [Mark] { @marks.map(mark => mark.paint) }
 
 pub spec fn paint_on(line: [Stretch]) -> [Mark] { line.flat_map(stretch => stretch.paint()) }
+
+// Each stretch has its marks apart, and ends before any later stretch begins.
+pub spec fn are_in_sequence(line: [Stretch]) -> Bool {
+  (every stretch in line { paint.are_apart(stretch.paint()) })
+    and every i in 0..line.size, j in 0..i { end_of(line[j]) < start_of(line[i]) }
+}

@@ -13,10 +13,6 @@ spec fn marked_below(marks: [Mark], end: Int) -> Int {
   marks.sum(mark => min(mark.span.end, end) - min(mark.span.start, end))
 }
 
-spec fn are_apart(marks: [Mark]) -> Bool {
-  every i in 0..marks.size, j in 0..i { marks[j].span.end < marks[i].span.start }
-}
-
 proof fn one_spray_counts(sprays: [Spray], size: Int, line: Int, end: Int) {
   require 0 <= size <= sprays.size
   claim first_below(sprays, size, line, end)
@@ -31,7 +27,7 @@ proof fn one_spray_counts(sprays: [Spray], size: Int, line: Int, end: Int) {
 }
 
 proof fn one_mark_counts(marks: [Mark], end: Int) {
-  require are_apart(marks)
+  require paint.are_apart(marks)
   claim marked_below(marks, end)
     == marked_below(marks, end - 1) + if paint.is_marked(marks, end - 1) { 1 } else { 0 }
 
@@ -39,7 +35,7 @@ proof fn one_mark_counts(marks: [Mark], end: Int) {
 }
 
 proof fn same_below(sprays: [Spray], line: Int, marks: [Mark], end: Int) {
-  require are_apart(marks)
+  require paint.are_apart(marks)
   require every millimeter: Int {
     paint.is_marked(marks, millimeter) == any spray in sprays { paints(spray, line, millimeter) }
   }
@@ -52,18 +48,13 @@ proof fn same_below(sprays: [Spray], line: Int, marks: [Mark], end: Int) {
   if end > -farthest { same_below(sprays, line, marks, end - 1) }
 }
 
-pub spec fn marked_on(painted: PaintedLine) -> Int {
-  painted.stretches.sum(stretch => stretch.marks.sum(mark => mark.paint.span.length()))
-}
-
 proof fn all_are_below(found: [Stretch]) {
-  claim marked_below(stretches.paint_on(found), farthest)
-    == found.sum(stretch => stretch.marks.sum(mark => mark.paint.span.length()))
+  claim marked_below(stretches.paint_on(found), farthest) == found.sum(stretch => stretch.billed())
 }
 
 proof fn same_on_line(sprays: [Spray], line: Int, painted: PaintedLine) {
   require painted.is_painted_once_by(road_paint.spans_on(sprays, line))
-  claim first_below(sprays, sprays.size, line, farthest) == marked_on(painted)
+  claim first_below(sprays, sprays.size, line, farthest) == painted.billed()
 
   same_below(sprays, line, stretches.paint_on(painted.stretches), farthest)
   all_are_below(painted.stretches)
@@ -98,7 +89,7 @@ proof fn total_by_line(sprays: [Spray], size: Int, lines: Int) {
 
 proof fn same_on_lines(sprays: [Spray], lines: [PaintedLine]) {
   require every at, painted in lines { painted.is_painted_once_by(road_paint.spans_on(sprays, at)) }
-  claim first_on_lines(sprays, sprays.size, lines.size) == lines.sum(painted => marked_on(painted))
+  claim first_on_lines(sprays, sprays.size, lines.size) == lines.sum(painted => painted.billed())
 
   if lines.last() is some(last) {
     same_on_line(sprays, lines.size - 1, last)
@@ -109,7 +100,7 @@ proof fn same_on_lines(sprays: [Spray], lines: [PaintedLine]) {
 pub proof fn is_as_long_as_the_marks(sprays: [Spray], lines: [PaintedLine]) {
   require every spray in sprays { spray.line < lines.size }
   require every at, painted in lines { painted.is_painted_once_by(road_paint.spans_on(sprays, at)) }
-  claim total(sprays, sprays.size) == lines.sum(painted => marked_on(painted))
+  claim total(sprays, sprays.size) == lines.sum(painted => painted.billed())
 
   total_by_line(sprays, sprays.size, lines.size)
   same_on_lines(sprays, lines)
