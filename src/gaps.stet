@@ -135,7 +135,10 @@ fn missing_dashes(pattern: Pattern, hole: Span, opening: Opening) -> Gap? {
     is_dashed_gap(result, pattern, Extent { start: hole.start, end: hole.end }, opening)
   }
 
+  // Most holes are just a space, and are spared the divisions below.
   cycle = pattern.cycle()
+  if opening.room < cycle { return none }
+
   owed = (opening.room - pattern.space / 2).floor_div(cycle)
   first = max((hole.start + pattern.tolerance - opening.start).floor_div(cycle) + 1, 1)
   last =

@@ -1,5 +1,5 @@
 // Divides the marks of one line into stretches, each of which has one pattern or none.
-import ./known_dashes { read_coats }
+import ./known_dashes { Pieces, read_coats }
 import ./labeling { Label, label_rest }
 import ./paint { Coat, Mark }
 import ./patterns { Pattern }
@@ -12,14 +12,11 @@ spec fn should_be_joined(before: Stretch, after: Stretch) -> Bool {
     and start_of(after) - end_of(before) <= pattern.max_gap
 }
 
-spec fn is_good_if_a_whole_dash(mark: JudgedMark, painted: Pattern?) -> Bool {
-  pattern = painted else return true
-  is_whole = (mark.paint.span.length() - pattern.paint).abs() <= pattern.tolerance
-  mark.is_good or pattern.kind != :dashed or not is_whole
-}
-
 spec fn knows_its_whole_dashes(stretch: Stretch) -> Bool {
-  every mark in stretch.marks { is_good_if_a_whole_dash(mark, stretch.pattern) }
+  pattern = stretch.pattern else return true
+  pattern.kind != :dashed or every mark in stretch.marks {
+    if (mark.paint.span.length() - pattern.paint).abs() <= pattern.tolerance { mark.is_good }
+  }
 }
 
 // Takes all of a line's coats, in any order.
@@ -36,92 +33,62 @@ pub fn recognize(coats: [Coat], known: [Pattern]) -> List<Stretch> {
   claim every stretch in result { knows_its_whole_dashes(stretch) }
 
   marks = paint.merge(coats.flat_map(coat => coat))
-  into_stretches(label_marks(marks, coats, known), known)
-}
-
-data LabeledMark { label: Label, mark: JudgedMark }
-
-spec fn LabeledMark.is_well_judged(self, known: [Pattern]) -> Bool {
-  index = @label else return true
-  is_good_if_a_whole_dash(@mark, known.get(index))
-}
-
-// Known dashes label the marks that hold them. The others go by their lengths and spaces.
-fn label_marks(marks: [Mark], coats: [Coat], known: [Pattern]) -> List<LabeledMark> {
-  claim result.map(labeled => labeled.mark.paint) == marks
-  claim every labeled in result { labeled.is_well_judged(known) }
-
   spans = marks.map(mark => mark.span)
+
+  // Known dashes label the marks that hold them. The others go by their lengths and spaces.
   inside = read_coats(spans, coats, known)
   labels = label_rest(inside.map(pieces => pieces.label(known)), spans, known)
-  List.filled_by(marks.size, at => {
-    label = labels[at]
-    is_good =
-      label is some(index) and (known[index].fits(spans[at]) or inside[at].label(known) == index)
-    LabeledMark {
-      label,
-      mark: JudgedMark { paint: marks[at], is_good, coat_holes: inside[at].coat_holes },
-    }
-  })
+  into_stretches(marks, inside, labels, known)
 }
 
-fn into_stretches(line: [LabeledMark], known: [Pattern]) -> List<Stretch> {
-  proved require every labeled in line { labeled.is_well_judged(known) }
-  claim stretches.paint_on(result) == line.map(labeled => labeled.mark.paint)
+// Takes a line's marks, with the pieces inside each and its label.
+fn into_stretches(
+  marks: [Mark],
+  inside: [Pieces],
+  labels: [Label],
+  known: [Pattern],
+) -> List<Stretch> {
+  claim stretches.paint_on(result) == marks
   claim every stretch in result { knows_its_whole_dashes(stretch) }
   claim if patterns.are_distinct(known) {
     every at in 1..result.size { not should_be_joined(result[at - 1], result[at]) }
   }
 
   var found = List<Stretch>(), first = 0
-  while first < line.size {
-    invariant stretches.paint_on(found) == line[..first].map(labeled => labeled.mark.paint)
+  while first < marks.size {
+    invariant stretches.paint_on(found) == marks[..first]
     invariant every stretch in found { knows_its_whole_dashes(stretch) }
 
     invariant if patterns.are_distinct(known)
         and found.last() is some(last)
-        and line.get(first) is some(next)
-        and next.label is some(index)
+        and marks.get(first) is some(next)
+        and labels.get(first) is some(some(index))
         and known.get(index) is some(pattern)
         and last.pattern == pattern {
-      next.mark.paint.span.start - end_of(last) > pattern.max_gap
+      next.span.start - end_of(last) > pattern.max_gap
     }
 
-    end = end_of_stretch(line, first, known)
-    found.push(stretch_of(line[first..end], known))
+    end = end_of_stretch(marks, labels, first, known)
+    found.push(stretch_of(marks[first..end], inside[first..end], labels[first], known))
     first = end
   }
 
   found
 }
 
-// Takes neighboring marks that have one label.
-fn stretch_of(marks: [LabeledMark], known: [Pattern]) -> Stretch {
-  proved require marks.size > 0
-  proved require every labeled in marks {
-    labeled.label == marks[0].label and labeled.is_well_judged(known)
-  }
-
-  claim knows_its_whole_dashes(result)
-
-  Stretch {
-    pattern: marks[0].label.map(index => known[index]),
-    marks: marks.map(labeled => labeled.mark),
-  }
-}
-
 // Returns the index after the last mark of the stretch that begins at `first`. It ends where the
 // label changes, or at a hole that's too long to bridge.
-fn end_of_stretch(line: [LabeledMark], first: Size, known: [Pattern]) -> Size {
-  claim first < result <= line.size
-  claim every at in first..result { line[at].label == line[first].label }
+fn end_of_stretch(marks: [Mark], labels: [Label], first: Size, known: [Pattern]) -> Size {
+  proved require first < marks.size
+  claim first < result <= marks.size
+  claim every at in first..result { labels[at] == labels[first] }
 
-  label = line[first].label
+  label = labels[first]
   longest_hole = max_gap(label, known)
   var end = first + 1
-  while end < line.size
-      and line[end].label == label
-      and line[end].mark.paint.span.start - line[end - 1].mark.paint.span.end <= longest_hole {
+  while end < marks.size
+      and labels[end] == label
+      and marks[end].span.start - marks[end - 1].span.end <= longest_hole {
     end += 1
   }
 
@@ -132,4 +99,19 @@ fn end_of_stretch(line: [LabeledMark], first: Size, known: [Pattern]) -> Size {
 fn max_gap(label: Label, known: [Pattern]) -> Int {
   if label is some(index) { return known[index].max_gap }
   known.map(pattern => pattern.max_gap).max() else 0
+}
+
+// Takes neighboring marks that have one label, and judges each by it.
+fn stretch_of(marks: [Mark], inside: [Pieces], label: Label, known: [Pattern]) -> Stretch {
+  claim result.paint() == marks and knows_its_whole_dashes(result)
+
+  Stretch {
+    pattern: label.map(index => known[index]),
+    marks: List.filled_by(marks.size, at => JudgedMark {
+      paint: marks[at],
+      is_good: label is some(index)
+        and (known[index].fits(marks[at].span) or inside[at].label(known) == index),
+      coat_holes: inside[at].coat_holes,
+    }),
+  }
 }
