@@ -66,12 +66,9 @@ No question about the spec is open. README.md explains the words that are used h
   within 2n + 1 tolerances of n dashes plus n + 1 spaces, and is at most `max_gap_mm`.
 - An interruption of up to `max_gap_mm` is billed as the pattern on both sides, if none of its paint
   is recognized as another. A mark in a dashed line that's long enough to be solid is solid.
-- Paint that fits no pattern has the type `unrecognized`.
 - Unrecognized marks are one stretch until a hole is longer than every pattern's `max_gap_mm`.
 
 ### Gaps and breaks
-- Paint that a recognized stretch lacks is a gap. Other bare road that's too long for a space is a
-  break, for a person to judge, since to `report` a junction looks just like a miss.
 - A gap in a dashed line runs from the first missing paint to the last, in step with the upper end
   of the good mark below it. A missing dash has to leave half a space before the next good mark.
   If known dashes make both ends of the hole, it's enough to leave that in the shorter of their own
