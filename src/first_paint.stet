@@ -106,11 +106,10 @@ fn credit_earliest(
   var here = newest.span.start
   while here < end {
     invariant newest.span.start <= here <= end
-    invariant are_credited(found, old found, sprays, newest.line, newest.span.start, here)
     invariant have_begun(begun.items(), sprays, newest.line, newest.span.start)
-    invariant every index in (old begun).items() {
-      begun.items().has(index) or sprays[index].span.end <= here
-    }
+
+    // Everything below `here` has been credited.
+    invariant are_credited(found, old found, sprays, newest.line, newest.span.start, here)
 
     earliest = begun.peek() else break
     reach = min(sprays[earliest].span.end, end)

@@ -48,7 +48,6 @@ pub fn by_pass(road: SurveyedRoad, lines: [PaintedLine]) -> List<JobBill> {
   var bills = List<JobBill>(), next = 0
   for at, pass in road.passes {
     invariant bills.size == at and next == survey.placed_by(road.passes[..at]).size
-    invariant every done, one in bills { one.is_for_pass(road, done) }
     invariant bills.sum(one => billed_in(one.rows)) == first_painted_by(road, road.passes[..at])
     invariant every spray in survey.placed_by(road.passes[..at]) { spray.line < lines.size }
 

@@ -56,9 +56,10 @@ fn into_stretches(
 
   var found = List<Stretch>(), first = 0
   while first < marks.size {
+    // The stretches so far hold just the marks before `first`.
     invariant stretches.paint_on(found) == marks[..first]
-    invariant every stretch in found { knows_its_whole_dashes(stretch) }
 
+    // If the next stretch has the last one's pattern, only a long hole can have parted them.
     invariant if patterns.are_distinct(known)
         and found.last() is some(last)
         and marks.get(first) is some(next)

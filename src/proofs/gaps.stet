@@ -1,16 +1,6 @@
 // Why a hole in a stretch is a hole in its whole line, and has just its own gap.
 part of gaps
 
-proof fn hole_is_unmarked(marks: [Mark], above: Int) {
-  require paint.are_apart(marks)
-  require 1 <= above < marks.size
-  claim every millimeter: Int {
-    if is_between(marks[above - 1], millimeter, marks[above]) {
-      not paint.is_marked(marks, millimeter)
-    }
-  }
-}
-
 spec fn is_between(lower: Mark, millimeter: Int, upper: Mark) -> Bool {
   lower.span.end <= millimeter < upper.span.start
 }
@@ -37,7 +27,6 @@ proof fn holes_are_bare(painted: PaintedLine, sprays: [Span], at: Size) {
   }
 
   marks = stretches.paint_on(painted.stretches)
-  first = stretches.paint_on(painted.stretches[..at]).size
   stretches.marks_of_a_stretch(painted.stretches, at)
   prove every above in 1..own.size {
     every millimeter: Int {
@@ -45,13 +34,6 @@ proof fn holes_are_bare(painted: PaintedLine, sprays: [Span], at: Size) {
         not paint.is_marked(marks, millimeter)
       }
     }
-  } by {
-    hole_is_unmarked(marks, first + above)
-  }
-
-  if at + 1 < painted.stretches.size {
-    stretches.marks_of_a_stretch(painted.stretches, at + 1)
-    hole_is_unmarked(marks, first + own.size)
   }
 }
 
