@@ -8,7 +8,7 @@ pub data Tally { billed: Int = 0, repeated: Int = 0 }
 pub data Quantity { color: Color, line_type: Text, tally: Tally }
 
 pub fn tally(stretch: Stretch) -> Tally {
-  claim result.billed == stretch.billed()
+  claim result.billed == stretch.billed() and result.repeated == stretch.repeated()
   claim result.billed + result.repeated == road_paint.sprayed_on(stretch.paint())
 
   Tally {
@@ -44,7 +44,7 @@ pub spec fn Price.billed_on(self, painted: PaintedLine) -> Int {
 
 spec fn Price.repeated_on(self, painted: PaintedLine) -> Int {
   painted.stretches.sum(stretch => if @applies_to(painted.line, stretch) {
-    stretch.marks.sum(mark => mark.paint.repeated)
+    stretch.repeated()
   } else {
     0
   })

@@ -27,6 +27,7 @@ pub spec fn start_of(stretch: Stretch) -> Int { stretch.marks[0].paint.span.star
 pub spec fn end_of(stretch: Stretch) -> Int { stretch.marks[stretch.marks.size - 1].paint.span.end }
 
 pub spec fn Stretch.billed(self) -> Int { @marks.sum(mark => mark.paint.span.length()) }
+pub spec fn Stretch.repeated(self) -> Int { @marks.sum(mark => mark.paint.repeated) }
 
 pub spec fn Stretch.paint(self) -> [Mark] { @marks.map(mark => mark.paint) }
 
